@@ -1,0 +1,3 @@
+// The kinds of text that people enter.
+
+pub type Name = Text where not it.is_blank() and it.size <= 200, "must have 1 to 200 bytes"
