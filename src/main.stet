@@ -12,11 +12,13 @@ import server/saved_state
 import ./role
 import ./routes/accounts
 import ./routes/customers
+import ./routes/people
 import ./state { database }
 
 fn add_routes(edit router: http.Router<Text>) {
   accounts.add_routes(edit router)
   customers.add_routes(edit router)
+  people.add_routes(edit router)
   router.health("/healthz", () => true)
 }
 

@@ -2,11 +2,17 @@
 // response is sent.
 import server/saved_state { Tx }
 import server/store
+import ./role
 import ./words { Name }
 
 pub data Customer { name: Name }
 
-pub type State { pub customers: store.Table<Text, Customer> = store.Table() }
+pub type State {
+  pub customers: store.Table<Text, Customer> = store.Table(),
+  // The customer that each account from outside belongs to, by the account's id.
+  pub contacts: store.Table<Text, Text> = store.Table(),
+}
+
 pub State is store.Tables
 
 pub const database = saved_state.Database<State>.new()
@@ -17,9 +23,12 @@ pub State is saved_state.Stored {
   // This runs after every change, whichever route made it. If a rule is broken, nothing is saved.
   fn rules(before: State, after: State, edit tx: Tx) {
     // A new table won't compile until it's listed here.
-    State { customers } = after
+    State { customers, contacts } = after
 
     customers_stay = customers.all_changes(before.customers, (_, _, now) => now is not none)
     tx.guard_rule("a customer is never removed", customers_stay)
+
+    by_admin = contacts.all_changes(before.contacts, (_, _, _) => tx.role >= role.admin_rank)
+    tx.guard_rule("only an admin says who acts for a customer", by_admin)
   }
 }

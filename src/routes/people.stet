@@ -1,0 +1,67 @@
+// An admin invites and removes people. Nobody can join without an invitation.
+import error
+import json { Json }
+import server/auth
+import server/http { Created, Reply, Request, Response }
+import server/members
+import server/password_reset
+import server/verbs { Verbs }
+import ../access { Admin }
+import ../role { Role }
+import ../state { database }
+import ./paging { Page, PageQuery }
+
+pub fn add_routes(edit router: http.Router<Text>) {
+  router.write("POST /people", invite)
+  router.read("GET /people", list)
+  router.write("DELETE /people/:id", remove)
+}
+
+data NewPerson is Json { name: Text, role: Role, customer: Text? }
+data PersonView is Json { id: Text, name: Text, role: Role, customer: Text? }
+
+// Responds with a code for the admin to hand over, with which the person chooses a password.
+fn invite(admin: Admin, request: Request, new: NewPerson) -> Response {
+  error.check(
+    (new.role is :customer) == (new.customer is not none),
+    "name a customer for the role customer, and for no other role",
+  )
+
+  code = auth.new_token()
+  response = database.write(request, admin, (state, tx) => {
+    permission = members.as_staff(admin)
+    member = password_reset.invite_by_hand(edit tx, new.name, code, permission, database)
+    members.set_role(edit tx, member.id, new.role.rank, permission, database)
+    if new.customer is some(customer) {
+      error.check(state.customers.has(customer), "no such customer", code: "unknown_customer")
+      state.contacts.insert(member.id, customer)
+    }
+
+    view = PersonView { id: member.id, name: member.name, role: new.role, customer: new.customer }
+    Created(view).respond()
+  })
+
+  response.with_token("code", code)
+}
+
+fn list(_: Admin, query: PageQuery) -> Page<PersonView> {
+  page = database.members().list(query.from, query.limit)
+  state = database.state()
+  items = page.items.map(member => PersonView {
+    id: member.id,
+    name: member.name,
+    role: role.of_rank(member.role),
+    customer: state.contacts.get(member.id),
+  })
+
+  Page { items, next: page.next }
+}
+
+// What they entered or released stays, under their name.
+fn remove(admin: Admin, request: Request, id: Str) -> Response {
+  database.write(request, admin, (state, tx) => {
+    members.remove_account(edit tx, id, members.as_staff(admin), database)
+    state.contacts.remove(id)
+    http.empty(204)
+  })
+}

@@ -1,0 +1,45 @@
+import server/scenarios { anonymous }
+import ../scene { accept_invitation, add_customer, add_person, log_in, with_server }
+
+test "an invitation works once, and a removed person is shut out" with scenarios {
+  with_server(() => {
+    root = log_in("root")
+    invited = root.post("/people", `{"name":"tess","role":"technician"}`)
+    expect accept_invitation("tess", "a guess").status() == 403
+    expect accept_invitation("tess", invited.text_at("code")).status() == 204
+    expect accept_invitation("thief", invited.text_at("code")).status() == 403
+
+    tess = log_in("tess")
+    expect tess.get("/customers").status() == 200
+    expect root.delete("/people/{invited.text_at("id")}").status() == 204
+    expect tess.get("/customers").status() == 401
+  })
+}
+
+test "a customer's account names a real customer, and a staff account names none" with scenarios {
+  with_server(() => {
+    root = log_in("root")
+    acme = add_customer(root, "Acme")
+    expect root.post("/people", `{"name":"ann","role":"customer"}`).status() == 400
+    expect root.post("/people", `{"name":"ann","role":"customer","customer":"x"}`).status() == 400
+    staff = json.object().put("name", "ann").put("role", "technician").put("customer", acme)
+    expect root.post("/people", staff.finish()).status() == 400
+
+    ann = add_person(root, "ann", "customer", acme)
+    expect root.get("/people").text_at("items.1.customer") == acme
+    expect ann.get("/customers").status() == 403
+  })
+}
+
+test "changing a password needs the old one, and ends the old session" with scenarios {
+  with_server(() => {
+    root = log_in("root")
+    expect root.post("/password", `{"old_password":"a guess","password":"a newer one"}`).status()
+      == 403
+    expect root.post("/password", `{"old_password":"root password","password":"a newer one"}`)
+        .status()
+      == 200
+    expect root.get("/people").status() == 401
+    expect anonymous().post("/login", `{"name":"root","password":"a newer one"}`).status() == 200
+  })
+}
