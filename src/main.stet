@@ -13,12 +13,14 @@ import ./role
 import ./routes/accounts
 import ./routes/customers
 import ./routes/people
+import ./routes/ingots
 import ./state { database }
 
 fn add_routes(edit router: http.Router<Text>) {
   accounts.add_routes(edit router)
   customers.add_routes(edit router)
   people.add_routes(edit router)
+  ingots.add_routes(edit router)
   router.health("/healthz", () => true)
 }
 

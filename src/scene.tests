@@ -30,3 +30,29 @@ pub fn add_person(admin: TestClient, name: Str, role: Str, customer: Str? = none
   expect accept_invitation(name, code).status() == 204
   log_in(name)
 }
+
+// The cuts of a 10,000 µm ingot whose pieces are evenly spaced. Pieces 1, 5 and 9 are test slices,
+// 2 to 4 and 6 to 8 are wafers, and 10 is scrap.
+pub const sample_cuts = `
+  [{"kind":"test_slice","thickness_um":800,"saw_loss_um":200},
+  {"kind":"wafer","thickness_um":800,"saw_loss_um":200,"count":3},
+  {"kind":"test_slice","thickness_um":800,"saw_loss_um":200},
+  {"kind":"wafer","thickness_um":800,"saw_loss_um":200,"count":3},
+  {"kind":"test_slice","thickness_um":800,"saw_loss_um":200},
+  {"kind":"scrap","thickness_um":1000,"saw_loss_um":0}]
+  `
+
+pub fn ingot_form(serial: Str, length_um: Int = 10_000, cuts: Str = sample_cuts) -> Text {
+  "\{\"serial\":{json.quote(serial)},\"length_um\":{length_um},\"cuts\":{cuts}}"
+}
+
+// A grower's staff, and the id of an ingot that has `sample_cuts`.
+pub data Plant { admin: TestClient, manager: TestClient, technician: TestClient, ingot: Text }
+
+pub fn open_plant(name: Str = "CZ") -> Plant {
+  admin = log_in("root")
+  manager = add_person(admin, "{name}-manager", "quality_manager")
+  technician = add_person(admin, "{name}-technician", "technician")
+  ingot = technician.post("/ingots", ingot_form("{name}-1")).text_at("id")
+  Plant { admin, manager, technician, ingot }
+}

@@ -2,15 +2,27 @@
 // response is sent.
 import server/saved_state { Tx }
 import server/store
+import ./layout { Layout }
 import ./role
+import ./signature { Signature }
 import ./words { Name }
 
 pub data Customer { name: Name }
+
+pub data Ingot { serial: Name, layout: Layout, entered: Signature }
+pub data IngotIndexes { serial: store.Index<Text> }
+
+pub IngotIndexes is store.Indexes<Text, Ingot> {
+  fn add_keys(edit self, _id: Text, ingot: Ingot) {
+    @serial.add_unique(ingot.serial.trim().lower_ascii())
+  }
+}
 
 pub type State {
   pub customers: store.Table<Text, Customer> = store.Table(),
   // The customer that each account from outside belongs to, by the account's id.
   pub contacts: store.Table<Text, Text> = store.Table(),
+  pub ingots: store.Table<Text, Ingot, store.InMemory, IngotIndexes> = store.Table(),
 }
 
 pub State is store.Tables
@@ -23,7 +35,7 @@ pub State is saved_state.Stored {
   // This runs after every change, whichever route made it. If a rule is broken, nothing is saved.
   fn rules(before: State, after: State, edit tx: Tx) {
     // A new table won't compile until it's listed here.
-    State { customers, contacts } = after
+    State { customers, contacts, ingots: _ } = after
 
     customers_stay = customers.all_changes(before.customers, (_, _, now) => now is not none)
     tx.guard_rule("a customer is never removed", customers_stay)

@@ -1,0 +1,111 @@
+// Ingots, and how they were cut.
+import error
+import json { Json }
+import server/http { Created, Reply, Request, Response }
+import server/saved_state { Tx }
+import server/verbs { Verbs }
+import ../access { Technician }
+import ../layout { Cut, Kind, Length, PieceNumber, Totals }
+import ../signature { Signature, sign }
+import ../state { Ingot, State, database }
+import ../words { Name }
+import ./paging { Page, PageQuery, PageSize, page_of }
+
+pub fn add_routes(edit router: http.Router<Text>) {
+  router.read("GET /ingots", list)
+  router.read("GET /ingots/:id", show)
+  router.read("GET /ingots/:id/pieces", list_pieces)
+
+  // There's room to list each of the largest ingot's pieces by itself.
+  router.with(http.Options { max_body: 4 << 20 }, group => { group.write("POST /ingots", create) })
+}
+
+data IngotForm is Json { serial: Name, length_um: Length, cuts: List<Cut> }
+
+data IngotView is Json {
+  id: Text,
+  serial: Text,
+  length_um: Int,
+  piece_count: Int,
+  totals: Totals,
+  entered: Signature,
+}
+
+fn view(id: Str, ingot: Ingot) -> IngotView {
+  IngotView {
+    id,
+    serial: ingot.serial,
+    length_um: ingot.layout.length_um,
+    piece_count: ingot.layout.pieces.size,
+    totals: ingot.layout.totals(),
+    entered: ingot.entered,
+  }
+}
+
+fn create(technician: Technician, request: Request, form: IngotForm) -> Response {
+  database.write(request, technician.caller, (state, tx) => {
+    (id, ingot) = (tx.new_id(), form.to_ingot(tx))
+    save(edit state, id, ingot)
+    Created(view(id, ingot)).respond()
+  })
+}
+
+fn save(edit state: State, id: Str, ingot: Ingot) {
+  if state.ingots.has_conflict(id, ingot) {
+    fail error.conflict("another ingot has that serial", code: "serial_taken")
+  }
+
+  state.ingots.put(id, ingot)
+}
+
+fn IngotForm.to_ingot(self, tx: Tx) -> Ingot {
+  located = layout.lay_out(@length_um, @cuts) catch refusal { fail explain(refusal, @length_um) }
+  Ingot { serial: @serial, layout: located, entered: sign(tx) }
+}
+
+fn explain(refusal: layout.Refusal, length_um: Length) -> error.Error {
+  match refusal {
+    :wrong_total(total_um) => error.bad_request(
+      "the cuts add up to {total_um} um, but the ingot is {length_um} um long",
+      code: "length_mismatch",
+    )
+    :too_many_pieces => error.bad_request("an ingot has at most {layout.max_pieces} pieces")
+    :too_many_test_slices =>
+      error.bad_request("an ingot has at most {layout.max_test_slices} test slices")
+  }
+}
+
+fn list(_: Technician, request: Request, query: PageQuery) -> Page<IngotView> {
+  database.read(request, state => {
+    page_of(state.ingots.all().page(query.from, query.limit, (id, ingot) => view(id, ingot)))
+  })
+}
+
+fn show(_: Technician, request: Request, id: Str) -> IngotView {
+  database.read(request, state => view(id, error.found(state.ingots.get(id))))
+}
+
+data PiecesQuery is http.Query { from: PieceNumber?, limit: PageSize = 50 }
+
+data PieceView is Json {
+  number: Int,
+  kind: Kind,
+  start_um: Int,
+  thickness_um: Int,
+  saw_loss_um: Int,
+}
+
+fn list_pieces(_: Technician, request: Request, id: Str, query: PiecesQuery) -> Page<PieceView> {
+  database.read(request, state => {
+    pieces = error.found(state.ingots.get(id)).layout.pieces
+    first = query.from else 1
+    end = min(first + query.limit, pieces.size + 1)
+    var items = List<PieceView>()
+    for number in first..end {
+      layout.Piece { kind, start_um, thickness_um, saw_loss_um } = pieces[number - 1]
+      items.push(PieceView { number, kind, start_um, thickness_um, saw_loss_um })
+    }
+
+    Page { items, next: if end <= pieces.size { "{end}" } else { none } }
+  })
+}
