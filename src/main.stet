@@ -14,6 +14,7 @@ import ./routes/accounts
 import ./routes/customers
 import ./routes/people
 import ./routes/ingots
+import ./routes/readings
 import ./state { database }
 
 fn add_routes(edit router: http.Router<Text>) {
@@ -21,6 +22,7 @@ fn add_routes(edit router: http.Router<Text>) {
   customers.add_routes(edit router)
   people.add_routes(edit router)
   ingots.add_routes(edit router)
+  readings.add_routes(edit router)
   router.health("/healthz", () => true)
 }
 

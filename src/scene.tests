@@ -56,3 +56,17 @@ pub fn open_plant(name: Str = "CZ") -> Plant {
   ingot = technician.post("/ingots", ingot_form("{name}-1")).text_at("id")
   Plant { admin, manager, technician, ingot }
 }
+
+pub fn Plant.measure(self, slice: Int, value: Str, property: Str = "resistivity_ohm_cm") -> Reply {
+  form = "\{\"slice\":{slice},\"property\":\"{property}\",\"value\":{value}}"
+  @technician.post("/ingots/{@ingot}/readings", form)
+}
+
+pub fn Plant.correct(self, reading: Int, value: Str) -> Reply {
+  form = "\{\"value\":{value},\"reason\":\"probe drift\"}"
+  @technician.post("/ingots/{@ingot}/readings/{reading}/correct", form)
+}
+
+pub fn Plant.discard(self, reading: Int) -> Reply {
+  @technician.post("/ingots/{@ingot}/readings/{reading}/discard", `{"reason":"cracked slice"}`)
+}

@@ -3,6 +3,7 @@
 import server/saved_state { Tx }
 import server/store
 import ./layout { Layout }
+import ./reading { Reading }
 import ./role
 import ./signature { Signature }
 import ./words { Name }
@@ -18,11 +19,22 @@ pub IngotIndexes is store.Indexes<Text, Ingot> {
   }
 }
 
+// The readings that haven't been withdrawn, by ingot, slice and property.
+pub data ReadingIndexes { valid: store.Index<(Text, Int, Text)> }
+
+pub ReadingIndexes is store.Indexes<(Text, Int), Reading> {
+  fn add_keys(edit self, key: (Text, Int), row: Reading) {
+    if row.withdrawal is none { @valid.add_unique((key.0, row.slice, row.property.name)) }
+  }
+}
+
 pub type State {
   pub customers: store.Table<Text, Customer> = store.Table(),
   // The customer that each account from outside belongs to, by the account's id.
   pub contacts: store.Table<Text, Text> = store.Table(),
   pub ingots: store.Table<Text, Ingot, store.InMemory, IngotIndexes> = store.Table(),
+  // By ingot and number.
+  pub readings: store.Table<(Text, Int), Reading, store.InMemory, ReadingIndexes> = store.Table(),
 }
 
 pub State is store.Tables
@@ -35,12 +47,21 @@ pub State is saved_state.Stored {
   // This runs after every change, whichever route made it. If a rule is broken, nothing is saved.
   fn rules(before: State, after: State, edit tx: Tx) {
     // A new table won't compile until it's listed here.
-    State { customers, contacts, ingots: _ } = after
+    State { customers, contacts, ingots: _, readings } = after
 
     customers_stay = customers.all_changes(before.customers, (_, _, now) => now is not none)
     tx.guard_rule("a customer is never removed", customers_stay)
 
     by_admin = contacts.all_changes(before.contacts, (_, _, _) => tx.role >= role.admin_rank)
     tx.guard_rule("only an admin says who acts for a customer", by_admin)
+
+    only_withdrawn = readings.all_changes(before.readings, (_, was, now) => {
+      earlier = was else return true
+      later = now else return false
+      later == earlier or Reading { ..later, withdrawal: none } == earlier
+    })
+
+    kept_readings = tx.keeps_rule("a reading changes only by being withdrawn", only_withdrawn)
+    proved require kept_readings
   }
 }

@@ -1,0 +1,111 @@
+// Entering, correcting and discarding readings.
+import error
+import format { Flat }
+import json { Json }
+import server/http { Created, Reply, Request, Response }
+import server/verbs { Verbs }
+import ../access { Technician }
+import ../layout { PieceNumber }
+import ../reading { Property, Reading, Value, Withdrawal }
+import ../signature { sign }
+import ../state { State, database }
+import ../words { Remark }
+import ./paging { Page, PageQuery, page_of }
+
+pub fn add_routes(edit router: http.Router<Text>) {
+  router.read("GET /ingots/:id/readings", list)
+  router.write("POST /ingots/:id/readings", enter)
+  router.write("POST /ingots/:id/readings/:number/correct", correct)
+  router.write("POST /ingots/:id/readings/:number/discard", discard)
+}
+
+data ReadingView is Json { number: Int, reading: Flat<Reading> }
+
+fn list(_: Technician, request: Request, id: Str, query: PageQuery) -> Page<ReadingView> {
+  database.read(request, state => {
+    if not state.ingots.has(id) { fail error.not_found() }
+    rows = state.readings.all().under(id)
+    page_of(rows.page(query.from, query.limit, ((_, number), row) => ReadingView {
+      number,
+      reading: Flat(row),
+    }))
+  })
+}
+
+data NewReading is Json { slice: PieceNumber, property: Property, value: Value }
+
+fn enter(technician: Technician, request: Request, id: Str, new: NewReading) -> Response {
+  database.write(request, technician.caller, (state, tx) => {
+    NewReading { slice, property, value } = new
+    ingot = error.found(state.ingots.get(id))
+    if ingot.layout.find(:test_slice, slice) is none {
+      fail error.bad_request("piece {slice} isn't a test slice", code: "not_a_test_slice")
+    }
+
+    Created(add(edit state, id, Reading { slice, property, value, entered: sign(tx) })).respond()
+  })
+}
+
+data Correction is Json { value: Value, reason: Remark }
+
+// Withdraws a reading and enters its replacement in one change, so no wafer is ever without either.
+fn correct(
+  technician: Technician,
+  request: Request,
+  id: Str,
+  number: Int,
+  form: Correction,
+) -> Response {
+  database.write(request, technician.caller, (state, tx) => {
+    entered = sign(tx)
+    withdrawal = Withdrawal { reason: form.reason, replaced_by: next_number(state, id), entered }
+    Reading { slice, property, value, .. } = withdraw(edit state, id, number, withdrawal)
+    if value == form.value {
+      fail error.conflict("the reading already has that value", code: "unchanged")
+    }
+
+    Created(add(edit state, id, Reading { slice, property, value: form.value, entered })).respond()
+  })
+}
+
+data Discard is Json { reason: Remark }
+
+fn discard(
+  technician: Technician,
+  request: Request,
+  id: Str,
+  number: Int,
+  form: Discard,
+) -> Response {
+  database.write(request, technician.caller, (state, tx) => {
+    withdrawal = Withdrawal { reason: form.reason, replaced_by: none, entered: sign(tx) }
+    withdrawn = withdraw(edit state, id, number, withdrawal)
+    http.json_of(200, ReadingView { number, reading: Flat(withdrawn) })
+  })
+}
+
+fn next_number(state: State, ingot: Str) -> Int { state.readings.count_under(ingot) + 1 }
+
+fn add(edit state: State, ingot: Str, new: Reading) -> ReadingView {
+  number = next_number(state, ingot)
+  if state.readings.has_conflict((ingot, number), new) {
+    fail error.conflict(
+      "correct or discard this slice's reading of that property",
+      code: "already_measured",
+    )
+  }
+
+  state.readings.insert((ingot, number), new)
+  ReadingView { number, reading: Flat(new) }
+}
+
+fn withdraw(edit state: State, ingot: Str, number: Int, withdrawal: Withdrawal) -> Reading {
+  var found = error.found(state.readings.get((ingot, number)))
+  if found.withdrawal is not none {
+    fail error.conflict("the reading has already been withdrawn", code: "already_withdrawn")
+  }
+
+  found.withdrawal = withdrawal
+  state.readings.put((ingot, number), found)
+  found
+}

@@ -1,0 +1,51 @@
+// These tests break each rule in `State.rules` on purpose. The routes never do, so nothing else
+// would notice if a rule were weakened or removed.
+import ./layout { Cut }
+import ./reading { Withdrawal }
+
+const signed = Signature { by: "ann", at: Moment.epoch() }
+const withdrawal = Withdrawal { reason: "cracked", replaced_by: none, entered: signed }
+
+// Ingot "i" has wafers 2 and 3 between two test slices, and readings 1 and 2 are of those.
+fn measured() -> State {
+  slice = Cut { kind: :test_slice, thickness_um: 1, saw_loss_um: 0 }
+  located = layout.lay_out(4, [slice, Cut { ..slice, kind: :wafer, count: 2 }, slice])
+  first = Reading { slice: 1, property: :oxygen_ppma, value: 10, entered: signed }
+
+  var state = State {}
+  state.customers.insert("acme", Customer { name: "Acme" })
+  state.ingots.insert("i", Ingot { serial: "CZ-1", layout: located, entered: signed })
+  state.readings.insert(("i", 1), first)
+  state.readings.insert(("i", 2), Reading { ..first, slice: 4 })
+  state
+}
+
+// Returns the name of the rule that the edit breaks, if any.
+fn broken_rule(before: State, by: role.Role, make_edit: fn(edit State)) -> Text? {
+  var after = copy before, tx = saved_state.fake_tx("ann", Moment.epoch(), by.rank)
+  make_edit(edit after)
+  saved_state.run_rules(before, after, edit tx)
+  tx.broken_rule.map(broken => "{broken.text()}")
+}
+
+test "customers stay, and only an admin says who acts for one" {
+  expect broken_rule(measured(), :admin, state => state.customers.remove("acme"))
+    == "a customer is never removed"
+  expect broken_rule(measured(), :admin, state => state.contacts.put("bo", "acme")) is none
+  expect broken_rule(measured(), :quality_manager, state => state.contacts.put("bo", "acme"))
+    == "only an admin says who acts for a customer"
+}
+
+test "a reading can't be edited, removed or restored" {
+  rule = "a reading changes only by being withdrawn"
+  var before = measured()
+  _ = before.readings.update(("i", 2), row => row.withdrawal = withdrawal)
+  expect broken_rule(before, :admin, state => state.readings.remove(("i", 1))) == rule
+  expect broken_rule(before, :admin, state => {
+    _ = state.readings.update(("i", 1), row => row.value = 1)
+  }) == rule
+
+  expect broken_rule(before, :admin, state => {
+    _ = state.readings.update(("i", 2), row => row.withdrawal = none)
+  }) == rule
+}
