@@ -2,6 +2,7 @@
 // response is sent.
 import server/saved_state { Tx }
 import server/store
+import ./estimate { Sample }
 import ./layout { Layout }
 import ./reading { Reading }
 import ./role
@@ -40,6 +41,12 @@ pub type State {
 pub State is store.Tables
 
 pub const database = saved_state.Database<State>.new()
+
+// The ingot's valid readings, in order from the seed end.
+pub fn State.samples(self, ingot: Str, located: Layout) -> List<Sample> {
+  valid = @readings.all_by(it => it.valid).under(ingot).to_list()
+  valid.filter_map((((_, number), row)) => estimate.sample_of(number, row, located))
+}
 
 pub State is saved_state.Stored {
   keeps_members = true

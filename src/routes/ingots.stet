@@ -5,7 +5,9 @@ import server/http { Created, Reply, Request, Response }
 import server/saved_state { Tx }
 import server/verbs { Verbs }
 import ../access { Technician }
-import ../layout { Cut, Kind, Length, PieceNumber, Totals }
+import ../estimate { Estimate, Sample }
+import ../layout { Cut, Kind, Length, Piece, PieceNumber, Totals }
+import ../reading { Property }
 import ../signature { Signature, sign }
 import ../state { Ingot, State, database }
 import ../words { Name }
@@ -93,18 +95,34 @@ data PieceView is Json {
   start_um: Int,
   thickness_um: Int,
   saw_loss_um: Int,
+  // A wafer's estimates, for each property that has a valid reading on both sides of it.
+  estimates: Map<Text, Estimate>?,
+}
+
+fn piece_view(number: Int, piece: Piece, samples: [Sample]) -> PieceView {
+  Piece { kind, start_um, thickness_um, saw_loss_um } = piece
+  estimates = if kind is :wafer { some(all_estimates(samples, piece)) } else { none }
+  PieceView { number, kind, start_um, thickness_um, saw_loss_um, estimates }
+}
+
+fn all_estimates(samples: [Sample], wafer: Piece) -> Map<Text, Estimate> {
+  var found = Map<Text, Estimate>()
+  for property in Property.all {
+    found[property.name] = estimate.estimate_at(samples, property, wafer) else continue
+  }
+
+  found
 }
 
 fn list_pieces(_: Technician, request: Request, id: Str, query: PiecesQuery) -> Page<PieceView> {
   database.read(request, state => {
-    pieces = error.found(state.ingots.get(id)).layout.pieces
+    ingot = error.found(state.ingots.get(id))
+    pieces = ingot.layout.pieces
+    samples = state.samples(id, ingot.layout)
     first = query.from else 1
     end = min(first + query.limit, pieces.size + 1)
     var items = List<PieceView>()
-    for number in first..end {
-      layout.Piece { kind, start_um, thickness_um, saw_loss_um } = pieces[number - 1]
-      items.push(PieceView { number, kind, start_um, thickness_um, saw_loss_um })
-    }
+    for number in first..end { items.push(piece_view(number, pieces[number - 1], samples)) }
 
     Page { items, next: if end <= pieces.size { "{end}" } else { none } }
   })

@@ -28,3 +28,21 @@ test "cuts that don't add up, or a serial that's in use, save nothing" with scen
     expect technician.get("/ingots").int_at("items.size") == 1
   })
 }
+
+test "a wafer's estimate follows its valid neighbors" with scenarios {
+  with_server(() => {
+    plant = open_plant()
+    for (slice, value) in [(1, "10"), (5, "14"), (9, "26")] { _ = plant.measure(slice, value) }
+    wafer = "/ingots/{plant.ingot}/pieces?from=2&limit=1"
+    resistivity = "items.0.estimates.resistivity_ohm_cm"
+    expect plant.technician.get(wafer).json_at(resistivity)
+      == `{"value":11.000000,"seed_side_reading":1,"tail_side_reading":2}`
+
+    _ = plant.discard(2)
+    expect plant.technician.get(wafer).json_at(resistivity)
+      == `{"value":12.000000,"seed_side_reading":1,"tail_side_reading":3}`
+
+    _ = plant.discard(1)
+    expect plant.technician.get(wafer).json_at("items.0.estimates") == `{}`
+  })
+}
