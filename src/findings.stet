@@ -1,0 +1,124 @@
+// Judges wafers against a customer's limits. The result is the body of a certificate.
+import json { Json }
+import ./estimate { Estimate, Sample, estimate_at, is_bracketed }
+import ./layout { Layout, Piece, PieceNumber }
+import ./reading { Property, Value }
+
+// Both ends are inclusive. With neither, the property is reported whatever its value.
+pub data Limit is Json { property: Property, min: Value?, max: Value? }
+  where is_in_order(min, max), "min can't be above max"
+
+fn is_in_order(low: Value?, high: Value?) -> Bool {
+  (low else return true) <= (high else return true)
+}
+
+pub type Limits = List<Limit>
+  where not it.is_empty() and has_no_repeats(it), "must name one or more properties, once each"
+
+fn has_no_repeats(limits: [Limit]) -> Bool {
+  Property.all.all(property => limits.count(limit => limit.property == property) <= 1)
+}
+
+// `unbracketed` means that there's no valid reading on one side of the wafer, or on either.
+pub type Verdict = in_spec | out_of_spec | unbracketed
+
+pub data Check is Json { property: Property, verdict: Verdict, estimate: Estimate? }
+
+fn check_limit(samples: [Sample], wafer: Piece, limit: Limit) -> Check {
+  claim result.property == limit.property
+  claim result.estimate == estimate_at(samples, limit.property, wafer)
+  claim (result.verdict is :unbracketed) == not is_bracketed(samples, limit.property, wafer)
+  claim (result.verdict is :in_spec) == meets(result, limit)
+
+  estimate = estimate_at(samples, limit.property, wafer)
+  verdict: Verdict = match estimate?.value {
+    none => :unbracketed
+    some(value) if is_in_order(limit.min, value) and is_in_order(value, limit.max) => :in_spec
+    some(_) => :out_of_spec
+  }
+
+  Check { property: limit.property, verdict, estimate }
+}
+
+// The check shows a value of the limit's property, and the value is within the limit.
+spec fn meets(shown: Check, limit: Limit) -> Bool {
+  shown.property == limit.property
+    and shown.estimate is some(found)
+    and not (limit.min is some(low) and found.value < low)
+    and not (limit.max is some(high) and found.value > high)
+}
+
+pub data WaferFinding is Json {
+  number: PieceNumber,
+  start_um: Int,
+  thickness_um: Int,
+  qualifies: Bool,
+  checks: List<Check>,
+}
+
+// All that's known of an ingot now.
+pub data Survey { serial: Text, layout: Layout, samples: List<Sample> }
+
+fn Survey.judge(self, number: PieceNumber, limits: Limits) -> WaferFinding {
+  claim result.number == number and result.checks.size == limits.size
+  claim result.qualifies == every i in 0..limits.size { meets(result.checks[i], limits[i]) }
+  claim if result.qualifies { @is_supported(number, limits) }
+
+  wafer = @layout.find(:wafer, number) else panic("a lot holds only wafers")
+  checks = limits.map(limit => check_limit(@samples, wafer, limit))
+  qualifies = checks.all(done => done.verdict is :in_spec)
+  WaferFinding {
+    number,
+    start_um: wafer.start_um,
+    thickness_um: wafer.thickness_um,
+    qualifies,
+    checks,
+  }
+}
+
+// The piece is a wafer, with a valid reading on each side of it for each of these properties.
+spec fn Survey.is_supported(self, number: PieceNumber, limits: [Limit]) -> Bool {
+  @layout.pieces.get(number - 1) is some(piece)
+    and piece.kind is :wafer
+    and limits.size > 0
+    and every limit in limits { is_bracketed(@samples, limit.property, piece) }
+}
+
+// `readings` has only those that the estimates use. So two Findings are equal unless something
+// that they rely on differs, and comparing them tells whether a certificate needs amending.
+pub data Findings is Json { ingot_serial: Text, readings: List<Sample>, wafers: List<WaferFinding> }
+
+pub fn Survey.assess(self, numbers: [PieceNumber], limits: Limits) -> Findings {
+  claim result.wafers.map(wafer => wafer.number) == numbers
+  claim every wafer in result.wafers {
+    if wafer.qualifies { @is_supported(wafer.number, limits) }
+  }
+
+  wafers = numbers.map(number => @judge(number, limits))
+  used = readings_used(wafers)
+  Findings {
+    ingot_serial: @serial,
+    readings: @samples.filter(sample => used.has(sample.reading)),
+    wafers,
+  }
+}
+
+fn readings_used(wafers: [WaferFinding]) -> Set<Int> {
+  var used = Set<Int>()
+  for wafer in wafers {
+    for done in wafer.checks {
+      found = done.estimate else continue
+      used.extend([found.seed_side_reading, found.tail_side_reading])
+    }
+  }
+
+  used
+}
+
+// The numbers of the wafers that don't qualify.
+pub fn Findings.unqualified(self) -> List<PieceNumber> {
+  claim every wafer in @wafers { wafer.qualifies or result.has(wafer.number) }
+  claim result.size == @wafers.count(wafer => not wafer.qualifies)
+
+  @wafers.filter(wafer => not wafer.qualifies).map(wafer => wafer.number)
+}
