@@ -15,6 +15,7 @@ import ./routes/customers
 import ./routes/people
 import ./routes/ingots
 import ./routes/readings
+import ./routes/lots
 import ./state { database }
 
 fn add_routes(edit router: http.Router<Text>) {
@@ -23,6 +24,7 @@ fn add_routes(edit router: http.Router<Text>) {
   people.add_routes(edit router)
   ingots.add_routes(edit router)
   readings.add_routes(edit router)
+  lots.add_routes(edit router)
   router.health("/healthz", () => true)
 }
 

@@ -70,3 +70,28 @@ pub fn Plant.correct(self, reading: Int, value: Str) -> Reply {
 pub fn Plant.discard(self, reading: Int) -> Reply {
   @technician.post("/ingots/{@ingot}/readings/{reading}/discard", `{"reason":"cracked slice"}`)
 }
+
+// Enters readings 1 to 3, so that wafers 2 to 4 are at 11 to 13 ohm cm, and 6 to 8 at 15 to 17.
+pub fn measured_plant(name: Str = "CZ") -> Plant {
+  plant = open_plant(name)
+  for (slice, value) in [(1, "10"), (5, "14"), (9, "18")] { _ = plant.measure(slice, value) }
+  plant
+}
+
+const usual_limits = `[{"property":"resistivity_ohm_cm","min":10,"max":20}]`
+
+pub fn Plant.sell(
+  self,
+  customer: Str,
+  wafers: List<Int>,
+  limits: Str = usual_limits,
+  reference: Str = "PO-1",
+) -> Reply {
+  form = json.object()
+    .put("customer", customer)
+    .put("ingot", @ingot)
+    .put("reference", reference)
+    .put("wafers", wafers)
+    .put("limits", json.decode<json.RawJson>(limits))
+  @manager.post("/lots", form.finish())
+}

@@ -3,7 +3,10 @@
 import server/saved_state { Tx }
 import server/store
 import ./estimate { Sample }
+import ./findings { Findings, Survey }
+import ./freshness
 import ./layout { Layout }
+import ./lot { Lot, LotIndexes }
 import ./reading { Reading }
 import ./role
 import ./signature { Signature }
@@ -29,6 +32,9 @@ pub ReadingIndexes is store.Indexes<(Text, Int), Reading> {
   }
 }
 
+// What a lot's next certificate would say. It gets a new id whenever its findings change.
+pub data Draft { id: Text, findings: Findings, drafted_at: Moment }
+
 pub type State {
   pub customers: store.Table<Text, Customer> = store.Table(),
   // The customer that each account from outside belongs to, by the account's id.
@@ -36,6 +42,9 @@ pub type State {
   pub ingots: store.Table<Text, Ingot, store.InMemory, IngotIndexes> = store.Table(),
   // By ingot and number.
   pub readings: store.Table<(Text, Int), Reading, store.InMemory, ReadingIndexes> = store.Table(),
+  pub lots: store.Table<Text, Lot, store.InMemory, LotIndexes> = store.Table(),
+  // By lot.
+  pub drafts: store.Table<Text, Draft> = store.Table(),
 }
 
 pub State is store.Tables
@@ -48,13 +57,25 @@ pub fn State.samples(self, ingot: Str, located: Layout) -> List<Sample> {
   valid.filter_map((((_, number), row)) => estimate.sample_of(number, row, located))
 }
 
+pub fn State.survey(self, ingot: Str) -> Survey {
+  found = @ingots.get(ingot) else panic("an ingot is never removed")
+  Survey { samples: @samples(ingot, found.layout), serial: found.serial, layout: found.layout }
+}
+
+// This is for an id that's stored in another row, and not one that a caller sent.
+pub fn State.lot(self, id: Str) -> Lot { @lots.get(id) else panic("a lot is never removed") }
+
+pub fn State.lots_from(self, ingot: Str) -> List<Text> {
+  @lots.all_with_key(it => it.ingot, ingot).keys()
+}
+
 pub State is saved_state.Stored {
   keeps_members = true
 
   // This runs after every change, whichever route made it. If a rule is broken, nothing is saved.
   fn rules(before: State, after: State, edit tx: Tx) {
     // A new table won't compile until it's listed here.
-    State { customers, contacts, ingots: _, readings } = after
+    State { customers, contacts, ingots: _, readings, lots, drafts: _ } = after
 
     customers_stay = customers.all_changes(before.customers, (_, _, now) => now is not none)
     tx.guard_rule("a customer is never removed", customers_stay)
@@ -70,5 +91,11 @@ pub State is saved_state.Stored {
 
     kept_readings = tx.keeps_rule("a reading changes only by being withdrawn", only_withdrawn)
     proved require kept_readings
+
+    same_terms = lots.all_changes(before.lots, (_, was, now) => was is none or was == now)
+    kept_terms = tx.keeps_rule("a lot keeps its terms", same_terms)
+    proved require kept_terms
+
+    tx.guard_rule("every lot follows the valid readings", freshness.is_kept(before, after))
   }
 }

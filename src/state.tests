@@ -1,5 +1,6 @@
 // These tests break each rule in `State.rules` on purpose. The routes never do, so nothing else
 // would notice if a rule were weakened or removed.
+import ./drafting
 import ./layout { Cut }
 import ./reading { Withdrawal }
 
@@ -48,4 +49,47 @@ test "a reading can't be edited, removed or restored" {
   expect broken_rule(before, :admin, state => {
     _ = state.readings.update(("i", 2), row => row.withdrawal = none)
   }) == rule
+}
+
+fn reassess(edit state: State) {
+  var tx = saved_state.fake_tx("ann", Moment.epoch())
+  drafting.reassess_ingot(edit state, edit tx, "i")
+}
+
+// Lot "l" has both wafers, and a draft.
+fn drafted() -> State {
+  var state = measured()
+  limit = findings.Limit { property: :oxygen_ppma, min: none, max: none }
+  state.lots.insert("l", Lot {
+    customer: "acme",
+    ingot: "i",
+    reference: "PO-1",
+    wafers: [2, 3],
+    limits: [limit],
+    entered: signed,
+  })
+
+  reassess(edit state)
+  state
+}
+
+fn discard(edit state: State) {
+  _ = state.readings.update(("i", 2), row => row.withdrawal = withdrawal)
+}
+
+const follows_readings = "every lot follows the valid readings"
+
+test "a draft can't be lost or left stale" {
+  expect broken_rule(drafted(), :admin, state => state.drafts.remove("l")) == follows_readings
+  expect broken_rule(drafted(), :admin, discard) == follows_readings
+  expect broken_rule(drafted(), :admin, state => {
+    discard(edit state)
+    reassess(edit state)
+  }) is none
+}
+
+test "a lot can't be given to another customer" {
+  expect broken_rule(drafted(), :admin, state => {
+    _ = state.lots.update("l", row => row.customer = "bolt")
+  }) == "a lot keeps its terms"
 }

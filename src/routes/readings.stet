@@ -5,6 +5,7 @@ import json { Json }
 import server/http { Created, Reply, Request, Response }
 import server/verbs { Verbs }
 import ../access { Technician }
+import ../drafting
 import ../layout { PieceNumber }
 import ../reading { Property, Reading, Value, Withdrawal }
 import ../signature { sign }
@@ -42,7 +43,9 @@ fn enter(technician: Technician, request: Request, id: Str, new: NewReading) -> 
       fail error.bad_request("piece {slice} isn't a test slice", code: "not_a_test_slice")
     }
 
-    Created(add(edit state, id, Reading { slice, property, value, entered: sign(tx) })).respond()
+    added = add(edit state, id, Reading { slice, property, value, entered: sign(tx) })
+    drafting.reassess_ingot(edit state, edit tx, id)
+    Created(added).respond()
   })
 }
 
@@ -64,7 +67,9 @@ fn correct(
       fail error.conflict("the reading already has that value", code: "unchanged")
     }
 
-    Created(add(edit state, id, Reading { slice, property, value: form.value, entered })).respond()
+    added = add(edit state, id, Reading { slice, property, value: form.value, entered })
+    drafting.reassess_ingot(edit state, edit tx, id)
+    Created(added).respond()
   })
 }
 
@@ -80,6 +85,7 @@ fn discard(
   database.write(request, technician.caller, (state, tx) => {
     withdrawal = Withdrawal { reason: form.reason, replaced_by: none, entered: sign(tx) }
     withdrawn = withdraw(edit state, id, number, withdrawal)
+    drafting.reassess_ingot(edit state, edit tx, id)
     http.json_of(200, ReadingView { number, reading: Flat(withdrawn) })
   })
 }

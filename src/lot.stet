@@ -1,0 +1,32 @@
+// Wafers from one ingot that are sold together.
+import server/store
+import ./findings { Limits }
+import ./layout { PieceNumber }
+import ./signature { Signature }
+import ./words { Name }
+
+// These keep a certificate, and the work of amending all of an ingot's, to a bounded size.
+pub const max_wafers = 5_000
+pub const max_per_ingot = 2_000
+
+pub type WaferNumbers = List<PieceNumber> where 1 <= it.size <= max_wafers
+
+pub data Lot {
+  customer: Text,
+  ingot: Text,
+  reference: Name,
+  wafers: WaferNumbers,
+  limits: Limits,
+  entered: Signature,
+}
+
+pub data LotIndexes { ingot: store.Index<Text>, wafer: store.Index<(Text, Int)> }
+
+pub LotIndexes is store.Indexes<Text, Lot> {
+  fn add_keys(edit self, _id: Text, lot: Lot) {
+    @ingot.add(lot.ingot)
+
+    // This is what keeps a wafer from being sold twice.
+    for number in lot.wafers { @wafer.add_unique((lot.ingot, number)) }
+  }
+}

@@ -1,0 +1,86 @@
+// Setting wafers aside for a customer.
+import error
+import json { Json }
+import server/http { Created, Reply, Request, Response }
+import server/verbs { Verbs }
+import ../access { Manager, Technician }
+import ../drafting
+import ../findings { Limits }
+import ../lot { Lot, WaferNumbers, max_per_ingot }
+import ../signature { Signature, sign }
+import ../state { State, database }
+import ../words { Name }
+import ./paging { Page, PageQuery, page_of }
+
+pub fn add_routes(edit router: http.Router<Text>) {
+  router.write("POST /lots", create)
+  router.read("GET /lots", list)
+  router.read("GET /lots/:id", show)
+}
+
+data LotView is Json {
+  id: Text,
+  customer: Text,
+  ingot: Text,
+  reference: Text,
+  wafers: WaferNumbers,
+  limits: Limits,
+  entered: Signature,
+  draft: Text?,
+}
+
+fn view(state: State, id: Str, lot: Lot) -> LotView {
+  Lot { customer, ingot, reference, wafers, limits, entered } = lot
+  draft = state.drafts.read(id, waiting => copy waiting.id)
+  LotView { id, customer, ingot, reference, wafers, limits, entered, draft }
+}
+
+data NewLot is Json {
+  customer: Text,
+  ingot: Text,
+  reference: Name,
+  wafers: WaferNumbers,
+  limits: Limits,
+}
+
+fn create(manager: Manager, request: Request, new: NewLot) -> Response {
+  database.write(request, manager.caller, (state, tx) => {
+    check_new_lot(state, new)
+    NewLot { customer, ingot, reference, wafers, limits } = new
+    lot = Lot { customer, ingot, reference, wafers: wafers.sorted(), limits, entered: sign(tx) }
+    id = tx.new_id()
+    state.lots.insert(id, lot)
+    drafting.reassess_lot(edit state, edit tx, id, state.survey(ingot))
+    Created(view(state, id, lot)).respond()
+  })
+}
+
+fn check_new_lot(state: State, new: NewLot) {
+  error.check(state.customers.has(new.customer), "no such customer", code: "unknown_customer")
+  ingot =
+    state.ingots.get(new.ingot) else fail error.bad_request("no such ingot", code: "unknown_ingot")
+  error.check(Set.of(new.wafers).size == new.wafers.size, "a wafer is listed twice")
+  for number in new.wafers {
+    if ingot.layout.find(:wafer, number) is none {
+      fail error.bad_request("piece {number} isn't a wafer", code: "not_a_wafer")
+    }
+
+    if state.lots.count_by(it => it.wafer, (new.ingot, number)) > 0 {
+      fail error.conflict("wafer {number} is in another lot", code: "wafer_taken")
+    }
+  }
+
+  if state.lots.count_by(it => it.ingot, new.ingot) >= max_per_ingot {
+    fail error.conflict("an ingot has at most {max_per_ingot} lots", code: "too_many_lots")
+  }
+}
+
+fn list(_: Technician, request: Request, query: PageQuery) -> Page<LotView> {
+  database.read(request, state => {
+    page_of(state.lots.all().page(query.from, query.limit, (id, lot) => view(state, id, lot)))
+  })
+}
+
+fn show(_: Technician, request: Request, id: Str) -> LotView {
+  database.read(request, state => view(state, id, error.found(state.lots.get(id))))
+}

@@ -1,0 +1,48 @@
+import tasks
+import server/scenarios
+import ../scene { add_customer, measured_plant, with_server }
+
+test "a lot needs a customer, free wafers and sensible limits" with scenarios {
+  with_server(() => {
+    plant = measured_plant()
+    acme = add_customer(plant.manager, "Acme")
+    expect plant.sell(acme, [3, 2]).json_at("wafers") == "[2,3]"
+    expect plant.sell(acme, [4, 3]).text_at("error") == "wafer_taken"
+    expect plant.sell("nobody", [4]).text_at("error") == "unknown_customer"
+    for piece in [5, 10, 11] {
+      expect plant.sell(acme, [4, piece]).text_at("error") == "not_a_wafer"
+    }
+
+    expect plant.sell(acme, [4, 4]).status() == 400 and plant.sell(acme, []).status() == 400
+
+    backward = `[{"property":"oxygen_ppma","min":2,"max":1}]`
+    repeated = `[{"property":"oxygen_ppma"},{"property":"oxygen_ppma"}]`
+    for limits in ["[]", backward, repeated] {
+      expect plant.sell(acme, [4], limits).status() == 400
+    }
+
+    expect plant.manager.get("/lots").int_at("items.size") == 1
+  })
+}
+
+test "when three lots ask for one wafer at once, only one gets it" with scenarios {
+  with_server(() => {
+    plant = measured_plant()
+    acme = add_customer(plant.manager, "Acme")
+    statuses =
+      simulate(only: [], () => tasks.map_index(3, i => plant.sell(acme, [2, 6 + i]).status()))
+    expect statuses.sorted() == [201, 409, 409]
+  })
+}
+
+test "a lot is drafted again only when a reading that it uses changes" with scenarios {
+  with_server(() => {
+    plant = measured_plant()
+    made = plant.sell(add_customer(plant.manager, "Acme"), [2])
+    path = "/lots/{made.text_at("id")}"
+    _ = plant.discard(3)
+    expect plant.manager.get(path).text_at("draft") == made.text_at("draft")
+    _ = plant.discard(1)
+    expect plant.manager.get(path).text_at("draft") != made.text_at("draft")
+  })
+}
