@@ -11,9 +11,15 @@ pub fn is_kept(before: State, after: State) -> Bool {
   })
 }
 
+// What the readings now give is either the lot's latest certificate or its draft, and not both.
 fn is_fresh(state: State, id: Str, survey: Survey) -> Bool {
   lot = state.lot(id)
-  state.drafts.get(id)?.findings == survey.assess(lot.wafers, lot.limits)
+  findings = survey.assess(lot.wafers, lot.limits)
+  is_released = state.released_findings(id) == findings
+  match state.drafts.get(id) {
+    some(draft) => draft.findings == findings and not is_released
+    none => is_released
+  }
 }
 
 // The lots whose own rows, or whose ingot's, differ between the two states.
@@ -23,6 +29,7 @@ fn touched_lots(before: State, after: State) -> Set<Text> {
   _ = after.readings.all_changes(before.readings, ((id, _), _, _) => collect(edit ingots, id))
   _ = after.lots.all_changes(before.lots, (id, _, _) => collect(edit lots, id))
   _ = after.drafts.all_changes(before.drafts, (id, _, _) => collect(edit lots, id))
+  _ = after.certificates.all_changes(before.certificates, ((id, _), _, _) => collect(edit lots, id))
   for ingot in ingots { lots.extend(after.lots_from(ingot)) }
 
   lots

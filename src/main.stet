@@ -16,6 +16,7 @@ import ./routes/people
 import ./routes/ingots
 import ./routes/readings
 import ./routes/lots
+import ./routes/drafts
 import ./state { database }
 
 fn add_routes(edit router: http.Router<Text>) {
@@ -25,6 +26,7 @@ fn add_routes(edit router: http.Router<Text>) {
   ingots.add_routes(edit router)
   readings.add_routes(edit router)
   lots.add_routes(edit router)
+  drafts.add_routes(edit router)
   router.health("/healthz", () => true)
 }
 

@@ -95,3 +95,18 @@ pub fn Plant.sell(
     .put("limits", json.decode<json.RawJson>(limits))
   @manager.post("/lots", form.finish())
 }
+
+pub fn Plant.draft(self, lot: Str) -> Reply { @manager.get("/lots/{lot}/draft") }
+
+pub fn Plant.release_draft(self, lot: Str, draft: Str) -> Reply {
+  @manager.post("/lots/{lot}/release", json.object().put("draft", draft).finish())
+}
+
+pub fn Plant.release(self, lot: Str) -> Reply { @release_draft(lot, @draft(lot).text_at("id")) }
+
+// Makes a lot and releases its first certificate. Returns the lot's id.
+pub fn Plant.certify(self, customer: Str, wafers: List<Int>, limits: Str = usual_limits) -> Text {
+  lot = @sell(customer, wafers, limits).text_at("id")
+  expect @release(lot).status() == 201
+  lot
+}

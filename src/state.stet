@@ -2,6 +2,7 @@
 // response is sent.
 import server/saved_state { Tx }
 import server/store
+import ./certificate { Certificate, CertificateIndexes }
 import ./estimate { Sample }
 import ./findings { Findings, Survey }
 import ./freshness
@@ -45,6 +46,9 @@ pub type State {
   pub lots: store.Table<Text, Lot, store.InMemory, LotIndexes> = store.Table(),
   // By lot.
   pub drafts: store.Table<Text, Draft> = store.Table(),
+  // By lot and revision.
+  pub certificates: store.Table<(Text, Int), Certificate, store.InMemory, CertificateIndexes> =
+    store.Table(),
 }
 
 pub State is store.Tables
@@ -69,13 +73,20 @@ pub fn State.lots_from(self, ingot: Str) -> List<Text> {
   @lots.all_with_key(it => it.ingot, ingot).keys()
 }
 
+// This is 0 until the lot's first certificate is released.
+pub fn State.latest_revision(self, lot: Str) -> Int { @certificates.count_under(lot) }
+
+pub fn State.released_findings(self, lot: Str) -> Findings? {
+  @certificates.get((lot, @latest_revision(lot)))?.findings
+}
+
 pub State is saved_state.Stored {
   keeps_members = true
 
   // This runs after every change, whichever route made it. If a rule is broken, nothing is saved.
   fn rules(before: State, after: State, edit tx: Tx) {
     // A new table won't compile until it's listed here.
-    State { customers, contacts, ingots: _, readings, lots, drafts: _ } = after
+    State { customers, contacts, ingots: _, readings, lots, drafts: _, certificates } = after
 
     customers_stay = customers.all_changes(before.customers, (_, _, now) => now is not none)
     tx.guard_rule("a customer is never removed", customers_stay)
@@ -95,6 +106,18 @@ pub State is saved_state.Stored {
     same_terms = lots.all_changes(before.lots, (_, was, now) => was is none or was == now)
     kept_terms = tx.keeps_rule("a lot keeps its terms", same_terms)
     proved require kept_terms
+
+    unchanged = certificates.all_old_rows(before.certificates, _ => false)
+    kept_certificates = tx.keeps_rule("a released certificate never changes", unchanged)
+    proved require kept_certificates
+
+    released_properly = certificates.all_changes(before.certificates, ((lot, _), _, now) => {
+      tx.role >= role.manager_rank
+        and now?.findings == before.drafts.get(lot)?.findings
+        and now?.customer == lots.get(lot)?.customer
+    })
+
+    tx.guard_rule("a manager releases a lot's draft to its customer", released_properly)
 
     tx.guard_rule("every lot follows the valid readings", freshness.is_kept(before, after))
   }

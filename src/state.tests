@@ -93,3 +93,43 @@ test "a lot can't be given to another customer" {
     _ = state.lots.update("l", row => row.customer = "bolt")
   }) == "a lot keeps its terms"
 }
+
+fn release(edit state: State) {
+  draft = state.drafts.get("l") else panic("the lot has a draft")
+  _ = drafting.release(edit state, "l", draft.id, none, signed) catch _ {
+    panic("it can be released")
+  }
+}
+
+fn certified() -> State {
+  var state = drafted()
+  release(edit state)
+  state
+}
+
+test "only a manager releases, and only the draft, to the lot's customer" {
+  rule = "a manager releases a lot's draft to its customer"
+  expect broken_rule(drafted(), :quality_manager, release) is none
+  expect broken_rule(drafted(), :technician, release) == rule
+  expect rule == broken_rule(drafted(), :admin, state => {
+    release(edit state)
+    _ = state.certificates.update(("l", 1), row => row.customer = "bolt")
+  })
+
+  expect rule == broken_rule(drafted(), :admin, state => {
+    release(edit state)
+    _ = state.certificates.update(("l", 1), row => row.findings.readings.clear())
+  })
+}
+
+test "a certificate can't be removed, or outlive its reading without an amendment" {
+  expect broken_rule(certified(), :admin, state => state.certificates.remove(("l", 1)))
+    == "a released certificate never changes"
+  expect broken_rule(certified(), :admin, discard) == follows_readings
+}
+
+test "a certificate that's still right can't have an amendment" {
+  needless = drafted().drafts.get("l") else panic("the lot has a draft")
+  expect broken_rule(certified(), :admin, state => state.drafts.put("l", needless))
+    == follows_readings
+}

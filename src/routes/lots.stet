@@ -26,13 +26,15 @@ data LotView is Json {
   wafers: WaferNumbers,
   limits: Limits,
   entered: Signature,
+  latest_revision: Int,
   draft: Text?,
 }
 
 fn view(state: State, id: Str, lot: Lot) -> LotView {
   Lot { customer, ingot, reference, wafers, limits, entered } = lot
+  latest_revision = state.latest_revision(id)
   draft = state.drafts.read(id, waiting => copy waiting.id)
-  LotView { id, customer, ingot, reference, wafers, limits, entered, draft }
+  LotView { id, customer, ingot, reference, wafers, limits, entered, latest_revision, draft }
 }
 
 data NewLot is Json {
