@@ -13,6 +13,13 @@ pub CertificateIndexes is store.Indexes<(Text, Int), Certificate> {
   fn add_keys(edit self, _key: (Text, Int), row: Certificate) { @customer.add(row.customer) }
 }
 
+// A certificate's status is worked out when it's read, so that the stored one never changes.
+pub table Status | notice: Str {
+  current        | "In force, except for any wafers that are listed as unqualified."
+  under_review   | "UNDER REVIEW: the measurements behind this certificate have changed."
+  superseded     | "SUPERSEDED: do not rely on this certificate. A later revision replaces it."
+}
+
 // How an amendment differs from the revision before it.
 pub data Changes is Json {
   dropped_readings: List<Int>,

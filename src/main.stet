@@ -17,6 +17,7 @@ import ./routes/ingots
 import ./routes/readings
 import ./routes/lots
 import ./routes/drafts
+import ./routes/certificates
 import ./state { database }
 
 fn add_routes(edit router: http.Router<Text>) {
@@ -27,6 +28,7 @@ fn add_routes(edit router: http.Router<Text>) {
   readings.add_routes(edit router)
   lots.add_routes(edit router)
   drafts.add_routes(edit router)
+  certificates.add_routes(edit router)
   router.health("/healthz", () => true)
 }
 

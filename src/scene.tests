@@ -92,7 +92,7 @@ pub fn Plant.sell(
     .put("ingot", @ingot)
     .put("reference", reference)
     .put("wafers", wafers)
-    .put("limits", json.decode<json.RawJson>(limits))
+    .put("limits", json.try_decode<json.RawJson>(limits) else panic("limits are JSON"))
   @manager.post("/lots", form.finish())
 }
 

@@ -2,7 +2,7 @@
 // response is sent.
 import server/saved_state { Tx }
 import server/store
-import ./certificate { Certificate, CertificateIndexes }
+import ./certificate { Certificate, CertificateIndexes, Status }
 import ./estimate { Sample }
 import ./findings { Findings, Survey }
 import ./freshness
@@ -78,6 +78,11 @@ pub fn State.latest_revision(self, lot: Str) -> Int { @certificates.count_under(
 
 pub fn State.released_findings(self, lot: Str) -> Findings? {
   @certificates.get((lot, @latest_revision(lot)))?.findings
+}
+
+pub fn State.status_of(self, lot: Str, revision: Int) -> Status {
+  if revision < @latest_revision(lot) { return :superseded }
+  if @drafts.has(lot) { :under_review } else { :current }
 }
 
 pub State is saved_state.Stored {

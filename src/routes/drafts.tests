@@ -1,5 +1,5 @@
 import server/scenarios
-import ../scene { add_customer, measured_plant, open_plant, with_server }
+import ../scene { Plant, add_customer, measured_plant, open_plant, with_server }
 
 test "a first certificate waits until every wafer qualifies" with scenarios {
   with_server(() => {
@@ -62,7 +62,8 @@ test "a nearer reading drafts an amendment, which goes if that reading is discar
   })
 }
 
-test "a draft can't be released twice, or after it has been replaced" with scenarios {
+test "a draft can't be released by a technician, twice, or after it has been replaced"
+    with scenarios {
   with_server(() => {
     plant = measured_plant()
     lot = plant.sell(add_customer(plant.manager, "Acme"), [2]).text_at("id")
@@ -71,6 +72,8 @@ test "a draft can't be released twice, or after it has been replaced" with scena
     expect plant.release_draft(lot, reviewed).text_at("error") == "stale_draft"
 
     newer = plant.draft(lot).text_at("id")
+    by_technician = Plant { ..plant, manager: plant.technician }
+    expect by_technician.release_draft(lot, newer).status() == 403
     expect plant.release_draft(lot, newer).status() == 201
     expect plant.release_draft(lot, newer).text_at("error") == "stale_draft"
   })

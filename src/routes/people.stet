@@ -21,6 +21,7 @@ data NewPerson is Json { name: Text, role: Role, customer: Text? }
 data PersonView is Json { id: Text, name: Text, role: Role, customer: Text? }
 
 // Responds with a code for the admin to hand over, with which the person chooses a password.
+// Inviting someone who hasn't joined yet replaces their earlier invitation.
 fn invite(admin: Admin, request: Request, new: NewPerson) -> Response {
   error.check(
     (new.role is :customer) == (new.customer is not none),
@@ -32,6 +33,7 @@ fn invite(admin: Admin, request: Request, new: NewPerson) -> Response {
     permission = members.as_staff(admin)
     member = password_reset.invite_by_hand(edit tx, new.name, code, permission, database)
     members.set_role(edit tx, member.id, new.role.rank, permission, database)
+    state.contacts.remove(member.id)
     if new.customer is some(customer) {
       error.check(state.customers.has(customer), "no such customer", code: "unknown_customer")
       state.contacts.insert(member.id, customer)

@@ -43,3 +43,21 @@ test "changing a password needs the old one, and ends the old session" with scen
     expect anonymous().post("/login", `{"name":"root","password":"a newer one"}`).status() == 200
   })
 }
+
+test "a second invitation replaces the first, until the person has joined" with scenarios {
+  with_server(() => {
+    root = log_in("root")
+    (acme, bolt) = (add_customer(root, "Acme"), add_customer(root, "Bolt"))
+    for_acme =
+      json.object().put("name", "ann").put("role", "customer").put("customer", acme).finish()
+    codes = [for_acme, `{"name":"ann","role":"quality_manager"}`, for_acme.replace(acme, bolt)].map(
+      form => root.post("/people", form).text_at("code")
+    )
+    expect codes.map(code => accept_invitation("ann", code).status()) == [403, 403, 204]
+
+    expect root.post("/people", for_acme).status() == 409
+    people = root.get("/people")
+    expect people.text_at("items.1.customer") == bolt
+      and people.text_at("items.1.role") == "customer"
+  })
+}

@@ -1,0 +1,98 @@
+// Reading certificates. This is all that a customer can do, apart from managing their account.
+import format { Flat }
+import json { Json }
+import server/http { Request, SignedIn }
+import server/verbs { Verbs }
+import ../access
+import ../certificate { Certificate, Changes, Status, changes_between }
+import ../findings { Findings, Limits }
+import ../layout { PieceNumber }
+import ../signature { Signature }
+import ../state { State, database }
+import ./paging { Page, PageQuery, page_of }
+
+pub fn add_routes(edit router: http.Router<Text>) {
+  router.read("GET /certificates", list)
+  router.read("GET /certificates/:lot/:revision", show)
+}
+
+data Summary is Json {
+  lot: Text,
+  revision: Int,
+  status: Status,
+  notice: Text,
+  superseded_by: Int?,
+  customer_name: Text,
+  reference: Text,
+  released: Signature,
+  unqualified_wafers: List<PieceNumber>,
+}
+
+fn summarize(state: State, lot: Str, revision: Int, issued: Certificate) -> Summary {
+  claim (result.status is :superseded) == (revision < state.latest_revision(lot))
+  claim if result.status is :current { state.drafts.row(lot) is none }
+
+  status = state.status_of(lot, revision)
+  customer = state.customers.get(issued.customer) else panic("a customer is never removed")
+  Summary {
+    lot,
+    revision,
+    status,
+    notice: status.notice,
+    superseded_by: if status is :superseded { state.latest_revision(lot) } else { none },
+    customer_name: customer.name,
+    reference: state.lot(lot).reference,
+    released: issued.released,
+    unqualified_wafers: issued.findings.unqualified(),
+  }
+}
+
+fn list(caller: SignedIn<Text>, request: Request, query: PageQuery) -> Page<Summary> {
+  database.read(request, state => {
+    viewer = access.viewer_for(state, caller)
+    page = match viewer.customer {
+      some(id) => state.certificates
+        .all_with_key(it => it.customer, id)
+        .reversed()
+        .page(query.from, query.limit, (key, row) => summary_for(viewer, state, key, row))
+      none => state.certificates.all()
+        .reversed()
+        .page(query.from, query.limit, (key, row) => summary_for(viewer, state, key, row))
+    }
+
+    page_of(page)
+  })
+}
+
+fn summary_for(
+  viewer: access.Viewer,
+  state: State,
+  key: (Text, Int),
+  row: Certificate,
+) -> Summary? {
+  claim (result is not none) == viewer.may_see(row)
+
+  if viewer.may_see(row) { summarize(state, key.0, key.1, row) } else { none }
+}
+
+data CertificateView is Json {
+  summary: Flat<Summary>,
+  note: Text?,
+  changes: Changes?,
+  limits: Limits,
+  findings: Flat<Findings>,
+}
+
+fn show(caller: SignedIn<Text>, request: Request, lot: Str, revision: Int) -> CertificateView {
+  database.read(request, state => {
+    issued = access.find_certificate(state, caller, lot, revision)
+    previous = state.certificates.get((lot, revision - 1))
+    CertificateView {
+      summary: Flat(summarize(state, lot, revision, issued)),
+      note: issued.note,
+      changes: previous.map(earlier => changes_between(earlier.findings, issued.findings)),
+      limits: state.lot(lot).limits,
+      findings: Flat(issued.findings),
+    }
+  })
+}

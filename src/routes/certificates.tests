@@ -1,0 +1,51 @@
+import server/scenarios
+import ../scene { add_customer, add_person, measured_plant, with_server }
+
+test "a certificate is current, then under review, then superseded" with scenarios {
+  with_server(() => {
+    plant = measured_plant()
+    acme = add_customer(plant.manager, "Acme")
+    ann = add_person(plant.admin, "ann", "customer", acme)
+    lot = plant.certify(acme, [2, 6])
+    original = ann.get("/certificates/{lot}/1")
+    expect original.text_at("status") == "current"
+      and original.text_at("released.by") == "CZ-manager"
+
+    _ = plant.discard(1)
+    expect ann.get("/certificates/{lot}/1").text_at("status") == "under_review"
+    expect ann.get("/certificates/{lot}/2").status() == 404
+
+    release =
+      json.object().put("draft", plant.draft(lot).text_at("id")).put("note", "Please return 2.")
+    _ = plant.manager.post("/lots/{lot}/release", release.finish())
+    superseded = ann.get("/certificates/{lot}/1")
+    expect superseded.text_at("notice").starts_with("SUPERSEDED")
+    expect superseded.int_at("superseded_by") == 2
+    expect superseded.json_at("wafers") == original.json_at("wafers")
+
+    amended = ann.get("/certificates/{lot}/2")
+    expect amended.json_at("unqualified_wafers") == "[2]"
+      and amended.json_at("changes.changed_wafers") == "[2]"
+    expect amended.text_at("note") == "Please return 2." and not amended.contains("cracked slice")
+
+    listed = ann.get("/certificates")
+    expect listed.text_at("items.0.status") == "current"
+      and listed.text_at("items.1.status") == "superseded"
+  })
+}
+
+test "customers who share an ingot see only their own certificates" with scenarios {
+  with_server(() => {
+    plant = measured_plant()
+    (acme, bolt) = (add_customer(plant.manager, "Acme"), add_customer(plant.manager, "Bolt"))
+    ann = add_person(plant.admin, "ann", "customer", acme)
+    (own, other) = (plant.certify(acme, [2]), plant.certify(bolt, [3]))
+    unreleased = plant.sell(acme, [4]).text_at("id")
+
+    listed = ann.get("/certificates")
+    expect listed.int_at("items.size") == 1 and listed.text_at("items.0.lot") == own
+    expect ann.get("/certificates/{other}/1").status() == 404
+    expect ann.get("/lots/{unreleased}/draft").status() == 403
+    expect plant.technician.get("/certificates").int_at("items.size") == 2
+  })
+}
