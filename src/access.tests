@@ -17,6 +17,7 @@ fn set_up_customer(name: Str) -> Customer {
 
   lot = plant.sell(id, [2, 6], reference: "{name} order").text_at("id")
   _ = plant.release(lot)
+  _ = plant.ship(lot)
   _ = plant.correct(2, "15")
   _ = plant.discard(1)
   _ = plant.sell(id, [7], reference: "{name} reorder")
@@ -25,7 +26,7 @@ fn set_up_customer(name: Str) -> Customer {
   Customer {
     people: [buyer],
     staff: [plant.admin, plant.manager, plant.technician],
-    staff_only: ["/people/*", "/customers", "/ingots/*", "/lots/*", "/drafts"],
+    staff_only: ["/people/*", "/customers", "/ingots/*", "/lots/*", "/drafts", "/recalls"],
     refused: [
       (plant.manager, "/people/*"),
       (plant.technician, "/people/*"),

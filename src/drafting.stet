@@ -1,26 +1,51 @@
-// Keeps each lot's draft in step with its ingot's valid readings. That's done in the same change as
-// whatever calls for it, so a crash can't come between a withdrawal and its drafts.
+// Keeps each lot's draft and recall in step with its ingot's valid readings. That's done in the
+// same change as whatever calls for it, so a crash can't come between a withdrawal and its drafts.
 import error
+import json { Json }
 import server/saved_state { Tx }
 import ./certificate { Certificate }
-import ./findings { Survey }
+import ./findings { Findings, Survey }
+import ./layout { PieceNumber }
 import ./signature { Signature }
-import ./state { Draft, State }
+import ./state { Draft, Recall, State }
 import ./words { Remark }
 
-pub fn reassess_ingot(edit state: State, edit tx: Tx, ingot: Str) {
+// The lots that a change gave a new draft, and all of the ingot's shipped wafers that don't
+// qualify.
+pub data Impact is Json { drafted_lots: List<Text> = [], recalls: List<RecalledWafers> = [] }
+pub data RecalledWafers { lot: Text, wafers: List<PieceNumber> }
+
+pub fn reassess_ingot(edit state: State, edit tx: Tx, ingot: Str) -> Impact {
   survey = state.survey(ingot)
-  for id in state.lots_from(ingot) { reassess_lot(edit state, edit tx, id, survey) }
+  var impact = Impact {}
+  for id in state.lots_from(ingot) {
+    lot = state.lot(id)
+    findings = survey.assess(lot.wafers, lot.limits)
+    if redraft(edit state, edit tx, id, findings) { impact.drafted_lots.push(id) }
+
+    unqualified = findings.unqualified()
+    if lot.stage is :shipped and not unqualified.is_empty() {
+      state.recalls.put(id, Recall { wafers: findings.wafers.filter(wafer => not wafer.qualifies) })
+      impact.recalls.push(RecalledWafers { lot: id, wafers: unqualified })
+    } else {
+      state.recalls.remove(id)
+    }
+  }
+
+  impact
 }
 
-pub fn reassess_lot(edit state: State, edit tx: Tx, id: Str, survey: Survey) {
-  lot = state.lot(id)
-  findings = survey.assess(lot.wafers, lot.limits)
-  if state.released_findings(id) == findings {
-    state.drafts.remove(id)
-  } else if state.drafts.get(id)?.findings != findings {
-    state.drafts.put(id, Draft { id: tx.new_id(), findings, drafted_at: tx.now })
+// Gives the lot a draft of these findings, unless they're what was last released. Returns whether
+// that took a new draft.
+pub fn redraft(edit state: State, edit tx: Tx, lot: Str, findings: Findings) -> Bool {
+  if state.released_findings(lot) == findings {
+    state.drafts.remove(lot)
+    return false
   }
+
+  if state.drafts.get(lot)?.findings == findings { return false }
+  state.drafts.put(lot, Draft { id: tx.new_id(), findings, drafted_at: tx.now })
+  true
 }
 
 // Turns a lot's draft into its next certificate, and returns the revision. The manager names the

@@ -1,6 +1,7 @@
 // Checks that a change left no lot out of step with its ingot. It's kept apart from drafting.stet,
 // so that it catches a mistake there as well as a route that forgets to reassess.
-import ./findings { Survey }
+import ./findings { Findings, Survey }
+import ./lot { Stage }
 import ./state { State }
 
 pub fn is_kept(before: State, after: State) -> Bool {
@@ -11,14 +12,26 @@ pub fn is_kept(before: State, after: State) -> Bool {
   })
 }
 
-// What the readings now give is either the lot's latest certificate or its draft, and not both.
 fn is_fresh(state: State, id: Str, survey: Survey) -> Bool {
   lot = state.lot(id)
   findings = survey.assess(lot.wafers, lot.limits)
+  has_right_draft(state, id, findings) and has_right_recall(state, id, lot.stage, findings)
+}
+
+// The findings are either the lot's latest certificate or its draft, and not both.
+fn has_right_draft(state: State, id: Str, findings: Findings) -> Bool {
   is_released = state.released_findings(id) == findings
   match state.drafts.get(id) {
     some(draft) => draft.findings == findings and not is_released
     none => is_released
+  }
+}
+
+fn has_right_recall(state: State, id: Str, stage: Stage, findings: Findings) -> Bool {
+  failed = findings.wafers.filter(wafer => stage is :shipped and not wafer.qualifies)
+  match state.recalls.get(id) {
+    some(recall) => recall.wafers == failed and not failed.is_empty()
+    none => failed.is_empty()
   }
 }
 
@@ -29,6 +42,7 @@ fn touched_lots(before: State, after: State) -> Set<Text> {
   _ = after.readings.all_changes(before.readings, ((id, _), _, _) => collect(edit ingots, id))
   _ = after.lots.all_changes(before.lots, (id, _, _) => collect(edit lots, id))
   _ = after.drafts.all_changes(before.drafts, (id, _, _) => collect(edit lots, id))
+  _ = after.recalls.all_changes(before.recalls, (id, _, _) => collect(edit lots, id))
   _ = after.certificates.all_changes(before.certificates, ((id, _), _, _) => collect(edit lots, id))
   for ingot in ingots { lots.extend(after.lots_from(ingot)) }
 

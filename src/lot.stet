@@ -11,6 +11,8 @@ pub const max_per_ingot = 2_000
 
 pub type WaferNumbers = List<PieceNumber> where 1 <= it.size <= max_wafers
 
+pub type Stage = open | shipped
+
 pub data Lot {
   customer: Text,
   ingot: Text,
@@ -18,6 +20,8 @@ pub data Lot {
   wafers: WaferNumbers,
   limits: Limits,
   entered: Signature,
+  stage: Stage = :open,
+  closed: Signature? = none,
 }
 
 pub data LotIndexes { ingot: store.Index<Text>, wafer: store.Index<(Text, Int)> }

@@ -18,6 +18,7 @@ import ./routes/readings
 import ./routes/lots
 import ./routes/drafts
 import ./routes/certificates
+import ./routes/shipments
 import ./state { database }
 
 fn add_routes(edit router: http.Router<Text>) {
@@ -29,6 +30,7 @@ fn add_routes(edit router: http.Router<Text>) {
   lots.add_routes(edit router)
   drafts.add_routes(edit router)
   certificates.add_routes(edit router)
+  shipments.add_routes(edit router)
   router.health("/healthz", () => true)
 }
 

@@ -110,3 +110,5 @@ pub fn Plant.certify(self, customer: Str, wafers: List<Int>, limits: Str = usual
   expect @release(lot).status() == 201
   lot
 }
+
+pub fn Plant.ship(self, lot: Str) -> Reply { @manager.post("/lots/{lot}/ship", "") }

@@ -1,13 +1,14 @@
 // The stored data. Rows are kept in memory, and each change is synced to a log on disk before its
 // response is sent.
+import error
 import server/saved_state { Tx }
 import server/store
 import ./certificate { Certificate, CertificateIndexes, Status }
 import ./estimate { Sample }
-import ./findings { Findings, Survey }
+import ./findings { Findings, Survey, WaferFinding }
 import ./freshness
 import ./layout { Layout }
-import ./lot { Lot, LotIndexes }
+import ./lot { Lot, LotIndexes, Stage }
 import ./reading { Reading }
 import ./role
 import ./signature { Signature }
@@ -36,6 +37,9 @@ pub ReadingIndexes is store.Indexes<(Text, Int), Reading> {
 // What a lot's next certificate would say. It gets a new id whenever its findings change.
 pub data Draft { id: Text, findings: Findings, drafted_at: Moment }
 
+// The wafers of a shipped lot that no longer qualify.
+pub data Recall { wafers: List<WaferFinding> }
+
 pub type State {
   pub customers: store.Table<Text, Customer> = store.Table(),
   // The customer that each account from outside belongs to, by the account's id.
@@ -44,8 +48,9 @@ pub type State {
   // By ingot and number.
   pub readings: store.Table<(Text, Int), Reading, store.InMemory, ReadingIndexes> = store.Table(),
   pub lots: store.Table<Text, Lot, store.InMemory, LotIndexes> = store.Table(),
-  // By lot.
+  // These two are by lot.
   pub drafts: store.Table<Text, Draft> = store.Table(),
+  pub recalls: store.Table<Text, Recall> = store.Table(),
   // By lot and revision.
   pub certificates: store.Table<(Text, Int), Certificate, store.InMemory, CertificateIndexes> =
     store.Table(),
@@ -85,13 +90,28 @@ pub fn State.status_of(self, lot: Str, revision: Int) -> Status {
   if @drafts.has(lot) { :under_review } else { :current }
 }
 
+pub fn State.is_fully_certified(self, lot: Str) -> Bool {
+  released = @released_findings(lot) else return false
+  released.unqualified().is_empty() and not @drafts.has(lot)
+}
+
+pub fn State.close_lot(edit self, id: Str, stage: Stage, closed: Signature) {
+  lot = error.found(@lots.get(id))
+  if lot.stage is not :open {
+    fail error.conflict("the lot has already been {lot.stage}", code: "lot_closed")
+  }
+
+  @lots.put(id, Lot { ..lot, stage, closed })
+}
+
 pub State is saved_state.Stored {
   keeps_members = true
 
   // This runs after every change, whichever route made it. If a rule is broken, nothing is saved.
   fn rules(before: State, after: State, edit tx: Tx) {
     // A new table won't compile until it's listed here.
-    State { customers, contacts, ingots: _, readings, lots, drafts: _, certificates } = after
+    State { customers, contacts, ingots: _, readings, lots, drafts: _, recalls: _, certificates } =
+      after
 
     customers_stay = customers.all_changes(before.customers, (_, _, now) => now is not none)
     tx.guard_rule("a customer is never removed", customers_stay)
@@ -108,9 +128,22 @@ pub State is saved_state.Stored {
     kept_readings = tx.keeps_rule("a reading changes only by being withdrawn", only_withdrawn)
     proved require kept_readings
 
-    same_terms = lots.all_changes(before.lots, (_, was, now) => was is none or was == now)
-    kept_terms = tx.keeps_rule("a lot keeps its terms", same_terms)
+    same_terms = lots.all_changes(before.lots, (_, was, now) => {
+      earlier = was else return true
+      later = now else return false
+      later == earlier
+        or (earlier.stage is :open
+          and Lot { ..earlier, stage: later.stage, closed: later.closed } == later)
+    })
+
+    kept_terms = tx.keeps_rule("a lot changes only by being closed", same_terms)
     proved require kept_terms
+
+    ships_certified = lots.all_changes(before.lots, (id, _, now) => {
+      now?.stage != :shipped or after.is_fully_certified(id)
+    })
+
+    tx.guard_rule("a lot is certified when it ships", ships_certified)
 
     unchanged = certificates.all_old_rows(before.certificates, _ => false)
     kept_certificates = tx.keeps_rule("a released certificate never changes", unchanged)

@@ -53,7 +53,7 @@ test "a reading can't be edited, removed or restored" {
 
 fn reassess(edit state: State) {
   var tx = saved_state.fake_tx("ann", Moment.epoch())
-  drafting.reassess_ingot(edit state, edit tx, "i")
+  _ = drafting.reassess_ingot(edit state, edit tx, "i")
 }
 
 // Lot "l" has both wafers, and a draft.
@@ -91,7 +91,7 @@ test "a draft can't be lost or left stale" {
 test "a lot can't be given to another customer" {
   expect broken_rule(drafted(), :admin, state => {
     _ = state.lots.update("l", row => row.customer = "bolt")
-  }) == "a lot keeps its terms"
+  }) == "a lot changes only by being closed"
 }
 
 fn release(edit state: State) {
@@ -132,4 +132,23 @@ test "a certificate that's still right can't have an amendment" {
   needless = drafted().drafts.get("l") else panic("the lot has a draft")
   expect broken_rule(certified(), :admin, state => state.drafts.put("l", needless))
     == follows_readings
+}
+
+fn ship(edit state: State) { _ = state.lots.update("l", row => row.stage = :shipped) }
+
+test "a lot can't ship without a certificate" {
+  expect broken_rule(certified(), :admin, ship) is none
+  expect broken_rule(drafted(), :admin, ship) == "a lot is certified when it ships"
+}
+
+test "a recall can't be hidden by dropping it, or by reopening its lot" {
+  var recalled = certified()
+  ship(edit recalled)
+  discard(edit recalled)
+  reassess(edit recalled)
+  expect broken_rule(recalled, :admin, state => state.recalls.remove("l")) == follows_readings
+  expect "a lot changes only by being closed" == broken_rule(recalled, :admin, state => {
+    _ = state.lots.update("l", row => row.stage = :open)
+    reassess(edit state)
+  })
 }

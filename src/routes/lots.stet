@@ -6,7 +6,7 @@ import server/verbs { Verbs }
 import ../access { Manager, Technician }
 import ../drafting
 import ../findings { Limits }
-import ../lot { Lot, WaferNumbers, max_per_ingot }
+import ../lot { Lot, Stage, WaferNumbers, max_per_ingot }
 import ../signature { Signature, sign }
 import ../state { State, database }
 import ../words { Name }
@@ -26,15 +26,29 @@ data LotView is Json {
   wafers: WaferNumbers,
   limits: Limits,
   entered: Signature,
+  stage: Stage,
+  closed: Signature?,
   latest_revision: Int,
   draft: Text?,
 }
 
 fn view(state: State, id: Str, lot: Lot) -> LotView {
-  Lot { customer, ingot, reference, wafers, limits, entered } = lot
+  Lot { customer, ingot, reference, wafers, limits, entered, stage, closed } = lot
   latest_revision = state.latest_revision(id)
   draft = state.drafts.read(id, waiting => copy waiting.id)
-  LotView { id, customer, ingot, reference, wafers, limits, entered, latest_revision, draft }
+  LotView {
+    id,
+    customer,
+    ingot,
+    reference,
+    wafers,
+    limits,
+    entered,
+    stage,
+    closed,
+    latest_revision,
+    draft,
+  }
 }
 
 data NewLot is Json {
@@ -52,7 +66,7 @@ fn create(manager: Manager, request: Request, new: NewLot) -> Response {
     lot = Lot { customer, ingot, reference, wafers: wafers.sorted(), limits, entered: sign(tx) }
     id = tx.new_id()
     state.lots.insert(id, lot)
-    drafting.reassess_lot(edit state, edit tx, id, state.survey(ingot))
+    _ = drafting.redraft(edit state, edit tx, id, state.survey(ingot).assess(lot.wafers, limits))
     Created(view(state, id, lot)).respond()
   })
 }

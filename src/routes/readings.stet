@@ -3,6 +3,7 @@ import error
 import format { Flat }
 import json { Json }
 import server/http { Created, Reply, Request, Response }
+import server/saved_state { Tx }
 import server/verbs { Verbs }
 import ../access { Technician }
 import ../drafting
@@ -44,8 +45,7 @@ fn enter(technician: Technician, request: Request, id: Str, new: NewReading) -> 
     }
 
     added = add(edit state, id, Reading { slice, property, value, entered: sign(tx) })
-    drafting.reassess_ingot(edit state, edit tx, id)
-    Created(added).respond()
+    Created(follow_up(edit state, edit tx, id, added)).respond()
   })
 }
 
@@ -68,8 +68,7 @@ fn correct(
     }
 
     added = add(edit state, id, Reading { slice, property, value: form.value, entered })
-    drafting.reassess_ingot(edit state, edit tx, id)
-    Created(added).respond()
+    Created(follow_up(edit state, edit tx, id, added)).respond()
   })
 }
 
@@ -85,9 +84,16 @@ fn discard(
   database.write(request, technician.caller, (state, tx) => {
     withdrawal = Withdrawal { reason: form.reason, replaced_by: none, entered: sign(tx) }
     withdrawn = withdraw(edit state, id, number, withdrawal)
-    drafting.reassess_ingot(edit state, edit tx, id)
-    http.json_of(200, ReadingView { number, reading: Flat(withdrawn) })
+    discarded = ReadingView { number, reading: Flat(withdrawn) }
+    http.json_of(200, follow_up(edit state, edit tx, id, discarded))
   })
+}
+
+data Outcome is Json { reading: Flat<ReadingView>, impact: Flat<drafting.Impact> }
+
+fn follow_up(edit state: State, edit tx: Tx, ingot: Str, changed: ReadingView) -> Outcome {
+  impact = drafting.reassess_ingot(edit state, edit tx, ingot)
+  Outcome { reading: Flat(changed), impact: Flat(impact) }
 }
 
 fn next_number(state: State, ingot: Str) -> Int { state.readings.count_under(ingot) + 1 }

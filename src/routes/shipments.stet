@@ -1,0 +1,56 @@
+// Shipping lots, and finding the shipped wafers that no longer qualify.
+import error
+import json { Json }
+import server/http { Request, Response }
+import server/verbs { Verbs }
+import ../access { Manager, Technician }
+import ../findings { WaferFinding }
+import ../signature { sign }
+import ../state { Recall, State, database }
+import ./paging { Page, PageQuery, page_of }
+
+pub fn add_routes(edit router: http.Router<Text>) {
+  router.write("POST /lots/:id/ship", ship)
+  router.read("GET /recalls", list_recalls)
+}
+
+fn ship(manager: Manager, request: Request, id: Str) -> Response {
+  database.write(request, manager.caller, (state, tx) => {
+    state.close_lot(id, :shipped, sign(tx))
+    if not state.is_fully_certified(id) {
+      fail error.conflict(
+        "a lot ships only with a current certificate on which every wafer qualifies",
+        code: "not_certified",
+      )
+    }
+
+    http.empty(204)
+  })
+}
+
+data RecallView is Json {
+  lot: Text,
+  customer: Text,
+  ingot: Text,
+  reference: Text,
+  is_amendment_released: Bool,
+  wafers: List<WaferFinding>,
+}
+
+fn view(state: State, id: Str, recall: Recall) -> RecallView {
+  lot = state.lot(id)
+  RecallView {
+    lot: id,
+    customer: lot.customer,
+    ingot: lot.ingot,
+    reference: lot.reference,
+    is_amendment_released: not state.drafts.has(id),
+    wafers: recall.wafers,
+  }
+}
+
+fn list_recalls(_: Technician, request: Request, query: PageQuery) -> Page<RecallView> {
+  database.read(request, state => {
+    page_of(state.recalls.all().page(query.from, query.limit, (id, row) => view(state, id, row)))
+  })
+}
