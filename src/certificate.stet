@@ -18,6 +18,7 @@ pub table Status | notice: Str {
   current        | "In force, except for any wafers that are listed as unqualified."
   under_review   | "UNDER REVIEW: the measurements behind this certificate have changed."
   superseded     | "SUPERSEDED: do not rely on this certificate. A later revision replaces it."
+  void           | "VOID: this lot was canceled before it shipped."
 }
 
 // How an amendment differs from the revision before it.

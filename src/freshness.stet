@@ -14,6 +14,10 @@ pub fn is_kept(before: State, after: State) -> Bool {
 
 fn is_fresh(state: State, id: Str, survey: Survey) -> Bool {
   lot = state.lot(id)
+  if lot.stage is :canceled {
+    return not state.drafts.has(id) and not state.recalls.has(id)
+  }
+
   findings = survey.assess(lot.wafers, lot.limits)
   has_right_draft(state, id, findings) and has_right_recall(state, id, lot.stage, findings)
 }

@@ -11,7 +11,7 @@ pub const max_per_ingot = 2_000
 
 pub type WaferNumbers = List<PieceNumber> where 1 <= it.size <= max_wafers
 
-pub type Stage = open | shipped
+pub type Stage = open | shipped | canceled
 
 pub data Lot {
   customer: Text,
@@ -24,10 +24,12 @@ pub data Lot {
   closed: Signature? = none,
 }
 
+// A canceled lot is in neither index, so it's no longer reassessed and its wafers are free.
 pub data LotIndexes { ingot: store.Index<Text>, wafer: store.Index<(Text, Int)> }
 
 pub LotIndexes is store.Indexes<Text, Lot> {
   fn add_keys(edit self, _id: Text, lot: Lot) {
+    if lot.stage is :canceled { return }
     @ingot.add(lot.ingot)
 
     // This is what keeps a wafer from being sold twice.

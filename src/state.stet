@@ -87,6 +87,7 @@ pub fn State.released_findings(self, lot: Str) -> Findings? {
 
 pub fn State.status_of(self, lot: Str, revision: Int) -> Status {
   if revision < @latest_revision(lot) { return :superseded }
+  if @lot(lot).stage is :canceled { return :void }
   if @drafts.has(lot) { :under_review } else { :current }
 }
 

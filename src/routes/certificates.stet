@@ -30,7 +30,9 @@ data Summary is Json {
 
 fn summarize(state: State, lot: Str, revision: Int, issued: Certificate) -> Summary {
   claim (result.status is :superseded) == (revision < state.latest_revision(lot))
-  claim if result.status is :current { state.drafts.row(lot) is none }
+  claim if result.status is :current {
+    state.drafts.row(lot) is none and state.lots.row(lot)?.stage != :canceled
+  }
 
   status = state.status_of(lot, revision)
   customer = state.customers.get(issued.customer) else panic("a customer is never removed")

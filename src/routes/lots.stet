@@ -16,6 +16,7 @@ pub fn add_routes(edit router: http.Router<Text>) {
   router.write("POST /lots", create)
   router.read("GET /lots", list)
   router.read("GET /lots/:id", show)
+  router.write("POST /lots/:id/cancel", cancel)
 }
 
 data LotView is Json {
@@ -99,4 +100,12 @@ fn list(_: Technician, request: Request, query: PageQuery) -> Page<LotView> {
 
 fn show(_: Technician, request: Request, id: Str) -> LotView {
   database.read(request, state => view(state, id, error.found(state.lots.get(id))))
+}
+
+fn cancel(manager: Manager, request: Request, id: Str) -> Response {
+  database.write(request, manager.caller, (state, tx) => {
+    state.close_lot(id, :canceled, sign(tx))
+    state.drafts.remove(id)
+    http.empty(204)
+  })
 }

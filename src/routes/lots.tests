@@ -46,3 +46,21 @@ test "a lot is drafted again only when a reading that it uses changes" with scen
     expect plant.manager.get(path).text_at("draft") != made.text_at("draft")
   })
 }
+
+test "canceling a lot voids its certificate and frees its wafers, until it ships" with scenarios {
+  with_server(() => {
+    plant = measured_plant()
+    acme = add_customer(plant.manager, "Acme")
+    lot = plant.certify(acme, [2, 6])
+    _ = plant.discard(1)
+    expect plant.manager.post("/lots/{lot}/cancel", "").status() == 204
+    expect plant.manager.get("/certificates/{lot}/1").text_at("status") == "void"
+    expect plant.ship(lot).text_at("error") == "lot_closed"
+    _ = plant.correct(2, "15")
+    expect plant.draft(lot).status() == 404
+
+    again = plant.certify(acme, [6])
+    _ = plant.ship(again)
+    expect plant.manager.post("/lots/{again}/cancel", "").text_at("error") == "lot_closed"
+  })
+}
