@@ -78,6 +78,11 @@ pub fn State.lots_from(self, ingot: Str) -> List<Text> {
   @lots.all_with_key(it => it.ingot, ingot).keys()
 }
 
+// Whether a reading or a lot refers to one of the ingot's pieces by its number.
+pub fn State.is_in_use(self, ingot: Str) -> Bool {
+  @readings.count_under(ingot) > 0 or @lots.count_by(it => it.ingot, ingot) > 0
+}
+
 // This is 0 until the lot's first certificate is released.
 pub fn State.latest_revision(self, lot: Str) -> Int { @certificates.count_under(lot) }
 

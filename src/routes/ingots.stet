@@ -1,10 +1,12 @@
 // Ingots, and how they were cut.
 import error
+import format { Flat }
 import json { Json }
 import server/http { Created, Reply, Request, Response }
 import server/saved_state { Tx }
 import server/verbs { Verbs }
 import ../access { Technician }
+import ../drafting
 import ../estimate { Estimate, Sample }
 import ../layout { Cut, Kind, Length, Piece, PieceNumber, Totals }
 import ../reading { Property }
@@ -19,7 +21,10 @@ pub fn add_routes(edit router: http.Router<Text>) {
   router.read("GET /ingots/:id/pieces", list_pieces)
 
   // There's room to list each of the largest ingot's pieces by itself.
-  router.with(http.Options { max_body: 4 << 20 }, group => { group.write("POST /ingots", create) })
+  router.with(http.Options { max_body: 4 << 20 }, group => {
+    group.write("POST /ingots", create)
+    group.write("PUT /ingots/:id", correct)
+  })
 }
 
 data IngotForm is Json { serial: Name, length_um: Length, cuts: List<Cut> }
@@ -49,6 +54,26 @@ fn create(technician: Technician, request: Request, form: IngotForm) -> Response
     (id, ingot) = (tx.new_id(), form.to_ingot(tx))
     save(edit state, id, ingot)
     Created(view(id, ingot)).respond()
+  })
+}
+
+data Corrected is Json { ingot: Flat<IngotView>, impact: Flat<drafting.Impact> }
+
+// Correcting a thickness or a saw loss moves the pieces after it, so it may amend certificates too.
+fn correct(technician: Technician, request: Request, id: Str, form: IngotForm) -> Response {
+  database.write(request, technician.caller, (state, tx) => {
+    earlier = error.found(state.ingots.get(id))
+    ingot = form.to_ingot(tx)
+    if state.is_in_use(id) and ingot.layout.kinds() != earlier.layout.kinds() {
+      fail error.conflict(
+        "readings or lots refer to these pieces, so only their sizes can change",
+        code: "pieces_in_use",
+      )
+    }
+
+    save(edit state, id, ingot)
+    impact = drafting.reassess_ingot(edit state, edit tx, id)
+    http.json_of(200, Corrected { ingot: Flat(view(id, ingot)), impact: Flat(impact) })
   })
 }
 

@@ -1,5 +1,5 @@
 import server/scenarios
-import ../scene { ingot_form, open_plant, with_server }
+import ../scene { add_customer, ingot_form, measured_plant, open_plant, sample_cuts, with_server }
 
 test "an ingot's length is accounted for, and each piece is located" with scenarios {
   with_server(() => {
@@ -44,5 +44,46 @@ test "a wafer's estimate follows its valid neighbors" with scenarios {
 
     _ = plant.discard(1)
     expect plant.technician.get(wafer).json_at("items.0.estimates") == `{}`
+  })
+}
+
+test "correcting a saw loss amends just the certificates whose pieces move" with scenarios {
+  with_server(() => {
+    plant = measured_plant()
+    acme = add_customer(plant.manager, "Acme")
+    (_, moved) = (plant.certify(acme, [2]), plant.certify(acme, [6]))
+
+    // The saw took 1,000 µm more after piece 5.
+    cuts = `
+      [{"kind":"test_slice","thickness_um":800,"saw_loss_um":200},
+      {"kind":"wafer","thickness_um":800,"saw_loss_um":200,"count":3},
+      {"kind":"test_slice","thickness_um":800,"saw_loss_um":1200},
+      {"kind":"wafer","thickness_um":800,"saw_loss_um":200,"count":3},
+      {"kind":"test_slice","thickness_um":800,"saw_loss_um":200},
+      {"kind":"scrap","thickness_um":1000,"saw_loss_um":0}]
+      `
+    path = "/ingots/{plant.ingot}"
+    expect plant.technician.put(path, ingot_form("CZ-1", 10_000, cuts)).status() == 400
+    corrected = plant.technician.put(path, ingot_form("CZ-1", 11_000, cuts))
+    expect corrected.json_at("drafted_lots") == json.encode([moved])
+    expect plant.draft(moved).json_at("wafers.0.checks.0.estimate.value") == "15.600000"
+  })
+}
+
+test "pieces can change their kinds only until a reading or a lot names one" with scenarios {
+  has_lot = each(true, false)
+  with_server(() => {
+    plant = open_plant()
+    path = "/ingots/{plant.ingot}"
+    no_scrap = ingot_form("CZ-1", cuts: sample_cuts.replace("scrap", "wafer"))
+    expect plant.technician.put(path, no_scrap).status() == 200
+
+    _ = if has_lot {
+      plant.sell(add_customer(plant.manager, "Acme"), [10])
+    } else {
+      plant.measure(1, "10")
+    }
+
+    expect plant.technician.put(path, ingot_form("CZ-1")).text_at("error") == "pieces_in_use"
   })
 }
