@@ -18,7 +18,7 @@ pub fn add_routes(edit router: http.Router<Text>) {
 }
 
 data NewPerson is Json { name: Text, role: Role, customer: Text? }
-data PersonView is Json { id: Text, name: Text, role: Role, customer: Text? }
+data PersonView is Json { id: Text, name: Text, role: Role, customer: Text?, has_joined: Bool }
 
 // Responds with a code for the admin to hand over, with which the person chooses a password.
 // Inviting someone who hasn't joined yet replaces their earlier invitation.
@@ -39,7 +39,14 @@ fn invite(admin: Admin, request: Request, new: NewPerson) -> Response {
       state.contacts.insert(member.id, customer)
     }
 
-    view = PersonView { id: member.id, name: member.name, role: new.role, customer: new.customer }
+    view = PersonView {
+      id: member.id,
+      name: member.name,
+      role: new.role,
+      customer: new.customer,
+      has_joined: false,
+    }
+
     Created(view).respond()
   })
 
@@ -54,6 +61,7 @@ fn list(_: Admin, query: PageQuery) -> Page<PersonView> {
     name: member.name,
     role: role.of_rank(member.role),
     customer: state.contacts.get(member.id),
+    has_joined: not member.invited,
   })
 
   Page { items, next: page.next }
@@ -62,7 +70,12 @@ fn list(_: Admin, query: PageQuery) -> Page<PersonView> {
 // What they entered or released stays, under their name.
 fn remove(admin: Admin, request: Request, id: Str) -> Response {
   database.write(request, admin, (state, tx) => {
-    members.remove_account(edit tx, id, members.as_staff(admin), database)
+    // An admin may remove another who has left, but never themselves, so one always remains.
+    if id == tx.user_id {
+      fail error.conflict("you can't remove yourself", code: "own_account")
+    }
+
+    members.remove_account(edit tx, id, members.allowed_by_app(), database)
     state.contacts.remove(id)
     http.empty(204)
   })

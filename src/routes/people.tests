@@ -1,3 +1,4 @@
+import tasks
 import server/scenarios { anonymous }
 import ../scene { accept_invitation, add_customer, add_person, log_in, with_server }
 
@@ -59,5 +60,18 @@ test "a second invitation replaces the first, until the person has joined" with 
     people = root.get("/people")
     expect people.text_at("items.1.customer") == bolt
       and people.text_at("items.1.role") == "customer"
+  })
+}
+
+test "one admin remains, even if two remove each other at once" with scenarios {
+  with_server(() => {
+    root = log_in("root")
+    admins = [root, add_person(root, "second", "admin")]
+    paths = [0, 1].map(i => "/people/{root.get("/people").text_at("items.{i}.id")}")
+    expect root.delete(paths[0]).text_at("error") == "own_account"
+
+    statuses =
+      simulate(only: [], () => tasks.map_index(2, i => admins[i].delete(paths[1 - i]).status()))
+    expect statuses.count(status => status == 204) == 1
   })
 }
