@@ -4,7 +4,7 @@ import server/access_test { Customer }
 import server/request_search
 import server/scenarios { anonymous }
 import server/two_worlds
-import ./scene { add_customer, add_person, log_in, measured_plant, with_server }
+import ./scene { add_customer, add_person, ingot_form, log_in, measured_plant, with_server }
 
 // Makes a customer who has an amended certificate, and a lot that's still in draft.
 fn set_up_customer(name: Str) -> Customer {
@@ -15,6 +15,7 @@ fn set_up_customer(name: Str) -> Customer {
   _ = add_person(plant.admin, name, "customer", id).post("/password", same_password.finish())
   (buyer, spare) = (log_in(name), log_in(name))
 
+  _ = plant.technician.put("/ingots/{plant.ingot}", ingot_form("{name}-2"))
   lot = plant.sell(id, [2, 6], reference: "{name} order").text_at("id")
   _ = plant.release(lot)
   _ = plant.ship(lot)

@@ -1,0 +1,82 @@
+// Crashes, disk faults and races. `simulate` runs its steps many times, in different orders and
+// with a different fault each time.
+import tasks
+import server/scenarios { power_loss, start }
+import ./scene { Plant, add_customer, measured_plant, with_server }
+
+fn with_key(plant: Plant, key: Str) -> Plant {
+  Plant {
+    ..plant,
+    manager: plant.manager.with_header("idempotency-key", key),
+    technician: plant.technician.with_header("idempotency-key", key),
+  }
+}
+
+test "whatever fails, a correction is saved with its draft and recall, or not at all"
+    with scenarios {
+  set_time_limit(5m)
+  with_server(() => {
+    plant = measured_plant()
+    _ = plant.ship(plant.certify(add_customer(plant.manager, "Acme"), [2]))
+    reply = simulate(() => with_key(plant, "k").correct(1, "2"))
+
+    saved = sizes(plant)
+    expect saved == [3, 0, 0] or saved == [4, 1, 1]
+    if reply.end is :status(201) { expect saved == [4, 1, 1] }
+
+    expect with_key(plant, "k").correct(1, "2").json_at("recalls.0.wafers") == "[2]"
+    power_loss()
+    start([])
+    expect sizes(plant) == [4, 1, 1]
+  })
+}
+
+// How many readings, drafts and recalls there are.
+fn sizes(plant: Plant) -> List<Int> {
+  paths: List<Text> = ["/ingots/{plant.ingot}/readings", "/drafts", "/recalls"]
+  paths.map(path => plant.manager.get(path).int_at("items.size"))
+}
+
+test "whatever fails, a release that's retried issues one certificate" with scenarios {
+  set_time_limit(5m)
+  with_server(() => {
+    plant = measured_plant()
+    made = plant.sell(add_customer(plant.manager, "Acme"), [2])
+    (lot, draft) = (made.text_at("id"), made.text_at("draft"))
+    _ = simulate(() => with_key(plant, "k").release_draft(lot, draft))
+
+    expect with_key(plant, "k").release_draft(lot, draft).int_at("revision") == 1
+    expect plant.manager.get("/certificates").int_at("items.size") == 1
+  })
+}
+
+test "a release that races with a discard never leaves a current certificate" with scenarios {
+  with_server(() => {
+    plant = measured_plant()
+    made = plant.sell(add_customer(plant.manager, "Acme"), [2])
+    (lot, draft) = (made.text_at("id"), made.text_at("draft"))
+    (released, _) = simulate(
+      only: [],
+      () => tasks.all(() => plant.release_draft(lot, draft), () => plant.discard(1)),
+    )
+
+    issued = plant.manager.get("/certificates/{lot}/1")
+    if released.status() == 201 {
+      expect issued.text_at("status") == "under_review"
+    } else {
+      expect released.text_at("error") == "stale_draft" and issued.status() == 404
+    }
+  })
+}
+
+test "a shipment that races with a discard is either refused or recalled" with scenarios {
+  with_server(() => {
+    plant = measured_plant()
+    lot = plant.certify(add_customer(plant.manager, "Acme"), [2])
+    (shipped, _) =
+      simulate(only: [], () => tasks.all(() => plant.ship(lot), () => plant.discard(1)))
+
+    recalls = plant.manager.get("/recalls").int_at("items.size")
+    expect (shipped.status(), recalls) is (204, 1) | (409, 0)
+  })
+}
