@@ -15,7 +15,10 @@ fn set_up_customer(name: Str) -> Customer {
   _ = add_person(plant.admin, name, "customer", id).post("/password", same_password.finish())
   (buyer, spare) = (log_in(name), log_in(name))
 
-  _ = plant.technician.put("/ingots/{plant.ingot}", ingot_form("{name}-2"))
+  // Correcting the lots' own ingot would replace the drafts that later requests name.
+  mistyped = plant.technician.post("/ingots", ingot_form("{name}-22")).text_at("id")
+  _ = plant.technician.put("/ingots/{mistyped}", ingot_form("{name}-2"))
+
   lot = plant.sell(id, [2, 6], reference: "{name} order").text_at("id")
   _ = plant.release(lot)
   _ = plant.ship(lot)

@@ -1,4 +1,5 @@
-// Checks the built server, for what a simulation can't show: real sockets, files and speed.
+// Checks the built server, for what a simulation can't show: real sockets and files, and the
+// largest ingot that the limits allow.
 //
 // This runs in an empty folder, with the program's path in PROGRAM, a free port in PORT, and its
 // address in URL.
@@ -8,8 +9,17 @@ import settings
 import web
 
 data Session is Json { token: Text }
-data Made is Json { id: Text }
-data Listed is Json { items: List<Made> }
+data Made is Json { id: Text, draft: Text = "" }
+data Recall { wafers: List<Int> }
+data Impact is Json { drafted_lots: List<Text>, recalls: List<Recall> }
+data Wafer { qualifies: Bool }
+data Findings is Json { wafers: List<Wafer> }
+data Page is Json { items: List<json.RawJson>, next: Text? }
+
+const piece_count = 20_000
+const lot_count = 2_000
+const largest_lot = 5_000
+const properties: List<Text> = ["resistivity_ohm_cm", "oxygen_ppma", "carbon_ppma", "lifetime_us"]
 
 // Starts the server, and waits until it says that it's ready.
 fn start() -> exec.Child {
@@ -29,17 +39,100 @@ fn start() -> exec.Child {
   server
 }
 
+fn send<T: Json + Owned>(api: web.Client, method: Str, path: Url, body: Str) -> T {
+  json.decode<T>(
+    api.request(path, web.Request { method, body: :bytes("application/json", body) }).body
+  )
+}
+
+// That makes the most test slices allowed, 100, with one at each end.
+fn is_slice(piece: Int) -> Bool {
+  piece == piece_count or (piece % 200 == 1 and piece < 19_800)
+}
+
+fn largest_ingot(serial: Str) -> Text {
+  cuts = List.filled_by(piece_count, at => {
+    kind = if is_slice(at + 1) { "test_slice" } else { "wafer" }
+    json.object().put("kind", kind).put("thickness_um", 400).put("saw_loss_um", 100).finish()
+  })
+
+  "\{\"serial\":\"{serial}\",\"length_um\":10000000,\"cuts\":[{cuts.join(",")}]}"
+}
+
+// Resistivity is read only at the two ends, so every wafer depends on reading 1.
+fn measure(api: web.Client, ingot: Str) {
+  for slice in 1..=piece_count {
+    if not is_slice(slice) { continue }
+    is_end = slice == 1 or slice == piece_count
+    for property in properties[if is_end { 0 } else { 1 }..] {
+      form =
+        json.object().put("slice", slice).put("property", property).put("value", 100_000 - slice)
+      _ = api.post_json<Impact>("/ingots/{ingot}/readings", form.finish())
+    }
+  }
+}
+
+// Certifies and ships the most lots allowed. The first three are of the largest size.
+fn ship_all(api: web.Client, ingot: Str) {
+  customer = api.post_json<Made>("/customers", `{"name":"Acme"}`).id
+  limits = properties.map(property => Map.of_pairs([("property", copy property)]))
+  var unsold = List.filled_by(piece_count, at => at + 1).filter(piece => not is_slice(piece))
+  for made in 0..lot_count {
+    size = if made < 3 { largest_lot } else { unsold.size / (lot_count - made) }
+    form = json.object()
+      .put("customer", customer)
+      .put("ingot", ingot)
+      .put("reference", "PO-{made}")
+      .put("wafers", unsold.split_off(unsold.size - size))
+      .put("limits", limits)
+    lot = api.post_json<Made>("/lots", form.finish())
+    _ = api.post_json<json.RawJson>(
+      "/lots/{lot.id}/release",
+      json.object().put("draft", lot.draft).finish(),
+    )
+    _ = api.request("/lots/{lot.id}/ship", web.Request { method: "POST" })
+  }
+}
+
+fn count_items(api: web.Client, list: Str) -> Int {
+  var count = 0, from = ""
+  loop {
+    page = api.get_json<Page>("/{list}?limit=200&from={from}")
+    count += page.items.size
+    from = page.next else return count
+  }
+}
+
 fn main() {
   url = settings.url("URL") else panic("URL isn't set")
   var api = web.Client { site: web.site(url) }, server = start()
   token = api.post_json<Session>("/login", `{"name":"root","password":"a long password"}`).token
   api.auth = web.bearer_from_secret(copy token, url)
-  customer = api.post_json<Made>("/customers", `{"name":"Acme"}`)
 
-  // It's really on the disk.
+  ingot = send<Made>(api, "POST", "/ingots", largest_ingot("CZ-1")).id
+  measure(api, ingot)
+  ship_all(api, ingot)
+
+  // Each of these amends every certificate.
+  renamed = send<Impact>(api, "PUT", "/ingots/{ingot}", largest_ingot("CZ-2"))
+  if renamed.drafted_lots.size != lot_count { panic("an amendment is missing") }
+  began = Clock.monotonic()
+  impact = api.post_json<Impact>("/ingots/{ingot}/readings/1/discard", `{"reason":"cracked"}`)
+  Log.line("the largest discard took {Clock.monotonic() - began}")
+  if impact.recalls.sum(recall => recall.wafers.size) != 19_900 { panic("a recall is missing") }
+
+  // It's all really on the disk.
   _ = exec.stop(server, :kill, 0s)
   server = start()
-  if api.get_json<Listed>("/customers").items != [customer] { panic("the customer is lost") }
+  for list in ["lots", "drafts", "recalls", "certificates"] {
+    if count_items(api, list) != lot_count { panic("rows were lost") }
+  }
+
+  largest = impact.drafted_lots[0]
+  before = api.get_json<Findings>("/certificates/{largest}/1").wafers
+  after = api.get_json<Findings>("/lots/{largest}/draft").wafers
+  if before.count(wafer => wafer.qualifies) != largest_lot { panic("the certificate changed") }
+  if after.count(wafer => not wafer.qualifies) != largest_lot { panic("the draft is wrong") }
 
   if exec.stop(server, :term, 10s) is not :exited(0) { panic("the server didn't stop cleanly") }
 }
