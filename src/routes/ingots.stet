@@ -20,8 +20,9 @@ pub fn add_routes(edit router: http.Router<Text>) {
   router.read("GET /ingots/:id", show)
   router.read("GET /ingots/:id/pieces", list_pieces)
 
-  // There's room to list each of the largest ingot's pieces by itself.
-  router.with(http.Options { max_body: 4 << 20 }, group => {
+  // There's room to list each of the largest ingot's pieces by itself, and time to redraft its
+  // lots.
+  router.with(http.Options { max_body: 4 << 20, cpu: 5s }, group => {
     group.write("POST /ingots", create)
     group.write("PUT /ingots/:id", correct)
   })

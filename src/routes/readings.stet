@@ -16,9 +16,13 @@ import ./paging { Page, PageQuery, page_of }
 
 pub fn add_routes(edit router: http.Router<Text>) {
   router.read("GET /ingots/:id/readings", list)
-  router.write("POST /ingots/:id/readings", enter)
-  router.write("POST /ingots/:id/readings/:number/correct", correct)
-  router.write("POST /ingots/:id/readings/:number/discard", discard)
+
+  // These may redraft every lot of the largest ingot, which mustn't fail on a slow machine.
+  router.with(http.Options { cpu: 5s }, group => {
+    group.write("POST /ingots/:id/readings", enter)
+    group.write("POST /ingots/:id/readings/:number/correct", correct)
+    group.write("POST /ingots/:id/readings/:number/discard", discard)
+  })
 }
 
 data ReadingView is Json { number: Int, reading: Flat<Reading> }
