@@ -24,3 +24,26 @@
 5. A released certificate never changes or disappears, and is clearly marked once it's superseded.
 6. Customers see only their own certificates.
 7. No wafer is sold twice.
+
+## Other rules
+- A cut's saw loss follows its piece. Distances for an estimate are between centers.
+- Values run from 0 to 100,000, with six decimal places. An estimate is rounded to six, a half going
+  up, and is judged as it's printed. Limits are inclusive, and either end may be left out.
+- A slice has one valid reading of each property. A withdrawal is final, so to undo one, enter the
+  reading again. A correction to the same value is refused.
+- A certificate is amended if a reading that it names is withdrawn, even if no value moves. So is
+  one that a new, nearer reading or a corrected cut or serial would change. A draft goes away if
+  what it says comes back to what was released.
+- A first certificate needs every wafer to qualify. An amendment may list wafers that don't, and
+  doesn't certify those.
+- A lot ships only with a current certificate on which every wafer qualifies. To drop a wafer or
+  change a limit, cancel the lot and make another. A shipped lot can't be canceled or unshipped.
+- A shipped wafer is listed for as long as it doesn't qualify, even after its amendment is released.
+- Once an ingot has a reading, or a lot that isn't canceled, a correction can't change the number or
+  the kinds of its pieces. Only the latest cuts are kept. Serials are unique, ignoring ASCII case
+  and surrounding spaces.
+- Customers see the readings that their certificates use, but not why one was withdrawn.
+- An ingot has at most 10 m, 20,000 pieces, 100 test slices and 2,000 lots, and a lot 5,000 wafers.
+- An invitation works once, within a week, for whoever holds its code. Inviting the same name again
+  replaces it. Someone who forgets their password is removed and invited again. Admins can remove
+  each other, but not themselves.

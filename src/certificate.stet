@@ -16,7 +16,7 @@ pub CertificateIndexes is store.Indexes<(Text, Int), Certificate> {
 // A certificate's status is worked out when it's read, so that the stored one never changes.
 pub table Status | notice: Str {
   current        | "In force, except for any wafers that are listed as unqualified."
-  under_review   | "UNDER REVIEW: the measurements behind this certificate have changed."
+  under_review   | "UNDER REVIEW: the records behind this certificate have changed."
   superseded     | "SUPERSEDED: do not rely on this certificate. A later revision replaces it."
   void           | "VOID: this lot was canceled before it shipped."
 }

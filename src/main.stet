@@ -1,5 +1,14 @@
 // A service that issues wafer certificates from measurements along a silicon crystal. routes/ has
 // the HTTP interface, state.stet has the data, and access.stet says who may do what.
+//
+// What must never happen, and what stops it:
+// - An ingot's parts don't add up to its length. See the claims on `Layout`.
+// - A wafer qualifies without a valid reading on each side. See the claims in findings.stet.
+// - A withdrawal misses an amendment or a shipped wafer. freshness.stet checks every change.
+// - A certificate is released unseen, or changes afterward. See `drafting.release` and
+//   `State.rules`.
+// - A customer reads another's certificate. See the claims in access.stet.
+// - A wafer is sold twice. `LotIndexes` gives each a unique key.
 
 import cores
 import settings
