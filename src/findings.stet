@@ -61,6 +61,8 @@ pub data Survey { serial: Text, layout: Layout, samples: List<Sample> }
 
 fn Survey.judge(self, number: PieceNumber, limits: Limits) -> WaferFinding {
   claim result.number == number and result.checks.size == limits.size
+  claim @layout.pieces.get(number - 1) is some(piece)
+    and every done in result.checks { done.estimate == estimate_at(@samples, done.property, piece) }
   claim result.qualifies == every i in 0..limits.size { meets(result.checks[i], limits[i]) }
   claim if result.qualifies { @is_supported(number, limits) }
 
@@ -90,6 +92,7 @@ pub data Findings is Json { ingot_serial: Text, readings: List<Sample>, wafers: 
 
 pub fn Survey.assess(self, numbers: [PieceNumber], limits: Limits) -> Findings {
   claim result.wafers.map(wafer => wafer.number) == numbers
+  claim every wafer in result.wafers { wafer == @judge(wafer.number, limits) }
   claim every wafer in result.wafers {
     if wafer.qualifies { @is_supported(wafer.number, limits) }
   }
