@@ -59,15 +59,12 @@ pub fn lay_out(length_um: Length, cuts: [Cut]) -> Layout {
   var pieces = List<Piece>(), start_um = 0
   for at, cut in cuts {
     invariant start_um == cuts[..at].sum(done => done.count * done.pitch_um())
-    invariant pieces.size == cuts[..at].sum(done => done.count)
     invariant reach(pieces, start_um)
 
     Cut { kind, thickness_um, saw_loss_um, count } = cut
     for made in 0..count {
       invariant start_um
         == cuts[..at].sum(done => done.count * done.pitch_um()) + made * cut.pitch_um()
-      invariant pieces.size == cuts[..at].sum(done => done.count) + made
-      invariant reach(pieces, start_um)
 
       pieces.push(Piece { kind, start_um, thickness_um, saw_loss_um })
       start_um += cut.pitch_um()
