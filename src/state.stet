@@ -119,8 +119,10 @@ pub State is saved_state.Stored {
     State { customers, contacts, ingots: _, readings, lots, drafts: _, recalls: _, certificates } =
       after
 
-    customers_stay = customers.all_changes(before.customers, (_, _, now) => now is not none)
-    tx.guard_rule("a customer is never removed", customers_stay)
+    // A certificate is shown with its customer's present name, so a new name would change it.
+    customers_stay = customers.all_old_rows(before.customers, _ => false)
+    kept_customers = tx.keeps_rule("a customer is never renamed or removed", customers_stay)
+    proved require kept_customers
 
     by_admin = contacts.all_changes(before.contacts, (_, _, _) => tx.role >= role.admin_rank)
     tx.guard_rule("only an admin says who acts for a customer", by_admin)

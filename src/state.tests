@@ -29,9 +29,15 @@ fn broken_rule(before: State, by: role.Role, make_edit: fn(edit State)) -> Text?
   tx.broken_rule.map(broken => "{broken.text()}")
 }
 
-test "customers stay, and only an admin says who acts for one" {
-  expect broken_rule(measured(), :admin, state => state.customers.remove("acme"))
-    == "a customer is never removed"
+test "a customer can be added, but not renamed or removed" {
+  rule = "a customer is never renamed or removed"
+  bolt = Customer { name: "Bolt" }
+  expect broken_rule(measured(), :admin, state => state.customers.put("bolt", bolt)) is none
+  expect broken_rule(measured(), :admin, state => state.customers.put("acme", bolt)) == rule
+  expect broken_rule(measured(), :admin, state => state.customers.remove("acme")) == rule
+}
+
+test "only an admin says who acts for a customer" {
   expect broken_rule(measured(), :admin, state => state.contacts.put("bo", "acme")) is none
   expect broken_rule(measured(), :quality_manager, state => state.contacts.put("bo", "acme"))
     == "only an admin says who acts for a customer"

@@ -49,3 +49,21 @@ test "customers who share an ingot see only their own certificates" with scenari
     expect plant.technician.get("/certificates").int_at("items.size") == 2
   })
 }
+
+test "a certificate names its own customer, order and limits" with scenarios {
+  with_server(() => {
+    plant = measured_plant()
+    (acme, bolt) = (add_customer(plant.manager, "Acme"), add_customer(plant.manager, "Bolt"))
+    _ = plant.certify(acme, [2])
+    limits = `[{"property":"resistivity_ohm_cm","max":12.500000}]`
+    lot = plant.sell(bolt, [3], limits, "PO-2").text_at("id")
+    _ = plant.release(lot)
+
+    issued = add_person(plant.admin, "bo", "customer", bolt).get("/certificates/{lot}/1")
+    expect issued.text_at("customer_name") == "Bolt" and issued.text_at("reference") == "PO-2"
+    expect issued.json_at("limits") == limits and issued.text_at("ingot_serial") == "CZ-1"
+
+    listed = plant.manager.get("/certificates")
+    expect [0, 1].map(at => listed.text_at("items.{at}.customer_name")) == ["Bolt", "Acme"]
+  })
+}
