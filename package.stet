@@ -10,3 +10,6 @@ limits src/main.stet
   // Every other module's routes are for staff.
   only src/routes/accounts, src/routes/certificates may use http.SignedIn.admit
   only src/routes/accounts may use http.Anyone.admit
+
+  // So the proofs in `State.rules` cover every change.
+  nobody may use saved_state.Tx.skip_proof

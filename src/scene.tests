@@ -112,3 +112,5 @@ pub fn Plant.certify(self, customer: Str, wafers: List<Int>, limits: Str = usual
 }
 
 pub fn Plant.ship(self, lot: Str) -> Reply { @manager.post("/lots/{lot}/ship", "") }
+
+pub fn Plant.cancel(self, lot: Str) -> Reply { @manager.post("/lots/{lot}/cancel", "") }

@@ -1,5 +1,7 @@
 // The stored data. Rows are kept in memory, and each change is synced to a log on disk before its
 // response is sent.
+part invariants
+
 import error
 import server/saved_state { Tx }
 import server/store
@@ -157,6 +159,13 @@ pub State is saved_state.Stored {
     kept_certificates = tx.keeps_rule("a released certificate never changes", unchanged)
     proved require kept_certificates
 
+    in_order = certificates.all_changes(before.certificates, ((lot, revision), _, _) => {
+      revision == before.latest_revision(lot) + 1
+    })
+
+    kept_order = tx.keeps_rule("a new certificate is its lot's next revision", in_order)
+    proved require kept_order
+
     released_properly = certificates.all_changes(before.certificates, ((lot, _), _, now) => {
       tx.role >= role.manager_rank
         and now?.findings == before.drafts.get(lot)?.findings
@@ -166,5 +175,9 @@ pub State is saved_state.Stored {
     tx.guard_rule("a manager releases a lot's draft to its customer", released_properly)
 
     tx.guard_rule("every lot follows the valid readings", freshness.is_kept(before, after))
+
+    if not tx.skips_proof {
+      proved require if before.has_numbered_revisions() { after.has_numbered_revisions() }
+    }
   }
 }

@@ -134,6 +134,13 @@ test "a certificate can't be removed, or outlive its reading without an amendmen
   expect broken_rule(certified(), :admin, discard) == follows_readings
 }
 
+test "a revision can't be skipped, or put before the first" {
+  revision = each(-1, 0, 2)
+  issued = certified().certificates.get(("l", 1)) else panic("the lot has a certificate")
+  expect broken_rule(drafted(), :admin, state => state.certificates.put(("l", revision), issued))
+    == "a new certificate is its lot's next revision"
+}
+
 test "a certificate that's still right can't have an amendment" {
   needless = drafted().drafts.get("l") else panic("the lot has a draft")
   expect broken_rule(certified(), :admin, state => state.drafts.put("l", needless))

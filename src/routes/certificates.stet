@@ -30,8 +30,22 @@ data Summary is Json {
 
 fn summarize(state: State, lot: Str, revision: Int, issued: Certificate) -> Summary {
   claim (result.status is :superseded) == (revision < state.latest_revision(lot))
-  claim if result.status is :current {
-    state.drafts.row(lot) is none and state.lots.row(lot)?.stage != :canceled
+  claim if result.status is not :superseded {
+    (result.status is :void) == (state.lots.row(lot)?.stage == :canceled)
+  }
+
+  claim if result.status is :current | :under_review {
+    (result.status is :current) == (state.drafts.row(lot) is none)
+  }
+
+  claim result.notice == result.status.notice
+  claim (result.superseded_by is not none) == (result.status is :superseded)
+  claim state.customers.row(issued.customer)?.name == result.customer_name
+
+  // Whichever revision someone holds, it's either the newest that's stored or names the newest.
+  claim if state.has_numbered_revisions() and state.certificates.row((lot, revision)) is not none {
+    is_newest(state, lot, result.superseded_by else revision)
+      and (result.status is :superseded) == not is_newest(state, lot, revision)
   }
 
   status = state.status_of(lot, revision)
@@ -46,6 +60,12 @@ fn summarize(state: State, lot: Str, revision: Int, issued: Certificate) -> Summ
     reference: state.lot(lot).reference,
     released: issued.released,
     unqualified_wafers: issued.findings.unqualified(),
+  }
+}
+
+spec fn is_newest(state: State, lot: Str, revision: Int) -> Bool {
+  state.certificates.row((lot, revision)) is not none and every later: Int {
+    later <= revision or state.certificates.row((lot, later)) is none
   }
 }
 

@@ -67,3 +67,37 @@ test "a certificate names its own customer, order and limits" with scenarios {
     expect [0, 1].map(at => listed.text_at("items.{at}.customer_name")) == ["Bolt", "Acme"]
   })
 }
+
+test "every older revision names the newest, and each status has its notice" with scenarios {
+  with_server(() => {
+    plant = measured_plant()
+    acme = add_customer(plant.manager, "Acme")
+    ann = add_person(plant.admin, "ann", "customer", acme)
+    lot = plant.certify(acme, [2])
+
+    // There are enough that sorting their numbers as text would go wrong.
+    var reading = 1
+    for revision in 2..=11 {
+      reading = plant.correct(reading, "{10 + revision}").int_at("number")
+      expect plant.release(lot).int_at("revision") == revision
+    }
+
+    newest = "/certificates/{lot}/11"
+    expect ann.get(newest).text_at("notice").starts_with("In force")
+    _ = plant.discard(reading)
+    expect ann.get(newest).text_at("notice").starts_with("UNDER REVIEW: ")
+    _ = plant.cancel(lot)
+    expect ann.get(newest).text_at("notice").starts_with("VOID: ")
+    expect not ann.get(newest).contains("superseded_by")
+
+    listed = ann.get("/certificates")
+    for revision in 1..=10 {
+      older = ann.get("/certificates/{lot}/{revision}")
+      expect older.text_at("status") == "superseded" and older.int_at("superseded_by") == 11
+      expect older.text_at("notice").starts_with("SUPERSEDED: ")
+      for field in ["revision", "status", "notice", "superseded_by"] {
+        expect listed.json_at("items.{11 - revision}.{field}") == older.json_at(field)
+      }
+    }
+  })
+}
