@@ -29,6 +29,19 @@ pub data LotIndexes { ingot: store.Index<Text>, wafer: store.Index<(Text, Int)> 
 
 pub LotIndexes is store.Indexes<Text, Lot> {
   fn add_keys(edit self, _id: Text, lot: Lot) {
+    claim every key: Text {
+      @ingot.has(key)
+        == ((old @ingot).has(key) or (lot.stage is not :canceled and key == lot.ingot))
+    }
+
+    claim every key: (Text, Int) {
+      @wafer.has(key)
+        == ((old @wafer).has(key)
+          or (lot.stage is not :canceled
+            and key.0 == lot.ingot
+            and any number in lot.wafers { number == key.1 }))
+    }
+
     if lot.stage is :canceled { return }
     @ingot.add(lot.ingot)
 

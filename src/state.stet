@@ -118,7 +118,7 @@ pub State is saved_state.Stored {
   // This runs after every change, whichever route made it. If a rule is broken, nothing is saved.
   fn rules(before: State, after: State, edit tx: Tx) {
     // A new table won't compile until it's listed here.
-    State { customers, contacts, ingots: _, readings, lots, drafts: _, recalls: _, certificates } =
+    State { customers, contacts, ingots, readings, lots, drafts: _, recalls: _, certificates } =
       after
 
     // A certificate is shown with its customer's present name, so a new name would change it.
@@ -128,6 +128,15 @@ pub State is saved_state.Stored {
 
     by_admin = contacts.all_changes(before.contacts, (_, _, _) => tx.role >= role.admin_rank)
     tx.guard_rule("only an admin says who acts for a customer", by_admin)
+
+    same_pieces = ingots.all_changes(before.ingots, (id, was, now) => {
+      earlier = was else return true
+      later = now else return false
+      not before.is_in_use(id) or later.layout.kinds() == earlier.layout.kinds()
+    })
+
+    kept_pieces = tx.keeps_rule("an ingot stays, and keeps its pieces while in use", same_pieces)
+    proved require kept_pieces
 
     only_withdrawn = readings.all_changes(before.readings, (_, was, now) => {
       earlier = was else return true
@@ -178,6 +187,9 @@ pub State is saved_state.Stored {
 
     if not tx.skips_proof {
       proved require if before.has_numbered_revisions() { after.has_numbered_revisions() }
+      proved require if before.reads_only_test_slices() { after.reads_only_test_slices() }
+      proved require if before.sells_only_wafers() { after.sells_only_wafers() }
+      proved require if before.sells_each_wafer_once() { after.sells_each_wafer_once() }
     }
   }
 }

@@ -100,6 +100,45 @@ test "a lot can't be given to another customer" {
   }) == "a lot changes only by being closed"
 }
 
+// Corrects the cuts of ingot "i" to these pieces, each 5 µm thick.
+fn recut(edit state: State, kinds: [layout.Kind]) {
+  cuts = kinds.map(kind => Cut { kind, thickness_um: 5, saw_loss_um: 0 })
+  located = layout.lay_out(5 * kinds.size, cuts) catch _ { panic("they add up") }
+  _ = state.ingots.update("i", row => row.layout = located)
+}
+
+const keeps_pieces = "an ingot stays, and keeps its pieces while in use"
+
+test "an ingot that nothing refers to can be cut in any way, but not removed" {
+  var unused = measured()
+  unused.readings.clear()
+  expect broken_rule(unused, :admin, state => recut(edit state, [:scrap])) is none
+  expect broken_rule(unused, :admin, state => state.ingots.remove("i")) == keeps_pieces
+}
+
+test "a reading or a lot fixes the number and kinds of an ingot's pieces, but not their sizes" {
+  var unmeasured = drafted()
+  unmeasured.readings.clear()
+  expect keeps_pieces == broken_rule(unmeasured, :admin, state => {
+    recut(edit state, [:scrap, :wafer, :wafer, :test_slice])
+  })
+
+  expect keeps_pieces == broken_rule(measured(), :admin, state => {
+    recut(edit state, [:test_slice, :scrap, :wafer, :test_slice])
+  })
+
+  for in_use in [unmeasured, measured()] {
+    expect keeps_pieces == broken_rule(in_use, :admin, state => {
+      recut(edit state, [:test_slice, :wafer, :wafer, :test_slice, :scrap])
+    })
+
+    expect none == broken_rule(in_use, :admin, state => {
+      recut(edit state, [:test_slice, :wafer, :wafer, :test_slice])
+      reassess(edit state)
+    })
+  }
+}
+
 fn release(edit state: State) {
   draft = state.drafts.get("l") else panic("the lot has a draft")
   _ = drafting.release(edit state, "l", draft.id, none, signed) catch _ {

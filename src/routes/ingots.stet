@@ -53,7 +53,8 @@ fn view(id: Str, ingot: Ingot) -> IngotView {
 fn create(technician: Technician, request: Request, form: IngotForm) -> Response {
   database.write(request, technician.caller, (state, tx) => {
     (id, ingot) = (tx.new_id(), form.to_ingot(tx))
-    save(edit state, id, ingot)
+    check_serial(state, id, ingot)
+    state.ingots.insert(id, ingot)
     Created(view(id, ingot)).respond()
   })
 }
@@ -72,18 +73,17 @@ fn correct(technician: Technician, request: Request, id: Str, form: IngotForm) -
       )
     }
 
-    save(edit state, id, ingot)
+    check_serial(state, id, ingot)
+    state.ingots.put(id, ingot)
     impact = drafting.reassess_ingot(edit state, edit tx, id)
     http.json_of(200, Corrected { ingot: Flat(view(id, ingot)), impact: Flat(impact) })
   })
 }
 
-fn save(edit state: State, id: Str, ingot: Ingot) {
+fn check_serial(state: State, id: Str, ingot: Ingot) {
   if state.ingots.has_conflict(id, ingot) {
     fail error.conflict("another ingot has that serial", code: "serial_taken")
   }
-
-  state.ingots.put(id, ingot)
 }
 
 fn IngotForm.to_ingot(self, tx: Tx) -> Ingot {

@@ -73,6 +73,16 @@ fn create(manager: Manager, request: Request, new: NewLot) -> Response {
 }
 
 fn check_new_lot(state: State, new: NewLot) {
+  claim if succeeds {
+    every id: Text {
+      if state.lots.row(id) is some(other)
+          and other.stage is not :canceled
+          and other.ingot == new.ingot {
+        every number in new.wafers { not other.wafers.has(number) }
+      }
+    }
+  }
+
   error.check(state.customers.has(new.customer), "no such customer", code: "unknown_customer")
   ingot =
     state.ingots.get(new.ingot) else fail error.bad_request("no such ingot", code: "unknown_ingot")
