@@ -4,6 +4,7 @@ import error
 import json { Json }
 import server/saved_state { Tx }
 import ./certificate { Certificate }
+import ./evidence
 import ./findings { Findings, Survey }
 import ./layout { PieceNumber }
 import ./signature { Signature }
@@ -21,6 +22,7 @@ pub fn reassess_ingot(edit state: State, edit tx: Tx, ingot: Str) -> Impact {
   for id in state.lots_from(ingot) {
     lot = state.lot(id)
     findings = survey.assess(lot.wafers, lot.limits)
+    proof evidence.assessment_is_right(findings, lot, survey, state.readings)
     if redraft(edit state, edit tx, id, findings) { impact.drafted_lots.push(id) }
 
     unqualified = findings.unqualified()
@@ -35,9 +37,19 @@ pub fn reassess_ingot(edit state: State, edit tx: Tx, ingot: Str) -> Impact {
   impact
 }
 
+pub fn draft_new_lot(edit state: State, edit tx: Tx, id: Str) {
+  lot = state.lot(id)
+  survey = state.survey(lot.ingot)
+  findings = survey.assess(lot.wafers, lot.limits)
+  proof evidence.assessment_is_right(findings, lot, survey, state.readings)
+  _ = redraft(edit state, edit tx, id, findings)
+}
+
 // Gives the lot a draft of these findings, unless they're what was last released. Returns whether
 // that took a new draft.
-pub fn redraft(edit state: State, edit tx: Tx, lot: Str, findings: Findings) -> Bool {
+fn redraft(edit state: State, edit tx: Tx, lot: Str, findings: Findings) -> Bool {
+  proved require state.backs(lot, findings)
+
   if state.released_findings(lot) == findings {
     state.drafts.remove(lot)
     return false

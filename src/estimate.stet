@@ -43,9 +43,52 @@ pub spec fn is_bracketed(samples: [Sample], property: Property, wafer: Piece) ->
 
 pub data Estimate is Json { value: Value, seed_side_reading: Int, tail_side_reading: Int }
 
+// It's on the straight line between the nearest samples on each side, if there are any.
+pub spec fn is_estimate(
+  shown: Estimate?,
+  samples: [Sample],
+  property: Property,
+  wafer: Piece,
+) -> Bool {
+  opaque
+  found = shown else return not is_bracketed(samples, property, wafer)
+  any seed in samples {
+    any tail in samples { found.is_between(seed, tail, samples, property, wafer) }
+  }
+}
+
+pub spec fn Estimate.is_between(
+  self,
+  seed: Sample,
+  tail: Sample,
+  samples: [Sample],
+  property: Property,
+  wafer: Piece,
+) -> Bool {
+  seed.reading == @seed_side_reading
+    and tail.reading == @tail_side_reading
+    and seed.property == property
+    and tail.property == property
+    and seed.offset(wafer) < 0 < tail.offset(wafer)
+    and is_on_line(@value, seed.value, -seed.offset(wafer), tail.value, tail.offset(wafer))
+    and every other in samples {
+      if other.property == property and other.offset(wafer) != 0 {
+        not (seed.offset(wafer) < other.offset(wafer) < tail.offset(wafer))
+      }
+    }
+}
+
+// The value is within half a millionth of the straight line between two readings.
+pub spec fn is_on_line(value: Value, seed: Value, to_seed: Int, tail: Value, to_tail: Int) -> Bool {
+  opaque
+  span = to_seed + to_tail
+  2 * ((value.units - seed.units) * span - (tail.units - seed.units) * to_seed).abs() <= span
+}
+
 // Returns none unless the wafer has a reading of this property on each side.
 pub fn estimate_at(samples: [Sample], property: Property, wafer: Piece) -> Estimate? {
   claim (result is not none) == is_bracketed(samples, property, wafer)
+  claim is_estimate(result, samples, property, wafer)
 
   // It names a reading on each side, and its value is between theirs.
   claim if result is some(found) {
@@ -104,6 +147,7 @@ type Gap = Int where 1 <= it <= 3 * layout.max_length_um
 fn interpolate(seed: Value, to_seed: Gap, tail: Value, to_tail: Gap) -> Value {
   spec exact = seed.units * to_tail + tail.units * to_seed
   claim 2 * (result.units * (to_seed + to_tail) - exact).abs() <= to_seed + to_tail
+  claim is_on_line(result, seed, to_seed, tail, to_tail)
 
   // A wafer never looks better or worse than both of its slices.
   claim min(seed, tail) <= result <= max(seed, tail)

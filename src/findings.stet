@@ -1,6 +1,6 @@
 // Judges wafers against a customer's limits. The result is the body of a certificate.
 import json { Json }
-import ./estimate { Estimate, Sample, estimate_at, is_bracketed }
+import ./estimate { Estimate, Sample, estimate_at, is_bracketed, is_estimate }
 import ./layout { Layout, Piece, PieceNumber }
 import ./reading { Property, Value }
 
@@ -41,7 +41,7 @@ fn check_limit(samples: [Sample], wafer: Piece, limit: Limit) -> Check {
 }
 
 // The check shows a value of the limit's property, and the value is within the limit.
-spec fn meets(shown: Check, limit: Limit) -> Bool {
+pub spec fn meets(shown: Check, limit: Limit) -> Bool {
   shown.property == limit.property
     and shown.estimate is some(found)
     and not (limit.min is some(low) and found.value < low)
@@ -65,6 +65,7 @@ fn Survey.judge(self, number: PieceNumber, limits: Limits) -> WaferFinding {
     and every done in result.checks { done.estimate == estimate_at(@samples, done.property, piece) }
   claim result.qualifies == every i in 0..limits.size { meets(result.checks[i], limits[i]) }
   claim if result.qualifies { @is_supported(number, limits) }
+  claim @gives(result, limits)
 
   wafer = @layout.find(:wafer, number) else panic("a lot holds only wafers")
   checks = limits.map(limit => check_limit(@samples, wafer, limit))
@@ -86,6 +87,20 @@ spec fn Survey.is_supported(self, number: PieceNumber, limits: [Limit]) -> Bool 
     and every limit in limits { is_bracketed(@samples, limit.property, piece) }
 }
 
+// The wafer has its own estimate for each limit, and qualifies exactly if they meet them all.
+pub spec fn Survey.gives(self, wafer: WaferFinding, limits: [Limit]) -> Bool {
+  @layout.pieces.get(wafer.number - 1) is some(piece)
+    and piece.kind is :wafer
+    and wafer.is_judged_by(limits)
+    and every done in wafer.checks { is_estimate(done.estimate, @samples, done.property, piece) }
+}
+
+pub spec fn WaferFinding.is_judged_by(self, limits: [Limit]) -> Bool {
+  @checks.size == limits.size
+    and (every i in 0..limits.size { @checks[i].property == limits[i].property })
+    and @qualifies == every i in 0..limits.size { meets(@checks[i], limits[i]) }
+}
+
 // `readings` has only those that the estimates use. So two Findings are equal unless something
 // that they rely on differs, and comparing them tells whether a certificate needs amending.
 pub data Findings is Json { ingot_serial: Text, readings: List<Sample>, wafers: List<WaferFinding> }
@@ -93,6 +108,7 @@ pub data Findings is Json { ingot_serial: Text, readings: List<Sample>, wafers: 
 pub fn Survey.assess(self, numbers: [PieceNumber], limits: Limits) -> Findings {
   claim result.wafers.map(wafer => wafer.number) == numbers
   claim every wafer in result.wafers { wafer == @judge(wafer.number, limits) }
+  claim every wafer in result.wafers { @gives(wafer, limits) }
   claim every wafer in result.wafers {
     if wafer.qualifies { @is_supported(wafer.number, limits) }
   }

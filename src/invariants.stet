@@ -57,3 +57,10 @@ spec fn share_a_wafer(one: Lot, other: Lot) -> Bool {
     and one.ingot == other.ingot
     and any number in one.wafers { other.wafers.has(number) }
 }
+
+// These findings are right for the lot, by its ingot's present cuts and valid readings.
+pub spec fn State.backs(self, id: Str, found: Findings) -> Bool {
+  @lots.row(id) is some(lot)
+    and @ingots.row(lot.ingot) is some(ingot)
+    and evidence.are_right(found, lot, @readings, ingot.layout)
+}

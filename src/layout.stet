@@ -40,6 +40,14 @@ fn follows(piece: Piece, previous: Piece) -> Bool {
   piece.start_um == previous.start_um + previous.thickness_um + previous.saw_loss_um
 }
 
+// So pieces lie in the order of their numbers, and no two overlap.
+pub proof fn pieces_lie_in_order(located: Layout, i: Int, j: Int) {
+  require 0 <= i < j < located.pieces.size
+  claim located.pieces[i].start_um + located.pieces[i].thickness_um <= located.pieces[j].start_um
+
+  if i + 1 < j { pieces_lie_in_order(located, i, j - 1) }
+}
+
 pub type Refusal = too_many_pieces | too_many_test_slices | wrong_total(Int)
 
 // Locates every piece, given the cuts in order from the seed end.

@@ -7,6 +7,7 @@ import server/saved_state { Tx }
 import server/store
 import ./certificate { Certificate, CertificateIndexes, Status }
 import ./estimate { Sample }
+import ./evidence
 import ./findings { Findings, Survey, WaferFinding }
 import ./freshness
 import ./layout { Layout }
@@ -64,11 +65,23 @@ pub const database = saved_state.Database<State>.new()
 
 // The ingot's valid readings, in order from the seed end.
 pub fn State.samples(self, ingot: Str, located: Layout) -> List<Sample> {
+  claim evidence.are_samples_of(result, @readings, ingot, located)
+
   valid = @readings.all_by(it => it.valid).under(ingot).to_list()
+  prove every (key, row) in valid { key.0 == ingot and @readings.row(key) == row }
+  prove every number: Int {
+    if @readings.row((ingot, number)) is some(row) and row.withdrawal is none {
+      any (key, _) in valid { key.1 == number }
+    }
+  }
+
   valid.filter_map((((_, number), row)) => estimate.sample_of(number, row, located))
 }
 
 pub fn State.survey(self, ingot: Str) -> Survey {
+  claim @ingots.row(ingot) is some(stored) and identical(result.layout, stored.layout)
+  claim evidence.are_samples_of(result.samples, @readings, ingot, result.layout)
+
   found = @ingots.get(ingot) else panic("an ingot is never removed")
   Survey { samples: @samples(ingot, found.layout), serial: found.serial, layout: found.layout }
 }

@@ -67,7 +67,7 @@ fn create(manager: Manager, request: Request, new: NewLot) -> Response {
     lot = Lot { customer, ingot, reference, wafers: wafers.sorted(), limits, entered: sign(tx) }
     id = tx.new_id()
     state.lots.insert(id, lot)
-    _ = drafting.redraft(edit state, edit tx, id, state.survey(ingot).assess(lot.wafers, limits))
+    drafting.draft_new_lot(edit state, edit tx, id)
     Created(view(state, id, lot)).respond()
   })
 }
