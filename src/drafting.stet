@@ -17,24 +17,42 @@ pub data Impact is Json { drafted_lots: List<Text> = [], recalls: List<RecalledW
 pub data RecalledWafers { lot: Text, wafers: List<PieceNumber> }
 
 pub fn reassess_ingot(edit state: State, edit tx: Tx, ingot: Str) -> Impact {
-  survey = state.survey(ingot)
-  var impact = Impact {}
-  for id in state.lots_from(ingot) {
-    lot = state.lot(id)
-    findings = survey.assess(lot.wafers, lot.limits)
-    proof evidence.assessment_is_right(findings, lot, survey, state.readings)
-    if redraft(edit state, edit tx, id, findings) { impact.drafted_lots.push(id) }
+  claim if (old state).follows_readings_except(ingot) { state.follows_readings() }
 
-    unqualified = findings.unqualified()
-    if lot.stage is :shipped and not unqualified.is_empty() {
-      state.recalls.put(id, Recall { wafers: findings.wafers.filter(wafer => not wafer.qualifies) })
-      impact.recalls.push(RecalledWafers { lot: id, wafers: unqualified })
-    } else {
-      state.recalls.remove(id)
-    }
+  survey = state.survey(ingot)
+  ids = state.lots_from(ingot)
+  var impact = Impact {}
+  for at, id in ids {
+    invariant if (old state).follows_readings_except(ingot) { state.follows_readings_except(ingot) }
+    invariant every i in 0..at { state.is_up_to_date(ids[i]) }
+
+    reassess_lot(edit state, edit tx, id, survey, edit impact)
   }
 
   impact
+}
+
+fn reassess_lot(edit state: State, edit tx: Tx, id: Str, survey: Survey, edit impact: Impact) {
+  proved require state.lots.row(id) is some(row)
+    and row.stage is not :canceled
+    and state.has_survey(row.ingot, survey)
+  claim state.is_up_to_date(id)
+  claim every other: Text {
+    if (old state).is_up_to_date(other) { state.is_up_to_date(other) }
+  }
+
+  lot = state.lot(id)
+  findings = survey.assess(lot.wafers, lot.limits)
+  proof evidence.assessment_is_right(findings, lot, survey, state.readings)
+  if redraft(edit state, edit tx, id, findings) { impact.drafted_lots.push(id) }
+
+  unqualified = findings.unqualified()
+  if lot.stage is :shipped and not unqualified.is_empty() {
+    state.recalls.put(id, Recall { wafers: findings.wafers.filter(wafer => not wafer.qualifies) })
+    impact.recalls.push(RecalledWafers { lot: id, wafers: unqualified })
+  } else {
+    state.recalls.remove(id)
+  }
 }
 
 pub fn draft_new_lot(edit state: State, edit tx: Tx, id: Str) {
@@ -49,6 +67,8 @@ pub fn draft_new_lot(edit state: State, edit tx: Tx, id: Str) {
 // that took a new draft.
 fn redraft(edit state: State, edit tx: Tx, lot: Str, findings: Findings) -> Bool {
   proved require state.backs(lot, findings)
+  claim state.newest_findings(lot) == findings
+  claim state.drafts.differs_only_at((old state).drafts, lot)
 
   if state.released_findings(lot) == findings {
     state.drafts.remove(lot)

@@ -7,6 +7,7 @@ pub proof fn new_state_is_valid() {
   claim State {}.reads_only_test_slices()
   claim State {}.sells_only_wafers()
   claim State {}.sells_each_wafer_once()
+  claim State {}.follows_readings()
 }
 
 // Each lot's certificates are numbered from 1, with no gaps.
@@ -58,9 +59,73 @@ spec fn share_a_wafer(one: Lot, other: Lot) -> Bool {
     and any number in one.wafers { other.wafers.has(number) }
 }
 
+pub spec fn State.has_survey(self, ingot: Str, survey: Survey) -> Bool {
+  @ingots.row(ingot) is some(stored)
+    and identical(survey.layout, stored.layout)
+    and evidence.are_samples_of(survey.samples, @readings, ingot, survey.layout)
+}
+
 // These findings are right for the lot, by its ingot's present cuts and valid readings.
 pub spec fn State.backs(self, id: Str, found: Findings) -> Bool {
   @lots.row(id) is some(lot)
     and @ingots.row(lot.ingot) is some(ingot)
     and evidence.are_right(found, lot, @readings, ingot.layout)
+}
+
+pub spec fn State.follows_readings(self) -> Bool {
+  every id: Text { @is_up_to_date(id) }
+}
+
+// This holds between a change to an ingot or its readings, and `drafting.reassess_ingot`.
+pub spec fn State.follows_readings_except(self, ingot: Str) -> Bool {
+  every id: Text { @is_live_lot_of(ingot, id) or @is_up_to_date(id) }
+}
+
+pub spec fn State.is_live_lot_of(self, ingot: Str, id: Str) -> Bool {
+  @lots.row(id) is some(lot) and lot.ingot == ingot and lot.stage is not :canceled
+}
+
+// The readings back the lot's draft, or its latest certificate if it has no draft. Its recall has
+// just the wafers that have shipped and don't qualify by that.
+pub spec fn State.is_up_to_date(self, id: Str) -> Bool {
+  stage = @lots.row(id)?.stage
+  if stage is none | some(:canceled) { return @drafts.row(id) is none and @recalls.row(id) is none }
+
+  found = @newest_findings(id) else return false
+  failed = found.wafers.filter(wafer => not wafer.qualifies)
+  @backs(id, found)
+    and if stage == :shipped and failed.size > 0 {
+      @recalls.row(id) is some(recall) and recall.wafers == failed
+    } else {
+      @recalls.row(id) is none
+    }
+}
+
+pub spec fn State.newest_findings(self, id: Str) -> Findings? {
+  if @drafts.row(id) is some(draft) { return draft.findings }
+  latest = @certificates.count_in(:under(id))
+  if 1 <= latest <= Int.max_value() { @certificates.row((id, latest))?.findings } else { none }
+}
+
+pub proof fn other_ingots_are_unaffected(before: State, after: State, ingot: Str) {
+  require identical(after, State { ..before, ingots: after.ingots, readings: after.readings })
+  require every other: Text {
+    if other != ingot {
+      identical(after.ingots.row(other), before.ingots.row(other))
+        and evidence.agree_on(other, before.readings, after.readings)
+    }
+  }
+
+  claim if before.follows_readings_except(ingot) { after.follows_readings_except(ingot) }
+
+  prove every id: Text {
+    if before.is_up_to_date(id) and not before.is_live_lot_of(ingot, id) { after.is_up_to_date(id) }
+  } by {
+    if before.lots.row(id) is some(lot)
+        and lot.ingot != ingot
+        and before.ingots.row(lot.ingot) is some(other)
+        and before.newest_findings(id) is some(found) {
+      evidence.stay_right(found, lot, before.readings, after.readings, other.layout)
+    }
+  }
 }

@@ -79,8 +79,7 @@ pub fn State.samples(self, ingot: Str, located: Layout) -> List<Sample> {
 }
 
 pub fn State.survey(self, ingot: Str) -> Survey {
-  claim @ingots.row(ingot) is some(stored) and identical(result.layout, stored.layout)
-  claim evidence.are_samples_of(result.samples, @readings, ingot, result.layout)
+  claim @has_survey(ingot, result)
 
   found = @ingots.get(ingot) else panic("an ingot is never removed")
   Survey { samples: @samples(ingot, found.layout), serial: found.serial, layout: found.layout }
@@ -90,6 +89,11 @@ pub fn State.survey(self, ingot: Str) -> Survey {
 pub fn State.lot(self, id: Str) -> Lot { @lots.get(id) else panic("a lot is never removed") }
 
 pub fn State.lots_from(self, ingot: Str) -> List<Text> {
+  claim every id in result { @is_live_lot_of(ingot, id) }
+  claim every id: Text {
+    if @is_live_lot_of(ingot, id) { result.has(id) }
+  }
+
   @lots.all_with_key(it => it.ingot, ingot).keys()
 }
 
@@ -203,6 +207,7 @@ pub State is saved_state.Stored {
       proved require if before.reads_only_test_slices() { after.reads_only_test_slices() }
       proved require if before.sells_only_wafers() { after.sells_only_wafers() }
       proved require if before.sells_each_wafer_once() { after.sells_each_wafer_once() }
+      proved require if before.follows_readings() { after.follows_readings() }
     }
   }
 }

@@ -62,3 +62,21 @@ proof fn centers_are_in_order(located: Layout, one: Int, other: Int) {
     layout.pieces_lie_in_order(located, min(one, other) - 1, max(one, other) - 1)
   }
 }
+
+pub spec fn agree_on(ingot: Str, before: Readings, after: Readings) -> Bool {
+  every number: Int {
+    identical(before.row((ingot, number)), after.row((ingot, number)))
+  }
+}
+
+// A lot's findings depend on no other ingot's readings.
+pub proof fn stay_right(
+  found: Findings,
+  lot: Lot,
+  before: Readings,
+  after: Readings,
+  located: Layout,
+) {
+  require agree_on(lot.ingot, before, after)
+  claim if are_right(found, lot, before, located) { are_right(found, lot, after, located) }
+}

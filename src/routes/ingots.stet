@@ -11,7 +11,7 @@ import ../estimate { Estimate, Sample }
 import ../layout { Cut, Kind, Length, Piece, PieceNumber, Totals }
 import ../reading { Property }
 import ../signature { Signature, sign }
-import ../state { Ingot, State, database }
+import ../state { Ingot, State, database, other_ingots_are_unaffected }
 import ../words { Name }
 import ./paging { Page, PageQuery, PageSize, page_of }
 
@@ -74,7 +74,9 @@ fn correct(technician: Technician, request: Request, id: Str, form: IngotForm) -
     }
 
     check_serial(state, id, ingot)
+    spec before = state
     state.ingots.put(id, ingot)
+    proof other_ingots_are_unaffected(before, state, id)
     impact = drafting.reassess_ingot(edit state, edit tx, id)
     http.json_of(200, Corrected { ingot: Flat(view(id, ingot)), impact: Flat(impact) })
   })

@@ -10,7 +10,7 @@ import ../drafting
 import ../layout { PieceNumber }
 import ../reading { Property, Reading, Value, Withdrawal }
 import ../signature { sign }
-import ../state { State, database }
+import ../state { State, database, other_ingots_are_unaffected }
 import ../words { Remark }
 import ./paging { Page, PageQuery, page_of }
 
@@ -103,6 +103,8 @@ fn follow_up(edit state: State, edit tx: Tx, ingot: Str, changed: ReadingView) -
 fn next_number(state: State, ingot: Str) -> Int { state.readings.count_under(ingot) + 1 }
 
 fn add(edit state: State, ingot: Str, new: Reading) -> ReadingView {
+  claim if (old state).follows_readings_except(ingot) { state.follows_readings_except(ingot) }
+
   number = next_number(state, ingot)
   if state.readings.has_conflict((ingot, number), new) {
     fail error.conflict(
@@ -112,10 +114,13 @@ fn add(edit state: State, ingot: Str, new: Reading) -> ReadingView {
   }
 
   state.readings.insert((ingot, number), new)
+  proof other_ingots_are_unaffected(old state, state, ingot)
   ReadingView { number, reading: Flat(new) }
 }
 
 fn withdraw(edit state: State, ingot: Str, number: Int, withdrawal: Withdrawal) -> Reading {
+  claim if (old state).follows_readings_except(ingot) { state.follows_readings_except(ingot) }
+
   var found = error.found(state.readings.get((ingot, number)))
   if found.withdrawal is not none {
     fail error.conflict("the reading has already been withdrawn", code: "already_withdrawn")
@@ -123,5 +128,6 @@ fn withdraw(edit state: State, ingot: Str, number: Int, withdrawal: Withdrawal) 
 
   found.withdrawal = withdrawal
   state.readings.put((ingot, number), found)
+  proof other_ingots_are_unaffected(old state, state, ingot)
   found
 }
