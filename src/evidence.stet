@@ -23,6 +23,35 @@ pub spec fn are_right(found: Findings, lot: Lot, readings: Readings, located: La
   }
 }
 
+// The spec's own rule, which has to follow from `are_right` however that's edited.
+pub proof fn qualifying_takes_a_valid_reading_on_each_side(
+  found: Findings,
+  lot: Lot,
+  readings: Readings,
+  located: Layout,
+) {
+  require are_right(found, lot, readings, located)
+  claim lot.limits.size > 0
+  claim every wafer in found.wafers {
+    every limit in lot.limits {
+      if wafer.qualifies {
+        (any number: Int {
+          readings.row((lot.ingot, number)) is some(row)
+            and row.withdrawal is none
+            and row.property == limit.property
+            and row.slice < wafer.number
+        })
+          and (any number: Int {
+            readings.row((lot.ingot, number)) is some(row)
+              and row.withdrawal is none
+              and row.property == limit.property
+              and row.slice > wafer.number
+          })
+      }
+    }
+  }
+}
+
 // An estimate names the nearest valid reading on each side of the wafer, and is on the straight
 // line between them. It's missing only if one side has no valid reading.
 spec fn is_right(

@@ -72,6 +72,14 @@ pub spec fn State.backs(self, id: Str, found: Findings) -> Bool {
     and evidence.are_right(found, lot, @readings, ingot.layout)
 }
 
+spec fn State.backs_releases_since(self, before: State) -> Bool {
+  every key: (Text, Int) {
+    if before.certificates.row(key) is none and @certificates.row(key) is some(issued) {
+      @backs(key.0, issued.findings)
+    }
+  }
+}
+
 pub spec fn State.follows_readings(self) -> Bool {
   every id: Text { @is_up_to_date(id) }
 }

@@ -179,7 +179,8 @@ pub State is saved_state.Stored {
       now?.stage != :shipped or after.is_fully_certified(id)
     })
 
-    tx.guard_rule("a lot is certified when it ships", ships_certified)
+    kept_shipping = tx.keeps_rule("a lot is certified when it ships", ships_certified)
+    proved require kept_shipping
 
     unchanged = certificates.all_old_rows(before.certificates, _ => false)
     kept_certificates = tx.keeps_rule("a released certificate never changes", unchanged)
@@ -192,13 +193,23 @@ pub State is saved_state.Stored {
     kept_order = tx.keeps_rule("a new certificate is its lot's next revision", in_order)
     proved require kept_order
 
-    released_properly = certificates.all_changes(before.certificates, ((lot, _), _, now) => {
-      tx.role >= role.manager_rank
-        and now?.findings == before.drafts.get(lot)?.findings
-        and now?.customer == lots.get(lot)?.customer
+    by_manager =
+      certificates.all_changes(before.certificates, (_, _, _) => tx.role >= role.manager_rank)
+    tx.guard_rule("only a manager releases", by_manager)
+
+    from_draft = certificates.all_changes(before.certificates, ((lot, _), _, now) => {
+      now?.findings == before.drafts.get(lot)?.findings and now?.customer == lots.get(lot)?.customer
     })
 
-    tx.guard_rule("a manager releases a lot's draft to its customer", released_properly)
+    kept_draft = tx.keeps_rule("a lot's draft is released to its customer", from_draft)
+    proved require kept_draft
+
+    starts_whole = certificates.all_changes(before.certificates, ((_, revision), _, now) => {
+      revision > 1 or (now else return true).findings.wafers.all(wafer => wafer.qualifies)
+    })
+
+    kept_first = tx.keeps_rule("every wafer on a first certificate qualifies", starts_whole)
+    proved require kept_first
 
     tx.guard_rule("every lot follows the valid readings", freshness.is_kept(before, after))
 
@@ -208,6 +219,7 @@ pub State is saved_state.Stored {
       proved require if before.sells_only_wafers() { after.sells_only_wafers() }
       proved require if before.sells_each_wafer_once() { after.sells_each_wafer_once() }
       proved require if before.follows_readings() { after.follows_readings() }
+      proved require if before.follows_readings() { after.backs_releases_since(before) }
     }
   }
 }

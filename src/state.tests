@@ -153,9 +153,9 @@ fn certified() -> State {
 }
 
 test "only a manager releases, and only the draft, to the lot's customer" {
-  rule = "a manager releases a lot's draft to its customer"
+  rule = "a lot's draft is released to its customer"
   expect broken_rule(drafted(), :quality_manager, release) is none
-  expect broken_rule(drafted(), :technician, release) == rule
+  expect broken_rule(drafted(), :technician, release) == "only a manager releases"
   expect rule == broken_rule(drafted(), :admin, state => {
     release(edit state)
     _ = state.certificates.update(("l", 1), row => row.customer = "bolt")
@@ -171,6 +171,22 @@ test "a certificate can't be removed, or outlive its reading without an amendmen
   expect broken_rule(certified(), :admin, state => state.certificates.remove(("l", 1)))
     == "a released certificate never changes"
   expect broken_rule(certified(), :admin, discard) == follows_readings
+}
+
+test "a first certificate can't have a wafer that doesn't qualify, though an amendment can" {
+  var first = drafted(), amendment = certified()
+  discard(edit first)
+  reassess(edit first)
+  draft = first.drafts.get("l") else panic("the lot has a draft")
+  issued = Certificate { customer: "acme", findings: draft.findings, note: none, released: signed }
+  expect "every wafer on a first certificate qualifies" == broken_rule(first, :admin, state => {
+    state.certificates.insert(("l", 1), issued)
+    state.drafts.remove("l")
+  })
+
+  discard(edit amendment)
+  reassess(edit amendment)
+  expect broken_rule(amendment, :admin, release) is none
 }
 
 test "a revision can't be skipped, or put before the first" {

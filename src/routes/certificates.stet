@@ -48,6 +48,18 @@ fn summarize(state: State, lot: Str, revision: Int, issued: Certificate) -> Summ
       and (result.status is :superseded) == not is_newest(state, lot, revision)
   }
 
+  // Nobody is told to rely on a certificate that the valid readings no longer give.
+  claim if state.has_numbered_revisions()
+      and state.follows_readings()
+      and state.certificates.row((lot, revision)) == issued
+      and result.status is :current {
+    state.backs(lot, issued.findings)
+  }
+
+  claim every wafer in issued.findings.wafers {
+    wafer.qualifies or result.unqualified_wafers.has(wafer.number)
+  }
+
   status = state.status_of(lot, revision)
   customer = state.customers.get(issued.customer) else panic("a customer is never removed")
   Summary {
