@@ -4,6 +4,7 @@ part of state
 
 pub proof fn new_state_is_valid() {
   claim State {}.has_numbered_revisions()
+  claim State {}.issues_to_buyers()
   claim State {}.reads_only_test_slices()
   claim State {}.sells_only_wafers()
   claim State {}.sells_each_wafer_once()
@@ -17,6 +18,12 @@ pub spec fn State.has_numbered_revisions(self) -> Bool {
       (@certificates.row((lot, revision)) is not none)
         == (1 <= revision <= @certificates.count_in(:under(lot)))
     }
+  }
+}
+
+pub spec fn State.issues_to_buyers(self) -> Bool {
+  every key: (Text, Int) {
+    if @certificates.row(key) is some(issued) { @lots.row(key.0)?.customer == issued.customer }
   }
 }
 

@@ -215,6 +215,7 @@ pub State is saved_state.Stored {
 
     if not tx.skips_proof {
       proved require if before.has_numbered_revisions() { after.has_numbered_revisions() }
+      proved require if before.issues_to_buyers() { after.issues_to_buyers() }
       proved require if before.reads_only_test_slices() { after.reads_only_test_slices() }
       proved require if before.sells_only_wafers() { after.sells_only_wafers() }
       proved require if before.sells_each_wafer_once() { after.sells_each_wafer_once() }

@@ -1,4 +1,7 @@
 // Reading certificates. This is all that a customer can do, apart from managing their account.
+part privacy
+
+import error
 import format { Flat }
 import json { Json }
 import server/http { Request, SignedIn }
@@ -7,6 +10,7 @@ import ../access
 import ../certificate { Certificate, Changes, Status, changes_between }
 import ../findings { Findings, Limits }
 import ../layout { PieceNumber }
+import ../role
 import ../signature { Signature }
 import ../state { State, database }
 import ./paging { Page, PageQuery, page_of }
@@ -29,6 +33,7 @@ data Summary is Json {
 }
 
 fn summarize(state: State, lot: Str, revision: Int, issued: Certificate) -> Summary {
+  claim result.lot == lot and result.revision == revision
   claim (result.status is :superseded) == (revision < state.latest_revision(lot))
   claim if result.status is not :superseded {
     (result.status is :void) == (state.lots.row(lot)?.stage == :canceled)
@@ -82,20 +87,29 @@ spec fn is_newest(state: State, lot: Str, revision: Int) -> Bool {
 }
 
 fn list(caller: SignedIn<Text>, request: Request, query: PageQuery) -> Page<Summary> {
-  database.read(request, state => {
-    viewer = access.viewer_for(state, caller)
-    page = match viewer.customer {
-      some(id) => state.certificates
-        .all_with_key(it => it.customer, id)
-        .reversed()
-        .page(query.from, query.limit, (key, row) => summary_for(viewer, state, key, row))
-      none => state.certificates.all()
-        .reversed()
-        .page(query.from, query.limit, (key, row) => summary_for(viewer, state, key, row))
-    }
+  database.read(request, state => page_for(state, caller, query))
+}
 
-    page_of(page)
-  })
+fn page_for(state: State, caller: SignedIn<Text>, query: PageQuery) -> Page<Summary> {
+  claim if succeeds and caller.role < role.technician_rank {
+    every item in result.items {
+      state.certificates.row((item.lot, item.revision)) is some(issued)
+        and state.contacts.row(caller.id) == issued.customer
+    }
+  }
+
+  viewer = access.viewer_for(state, caller)
+  page = match viewer.customer {
+    some(id) => state.certificates
+      .all_with_key(it => it.customer, id)
+      .reversed()
+      .page(query.from, query.limit, (key, row) => summary_for(viewer, state, key, row))
+    none => state.certificates.all()
+      .reversed()
+      .page(query.from, query.limit, (key, row) => summary_for(viewer, state, key, row))
+  }
+
+  page_of(page)
 }
 
 fn summary_for(
@@ -105,6 +119,7 @@ fn summary_for(
   row: Certificate,
 ) -> Summary? {
   claim (result is not none) == viewer.may_see(row)
+  claim if result is some(item) { item.lot == key.0 and item.revision == key.1 }
 
   if viewer.may_see(row) { summarize(state, key.0, key.1, row) } else { none }
 }
@@ -118,15 +133,18 @@ data CertificateView is Json {
 }
 
 fn show(caller: SignedIn<Text>, request: Request, lot: Str, revision: Int) -> CertificateView {
-  database.read(request, state => {
-    issued = access.find_certificate(state, caller, lot, revision)
-    previous = state.certificates.get((lot, revision - 1))
-    CertificateView {
-      summary: Flat(summarize(state, lot, revision, issued)),
-      note: issued.note,
-      changes: previous.map(earlier => changes_between(earlier.findings, issued.findings)),
-      limits: state.lot(lot).limits,
-      findings: Flat(issued.findings),
-    }
-  })
+  database.read(request, state => view_for(state, caller, lot, revision))
+}
+
+// privacy.stet covers this, so put any new logic here and not in the handler.
+fn view_for(state: State, caller: SignedIn<Text>, lot: Str, revision: Int) -> CertificateView {
+  issued = access.find_certificate(state, caller, lot, revision)
+  previous = state.certificates.get((lot, revision - 1))
+  CertificateView {
+    summary: Flat(summarize(state, lot, revision, issued)),
+    note: issued.note,
+    changes: previous.map(earlier => changes_between(earlier.findings, issued.findings)),
+    limits: state.lot(lot).limits,
+    findings: Flat(issued.findings),
+  }
 }
