@@ -2,9 +2,9 @@
 import json
 import server/access_test { Customer }
 import server/request_search
-import server/scenarios { anonymous }
+import server/scenarios { Reply, anonymous }
 import server/two_worlds
-import ./scene { add_customer, add_person, ingot_form, log_in, measured_plant, with_server }
+import ./scene { Plant, add_customer, add_person, ingot_form, log_in, measured_plant, with_server }
 
 // Makes a customer who has an amended certificate, and a lot that's still in draft.
 fn set_up_customer(name: Str) -> Customer {
@@ -63,4 +63,51 @@ test "nobody outside can tell that another customer has a certificate" with scen
     lot = plant.sell(acme, [2]).text_at("id")
     _ = worlds.secretly(owner: ann, outsiders: [bo, anonymous()], () => plant.release(lot))
   })
+}
+
+// What may become of a lot after its first certificate.
+type Event = review | amendment | recall | cancellation
+
+test "nobody outside can tell what became of another customer's certificate" with scenarios {
+  set_time_limit(10m)
+  event = each(Event.all)
+  two_worlds.run(with_server, worlds => {
+    plant = measured_plant()
+    (acme, bolt) = (add_customer(plant.manager, "Acme"), add_customer(plant.manager, "Bolt"))
+    ann = add_person(plant.admin, "ann", "customer", acme)
+    bo = add_person(plant.admin, "bo", "customer", bolt)
+
+    // They share the ingot, but only Acme's wafer relies on reading 1.
+    _ = plant.certify(bolt, [6])
+    lot = plant.certify(acme, [2])
+    _ = worlds.secretly(
+      owner: ann,
+      outsiders: [bo, anonymous()],
+      () => bring_about(event, plant, lot),
+    )
+
+    // A later lot's id, or a page's cursor, could count what happened before it.
+    _ = plant.certify(bolt, [7])
+    cursor = bo.get("/certificates?limit=1").text_at("next")
+    expect bo.get("/certificates?limit=1&from={cursor}").json_at("next") == "null"
+    for revision in 0..=3 {
+      expect bo.get("/certificates/{lot}/{revision}").status() == 404
+    }
+  })
+}
+
+fn bring_about(event: Event, plant: Plant, lot: Str) -> Reply {
+  match event {
+    :review => plant.discard(1)
+    :amendment => {
+      _ = plant.correct(1, "11")
+      plant.release(lot)
+    }
+    :recall => {
+      _ = plant.ship(lot)
+      expect plant.discard(1).int_at("recalls.size") == 1
+      plant.release(lot)
+    }
+    :cancellation => plant.cancel(lot)
+  }
 }
