@@ -27,6 +27,9 @@ fn set_up_customer(name: Str) -> Customer {
   _ = plant.sell(id, [7], reference: "{name} reorder")
   _ = plant.release(lot)
 
+  // A lot ships only once, so this one is left for the test to try.
+  _ = plant.certify(id, [8])
+
   Customer {
     people: [buyer],
     staff: [plant.admin, plant.manager, plant.technician],
