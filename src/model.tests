@@ -1,25 +1,22 @@
 // Runs generated histories against the server and against a plain model, which calls none of the
 // server's code, and compares every draft, certificate and recall after each step.
 import json { Json }
-import server/scenarios { Reply }
-import ./scene { Plant, add_customer, ingot_form, open_plant, with_server }
+import server/scenarios { Reply, TestClient }
+import ./model_ingot { Body, Ingot, Piece, Valid, Wafer, properties }
+import ./scene { Plant, add_customer, add_person, open_plant, with_server }
 
-// Each piece's thickness and saw loss. Pieces 1, 4, 7 and 10 are test slices.
-const pieces: List<(Int, Int)> = [
-  (2_001, 300),
-  (775, 150),
-  (725, 0),
-  (1_500, 7),
-  (300, 90),
-  (9_000, 1),
-  (1, 1),
-  (776, 151),
-  (777, 152),
-  (3_000, 0),
+const uneven: List<Piece> = [
+  (:test_slice, 2_001, 300),
+  (:wafer, 775, 150),
+  (:wafer, 725, 0),
+  (:test_slice, 1_500, 7),
+  (:wafer, 300, 90),
+  (:wafer, 9_000, 1),
+  (:test_slice, 1, 1),
+  (:wafer, 776, 151),
+  (:wafer, 777, 152),
+  (:test_slice, 3_000, 0),
 ]
-
-const properties: List<Text> = ["oxygen_ppma", "carbon_ppma"]
-const million = 1_000_000
 
 type Slice = Int where 0 <= it <= 3
 type Property = Int where 0 <= it <= 1
@@ -32,158 +29,185 @@ type Step =
   | release(LotIndex)
   | ship(LotIndex)
 
-data Valid { number: Int, level: Int }
-data Guess { millionths: Int, seed: Int, tail: Int }
+data Buyer { id: Text, name: Text, client: TestClient }
 
-data ModelLot {
+type Stage = open | shipped
+
+data Lot {
   id: Text,
+  buyer: Int,
   wafers: List<Int>,
   properties: List<Int>,
-  released: List<List<Guess?>> = [],
-  is_shipped: Bool = false,
+  released: List<Body> = [],
+  stage: Stage = :open,
 }
 
-data Model { valid: Map<(Int, Int), Valid> = Map(), entered: Int = 0, lots: List<ModelLot> = [] }
+data Model { plant: Plant, buyers: List<Buyer>, ingot: Ingot, lots: List<Lot> = [] }
 
-fn center(piece: Int) -> F64 {
-  F64(pieces[..piece - 1].sum(((thickness, loss)) => thickness + loss))
-    + F64(pieces[piece - 1].0) / 2.0
-}
+fn Model.body(self, lot: Lot) -> Body { @ingot.body(lot.wafers, lot.properties) }
 
-fn Model.guess(self, wafer: Int, property: Int) -> Guess? {
-  var left = wafer, right = wafer
-  while left > 0 and not @valid.has((left, property)) { left -= 1 }
-  while right <= pieces.size and not @valid.has((right, property)) { right += 1 }
-  seed = try @valid.get((left, property))
-  tail = try @valid.get((right, property))
-  share = (center(wafer) - center(left)) / (center(right) - center(left))
-  level = F64(seed.level) + share * F64(tail.level - seed.level)
-  millionths = (level * F64(million)).round().to_int() else panic("levels are small")
-  Guess { millionths, seed: seed.number, tail: tail.number }
-}
-
-fn Model.guesses(self, lot: ModelLot) -> List<Guess?> {
-  lot.wafers.flat_map(wafer => lot.properties.map(property => @guess(wafer, property)))
-}
-
-fn Model.failing(self, lot: ModelLot) -> List<Int> {
-  lot.wafers.filter(wafer => not lot.properties.all(property => {
-    @guess(wafer, property) is some(guess) and 3 * million <= guess.millionths <= 6 * million
-  }))
-}
-
-fn Model.has_draft(self, lot: ModelLot) -> Bool {
-  (lot.released.last() else return true) != @guesses(lot)
-}
+fn Model.has_draft(self, lot: Lot) -> Bool { (lot.released.last() else return true) != @body(lot) }
 
 // Takes the step in the model and on the server.
-fn Model.play(edit self, plant: Plant, step: Step) {
+fn Model.play(edit self, step: Step) {
   match step {
-    :set(slice, property, level) => {
-      piece = 3 * slice + 1
-      reply = match @valid.get((piece, property)) {
-        some(present) => plant.correct(present.number, "{level}")
-        none => plant.measure(piece, "{level}", properties[property])
-      }
-
-      is_new = @valid.get((piece, property))?.level != level
-      expect reply.status() == if is_new { 201 } else { 409 }
-      if not is_new { return }
-      @entered += 1
-      @valid[(piece, property)] = Valid { number: @entered, level }
-    }
+    :set(slice, property, level) => @set(slice, property, level)
     :discard(slice, property) => {
-      present = @valid.swap_remove((3 * slice + 1, property)) else return
-      expect plant.discard(present.number).status() == 200
+      present = @ingot.valid.swap_remove((@ingot.slice(slice), property)) else return
+      expect @plant.discard(present.number).status() == 200
     }
-    :release(at) => {
-      lot = @lots[at]
-      if not @has_draft(lot) { return }
-      may_release = not lot.released.is_empty() or @failing(lot).is_empty()
-      expect plant.release(lot.id).status() == if may_release { 201 } else { 409 }
-      if may_release { @lots[at].released.push(@guesses(lot)) }
-    }
-    :ship(at) => {
-      lot = @lots[at]
-      may_ship = not lot.is_shipped and not @has_draft(lot) and @failing(lot).is_empty()
-      expect plant.ship(lot.id).status() == if may_ship { 204 } else { 409 }
-      if may_ship { @lots[at].is_shipped = true }
-    }
+    :release(at) => @release(at)
+    :ship(at) => @ship(at)
   }
 }
 
-type SentValue = Decimal(6)
-data SentEstimate { value: SentValue, seed_side_reading: Int, tail_side_reading: Int }
-data SentCheck { estimate: SentEstimate? }
-data SentWafer { number: Int, qualifies: Bool, checks: List<SentCheck> }
-data Sent is Json { lot: Text, wafers: List<SentWafer> }
-data SentPage is Json { items: List<Sent> }
-
-fn guesses_in(reply: Reply) -> List<Guess?> {
-  sent = json.try_decode<Sent>(reply.body) else panic("it's a draft or a certificate")
-  sent.wafers.flat_map(wafer => wafer.checks.map(done => done.estimate.map(found => {
-    Guess {
-      millionths: found.value.units,
-      seed: found.seed_side_reading,
-      tail: found.tail_side_reading,
-    }
-  })))
-}
-
-fn Model.compare_lot(self, plant: Plant, lot: ModelLot) {
-  draft = plant.draft(lot.id)
-  expect draft.status() == if @has_draft(lot) { 200 } else { 404 }
-  if @has_draft(lot) {
-    expect guesses_in(draft) == @guesses(lot)
-    expect draft.json_at("unqualified_wafers") == json.encode(@failing(lot))
+fn Model.set(edit self, slice: Slice, property: Property, level: Level) {
+  edit ingot = @ingot
+  piece = ingot.slice(slice)
+  reply = match ingot.valid.get((piece, property)) {
+    some(present) => @plant.correct(present.number, "{level}")
+    none => @plant.measure(piece, "{level}", properties[property])
   }
 
-  for at, guesses in lot.released {
-    issued = plant.manager.get("/certificates/{lot.id}/{at + 1}")
-    expect guesses_in(issued) == guesses
-    status = if at + 1 < lot.released.size {
-      "superseded"
-    } else if @has_draft(lot) {
-      "under_review"
-    } else {
-      "current"
-    }
-
-    expect issued.text_at("status") == status
-  }
+  is_new = ingot.valid.get((piece, property))?.level != level
+  expect reply.status() == if is_new { 201 } else { 409 }
+  if not is_new { return }
+  ingot.entered += 1
+  ingot.valid[(piece, property)] = Valid { number: ingot.entered, level }
 }
 
-fn Model.compare_recalls(self, plant: Plant) {
-  sent = json.try_decode<SentPage>(plant.manager.get("/recalls").body) else panic("it's a page")
-  recalled = @lots.filter(lot => lot.is_shipped and not @failing(lot).is_empty())
-  expect sent.items.map(item => (copy item.lot, item.wafers.map(wafer => wafer.number)))
-    == recalled.map(lot => (copy lot.id, @failing(lot)))
-}
-
-fn uneven_plant() -> Plant {
-  var cuts = List<Text>()
-  for at, (thickness, loss) in pieces {
-    kind = if at % 3 == 0 { "test_slice" } else { "wafer" }
-    cuts.push(
-      json.object()
-        .put("kind", kind)
-        .put("thickness_um", thickness)
-        .put("saw_loss_um", loss)
-        .finish()
-    )
-  }
-
-  plant = open_plant()
-  form = ingot_form("uneven", pieces.sum(piece => piece.0 + piece.1), "[{cuts.join(",")}]")
-  Plant { ..plant, ingot: plant.technician.post("/ingots", form).text_at("id") }
-}
-
-fn sell(plant: Plant, wafers: List<Int>, wanted: List<Int>) -> ModelLot {
+fn Model.sell(edit self, buyer: Int, wafers: List<Int>, wanted: List<Int>) {
   limits = wanted.map(
     at => json.object().put("property", properties[at]).put("min", 3).put("max", 6).finish()
   )
-  made = plant.sell(add_customer(plant.manager, "Acme"), wafers, "[{limits.join(",")}]")
-  ModelLot { id: made.text_at("id"), wafers, properties: wanted }
+  made = @plant.sell(@buyers[buyer].id, wafers, "[{limits.join(",")}]")
+  @lots.push(Lot { id: made.text_at("id"), buyer, wafers, properties: wanted })
+}
+
+fn Model.release(edit self, at: Int) {
+  lot = @lots[at]
+  if not @has_draft(lot) { return }
+  may_release = not lot.released.is_empty() or @body(lot).failing().is_empty()
+  expect @plant.release(lot.id).status() == if may_release { 201 } else { 409 }
+  if may_release { @lots[at].released.push(@body(lot)) }
+}
+
+fn Model.ship(edit self, at: Int) {
+  lot = @lots[at]
+  may_ship = lot.stage is :open and not @has_draft(lot) and @body(lot).failing().is_empty()
+  expect @plant.ship(lot.id).status() == if may_ship { 204 } else { 409 }
+  if may_ship { @lots[at].stage = :shipped }
+}
+
+fn sent<T: Json + Owned>(reply: Reply) -> T {
+  expect reply.status() == 200
+  json.try_decode<T>(reply.body) else panic("the reply has the fields that the model compares")
+}
+
+data Changes { dropped_readings: List<Int>, added_readings: List<Int>, changed_wafers: List<Int> }
+data Heading is Json { revision: Int, unqualified_wafers: List<Int>, changes: Changes? }
+
+// Compares a draft or a certificate, given the revisions before it. Readings may be in any order.
+fn compare_document(reply: Reply, expected: Body, earlier: [Body]) {
+  var body = sent<Body>(reply), heading = sent<Heading>(reply)
+  body.readings.sort_by(used => used.reading)
+  if edit heading.changes is some(changes) {
+    changes.dropped_readings.sort()
+    changes.added_readings.sort()
+  }
+
+  expect body == expected
+  expect heading == Heading {
+    revision: earlier.size + 1,
+    unqualified_wafers: expected.failing().map(wafer => wafer.number),
+    changes: if earlier.last() is some(previous) { changes_from(previous, expected) } else { none },
+  }
+}
+
+fn changes_from(was: Body, now: Body) -> Changes {
+  Changes {
+    dropped_readings: was.readings
+      .filter(used => not now.readings.has(used))
+      .map(used => used.reading),
+    added_readings: now.readings
+      .filter(used => not was.readings.has(used))
+      .map(used => used.reading),
+    changed_wafers: now.wafers
+      .filter(wafer => not was.wafers.has(wafer))
+      .map(wafer => wafer.number),
+  }
+}
+
+data Page<T> { items: List<T> }
+Page<T: Json> is Json
+
+data Mark is Json {
+  lot: Text,
+  revision: Int,
+  customer_name: Text,
+  status: Text,
+  superseded_by: Int?,
+}
+
+fn Model.marks(self, lot: Lot) -> List<Mark> {
+  newest = Mark {
+    lot: lot.id,
+    revision: lot.released.size,
+    customer_name: @buyers[lot.buyer].name,
+    status: if @has_draft(lot) { "under_review" } else { "current" },
+    superseded_by: none,
+  }
+
+  List.filled_by(lot.released.size, at => {
+    if at + 1 == newest.revision { return copy newest }
+    Mark { ..newest, revision: at + 1, status: "superseded", superseded_by: newest.revision }
+  })
+}
+
+fn Model.compare_lot(self, lot: Lot) {
+  draft = @plant.draft(lot.id)
+  expect draft.status() == if @has_draft(lot) { 200 } else { 404 }
+  if @has_draft(lot) { compare_document(draft, @body(lot), lot.released) }
+
+  (owner, outsider) = (@buyers[lot.buyer].client, @buyers[1 - lot.buyer].client)
+  for at, mark in @marks(lot) {
+    issued = owner.get("/certificates/{lot.id}/{at + 1}")
+    compare_document(issued, lot.released[at], lot.released[..at])
+    expect sent<Mark>(issued) == mark
+    expect @plant.manager.get("/certificates/{lot.id}/{at + 1}").body == issued.body
+  }
+
+  expect outsider.get("/certificates/{lot.id}/{lot.released.size}").status() == 404
+  expect owner.get("/certificates/{lot.id}/{lot.released.size + 1}").status() == 404
+}
+
+data Recall is Json { lot: Text, customer: Text, is_amendment_released: Bool, wafers: List<Wafer> }
+
+fn Model.recall(self, lot: Lot) -> Recall? {
+  wafers = @body(lot).failing()
+  if lot.stage is not :shipped or wafers.is_empty() { return none }
+  Recall {
+    lot: lot.id,
+    customer: @buyers[lot.buyer].id,
+    is_amendment_released: not @has_draft(lot),
+    wafers,
+  }
+}
+
+fn Model.compare(self) {
+  for lot in @lots { @compare_lot(lot) }
+  for at, buyer in @buyers {
+    own = @lots.filter(lot => lot.buyer == at).flat_map(lot => @marks(lot))
+    expect sent<Page<Mark>>(buyer.client.get("/certificates?limit=200")).items == own.reversed()
+  }
+
+  expect sent<Page<Recall>>(@plant.manager.get("/recalls")).items
+    == @lots.filter_map(lot => @recall(lot))
+}
+
+fn add_buyer(plant: Plant, name: Str) -> Buyer {
+  id = add_customer(plant.manager, name)
+  Buyer { id, name, client: add_person(plant.admin, "{name}-buyer", "customer", id) }
 }
 
 // Each history starts with one lot shipped, one certified and one in draft.
@@ -198,19 +222,26 @@ const opening: List<Step> = [
   :release(1),
 ]
 
-test "the server agrees with a plain model" (steps: List<Step>) with scenarios {
-  set_time_limit(5m)
+fn play_history(steps: [Step]) {
   with_server(() => {
-    plant = uneven_plant()
-    var model = Model {
-      lots: [sell(plant, [2, 6, 9], [0, 1]), sell(plant, [3, 5], [0]), sell(plant, [8], [1])],
-    }
+    var plant = open_plant()
+    ingot = Ingot { serial: "uneven", pieces: uneven }
+    plant.ingot = plant.technician.post("/ingots", ingot.form()).text_at("id")
+    buyers: List<Buyer> = [add_buyer(plant, "Acme"), add_buyer(plant, "Bolt")]
+    var model = Model { plant, buyers, ingot }
+    model.sell(buyer: 0, wafers: [2, 6, 9], wanted: [0, 1])
+    model.sell(buyer: 1, wafers: [3, 5], wanted: [0])
+    model.sell(buyer: 0, wafers: [8], wanted: [1])
 
-    for step in opening { model.play(plant, step) }
+    for step in opening { model.play(step) }
     for step in steps {
-      model.play(plant, step)
-      for lot in model.lots { model.compare_lot(plant, lot) }
-      model.compare_recalls(plant)
+      model.play(step)
+      model.compare()
     }
   })
+}
+
+test "the server agrees with a plain model" (steps: List<Step>) with scenarios {
+  set_time_limit(5m)
+  play_history(steps)
 }
