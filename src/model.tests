@@ -1,7 +1,7 @@
 // Runs generated histories against the server and against a plain model, which calls none of the
 // server's code, and compares every draft, certificate and recall after each step.
 import json { Json }
-import server/scenarios { Reply, TestClient }
+import server/scenarios { Reply, TestClient, kill, start }
 import ./model_ingot { Body, Ingot, Piece, Valid, Wafer, properties }
 import ./scene { Plant, add_customer, add_person, open_plant, with_server }
 
@@ -18,23 +18,50 @@ const uneven: List<Piece> = [
   (:test_slice, 3_000, 0),
 ]
 
+// This one has scrap between its slices, two slices together, and wafers outside all of them.
+const scrappy: List<Piece> = [
+  (:scrap, 40_000, 301),
+  (:wafer, 775, 150),
+  (:test_slice, 1_200, 150),
+  (:wafer, 775, 149),
+  (:scrap, 12_345, 0),
+  (:wafer, 525, 150),
+  (:test_slice, 999, 150),
+  (:test_slice, 1_000, 0),
+  (:scrap, 1, 1),
+  (:wafer, 775, 150),
+  (:test_slice, 2_000, 150),
+  (:wafer, 775, 0),
+]
+
+type IngotIndex = Int where 0 <= it <= 1
+type PieceIndex = Int where 0 <= it <= 9
 type Slice = Int where 0 <= it <= 3
 type Property = Int where 0 <= it <= 1
-type LotIndex = Int where 0 <= it <= 2
-type Level = Int where 0 <= it <= 9  // Every lot allows 3 to 6.
+type LotIndex = Int where 0 <= it <= 9  // It wraps around the lots that there are.
+type Level = Int where 0 <= it <= 9     // Every lot allows 3 to 6.
+
+// Making the same correction twice undoes it, so that drafts also go away.
+type Correction = thickness(PieceIndex) | saw_loss(PieceIndex) | serial
 
 type Step =
-  | set(Slice, Property, Level)
-  | discard(Slice, Property)
+  | set(IngotIndex, Slice, Property, Level)
+  | discard(IngotIndex, Slice, Property)
+  | correct(IngotIndex, Correction)
   | release(LotIndex)
+  | release_all
   | ship(LotIndex)
+  | cancel(LotIndex)
+  | resell(LotIndex)
+  | crash
 
 data Buyer { id: Text, name: Text, client: TestClient }
 
-type Stage = open | shipped
+type Stage = open | shipped | canceled
 
 data Lot {
-  id: Text,
+  id: Text = "",
+  ingot: Int,
   buyer: Int,
   wafers: List<Int>,
   properties: List<Int>,
@@ -42,46 +69,89 @@ data Lot {
   stage: Stage = :open,
 }
 
-data Model { plant: Plant, buyers: List<Buyer>, ingot: Ingot, lots: List<Lot> = [] }
+data Model { plant: Plant, buyers: List<Buyer>, ingots: List<Ingot>, lots: List<Lot> = [] }
 
-fn Model.body(self, lot: Lot) -> Body { @ingot.body(lot.wafers, lot.properties) }
+fn Model.at_ingot(self, ingot: Int) -> Plant { Plant { ..@plant, ingot: @ingots[ingot].id } }
 
-fn Model.has_draft(self, lot: Lot) -> Bool { (lot.released.last() else return true) != @body(lot) }
+fn Model.body(self, lot: Lot) -> Body { @ingots[lot.ingot].body(lot.wafers, lot.properties) }
+
+fn Model.has_draft(self, lot: Lot) -> Bool {
+  lot.stage is not :canceled and (lot.released.last() else return true) != @body(lot)
+}
 
 // Takes the step in the model and on the server.
 fn Model.play(edit self, step: Step) {
   match step {
-    :set(slice, property, level) => @set(slice, property, level)
-    :discard(slice, property) => {
-      present = @ingot.valid.swap_remove((@ingot.slice(slice), property)) else return
-      expect @plant.discard(present.number).status() == 200
+    :set(ingot, slice, property, level) => @set(ingot, slice, property, level)
+    :discard(ingot, slice, property) => @discard(ingot, slice, property)
+    :correct(ingot, correction) => @correct(ingot, correction)
+    :release(at) => @release(at % @lots.size)
+    :release_all => for at in 0..@lots.size { @release(at) }
+    :ship(at) => @ship(at % @lots.size)
+    :cancel(at) => @cancel(at % @lots.size)
+    :resell(at) => {
+      lot = @lots[at % @lots.size]
+      @sell(Lot { ..lot, buyer: 1 - lot.buyer, released: [], stage: :open })
     }
-    :release(at) => @release(at)
-    :ship(at) => @ship(at)
+    :crash => {
+      kill()
+      start([])
+    }
   }
 }
 
-fn Model.set(edit self, slice: Slice, property: Property, level: Level) {
-  edit ingot = @ingot
-  piece = ingot.slice(slice)
-  reply = match ingot.valid.get((piece, property)) {
-    some(present) => @plant.correct(present.number, "{level}")
-    none => @plant.measure(piece, "{level}", properties[property])
+fn Model.set(edit self, at: Int, slice: Slice, property: Property, level: Level) {
+  before = copy self
+  key = (@ingots[at].slice(slice), property)
+  reply = match @ingots[at].valid.get(key) {
+    some(present) => @at_ingot(at).correct(present.number, "{level}")
+    none => @at_ingot(at).measure(key.0, "{level}", properties[property])
   }
 
-  is_new = ingot.valid.get((piece, property))?.level != level
+  is_new = @ingots[at].valid.get(key)?.level != level
   expect reply.status() == if is_new { 201 } else { 409 }
   if not is_new { return }
-  ingot.entered += 1
-  ingot.valid[(piece, property)] = Valid { number: ingot.entered, level }
+  @ingots[at].entered += 1
+  @ingots[at].valid[key] = Valid { number: @ingots[at].entered, level }
+  @compare_impact(reply, at, before)
 }
 
-fn Model.sell(edit self, buyer: Int, wafers: List<Int>, wanted: List<Int>) {
-  limits = wanted.map(
+fn Model.discard(edit self, at: Int, slice: Slice, property: Property) {
+  before = copy self
+  key = (@ingots[at].slice(slice), property)
+  present = @ingots[at].valid.swap_remove(key) else return
+  reply = @at_ingot(at).discard(present.number)
+  expect reply.status() == 200
+  @compare_impact(reply, at, before)
+}
+
+fn Model.correct(edit self, at: Int, correction: Correction) {
+  before = copy self
+  edit ingot = @ingots[at]
+  match correction {
+    :thickness(piece) => ingot.pieces[piece].1 ^= 77
+    :saw_loss(piece) => ingot.pieces[piece].2 ^= 77
+    :serial => ingot.serial = ingot.serial.strip_suffix("-b") else "{ingot.serial}-b"
+  }
+
+  reply = @plant.technician.put("/ingots/{ingot.id}", ingot.form())
+  expect reply.status() == 200
+  @compare_impact(reply, at, before)
+}
+
+fn Model.sell(edit self, lot: Lot) {
+  limits = lot.properties.map(
     at => json.object().put("property", properties[at]).put("min", 3).put("max", 6).finish()
   )
-  made = @plant.sell(@buyers[buyer].id, wafers, "[{limits.join(",")}]")
-  @lots.push(Lot { id: made.text_at("id"), buyer, wafers, properties: wanted })
+  is_taken = @lots.any(other => {
+    other.stage is not :canceled
+      and other.ingot == lot.ingot
+      and other.wafers.any(wafer => lot.wafers.has(wafer))
+  })
+
+  made = @at_ingot(lot.ingot).sell(@buyers[lot.buyer].id, lot.wafers, "[{limits.join(",")}]")
+  expect made.status() == if is_taken { 409 } else { 201 }
+  if not is_taken { @lots.push(Lot { ..lot, id: made.text_at("id") }) }
 }
 
 fn Model.release(edit self, at: Int) {
@@ -99,9 +169,29 @@ fn Model.ship(edit self, at: Int) {
   if may_ship { @lots[at].stage = :shipped }
 }
 
+fn Model.cancel(edit self, at: Int) {
+  may_cancel = @lots[at].stage is :open
+  expect @plant.cancel(@lots[at].id).status() == if may_cancel { 204 } else { 409 }
+  if may_cancel { @lots[at].stage = :canceled }
+}
+
 fn sent<T: Json + Owned>(reply: Reply) -> T {
-  expect reply.status() == 200
   json.try_decode<T>(reply.body) else panic("the reply has the fields that the model compares")
+}
+
+data Recalled { lot: Text, wafers: List<Int> }
+data Impact is Json { drafted_lots: List<Text>, recalls: List<Recalled> }
+
+fn Model.compare_impact(self, reply: Reply, ingot: Int, before: Model) {
+  drafted = @lots.filter(lot => @has_draft(lot) and @body(lot) != before.body(lot))
+  recalls = @lots.filter(lot => lot.ingot == ingot).filter_map(lot => @recall(lot))
+  expect sent<Impact>(reply) == Impact {
+    drafted_lots: drafted.map(lot => lot.id),
+    recalls: recalls.map(recall => Recalled {
+      lot: recall.lot,
+      wafers: recall.wafers.map(wafer => wafer.number),
+    }),
+  }
 }
 
 data Changes { dropped_readings: List<Int>, added_readings: List<Int>, changed_wafers: List<Int> }
@@ -109,6 +199,7 @@ data Heading is Json { revision: Int, unqualified_wafers: List<Int>, changes: Ch
 
 // Compares a draft or a certificate, given the revisions before it. Readings may be in any order.
 fn compare_document(reply: Reply, expected: Body, earlier: [Body]) {
+  expect reply.status() == 200
   var body = sent<Body>(reply), heading = sent<Heading>(reply)
   body.readings.sort_by(used => used.reading)
   if edit heading.changes is some(changes) {
@@ -124,17 +215,15 @@ fn compare_document(reply: Reply, expected: Body, earlier: [Body]) {
   }
 }
 
+// A reading whose slice has moved is still the same reading.
 fn changes_from(was: Body, now: Body) -> Changes {
+  earlier = was.readings.map(used => used.reading)
+  later = now.readings.map(used => used.reading)
+  changed = now.wafers.filter(wafer => not was.wafers.has(wafer))
   Changes {
-    dropped_readings: was.readings
-      .filter(used => not now.readings.has(used))
-      .map(used => used.reading),
-    added_readings: now.readings
-      .filter(used => not was.readings.has(used))
-      .map(used => used.reading),
-    changed_wafers: now.wafers
-      .filter(wafer => not was.wafers.has(wafer))
-      .map(wafer => wafer.number),
+    dropped_readings: earlier.filter(number => not later.has(number)),
+    added_readings: later.filter(number => not earlier.has(number)),
+    changed_wafers: changed.map(wafer => wafer.number),
   }
 }
 
@@ -154,7 +243,13 @@ fn Model.marks(self, lot: Lot) -> List<Mark> {
     lot: lot.id,
     revision: lot.released.size,
     customer_name: @buyers[lot.buyer].name,
-    status: if @has_draft(lot) { "under_review" } else { "current" },
+    status: if lot.stage is :canceled {
+      "void"
+    } else if @has_draft(lot) {
+      "under_review"
+    } else {
+      "current"
+    },
     superseded_by: none,
   }
 
@@ -210,29 +305,47 @@ fn add_buyer(plant: Plant, name: Str) -> Buyer {
   Buyer { id, name, client: add_person(plant.admin, "{name}-buyer", "customer", id) }
 }
 
-// Each history starts with one lot shipped, one certified and one in draft.
+fn add_ingot(plant: Plant, serial: Str, pieces: List<Piece>) -> Ingot {
+  ingot = Ingot { serial, pieces }
+  Ingot { ..ingot, id: plant.technician.post("/ingots", ingot.form()).text_at("id") }
+}
+
+const first_lots: List<Lot> = [
+  Lot { ingot: 0, buyer: 0, wafers: [2, 6, 9], properties: [0, 1] },
+  Lot { ingot: 0, buyer: 1, wafers: [3, 5], properties: [0] },
+  Lot { ingot: 0, buyer: 0, wafers: [8], properties: [1] },
+  Lot { ingot: 1, buyer: 1, wafers: [4, 10], properties: [0] },
+  Lot { ingot: 1, buyer: 0, wafers: [6], properties: [0] },
+  Lot { ingot: 1, buyer: 1, wafers: [2, 12], properties: [1, 0] },
+]
+
+// Each ingot starts with one lot shipped, one certified and one in draft.
 const opening: List<Step> = [
-  :set(0, 0, 3),
-  :set(2, 0, 4),
-  :set(3, 0, 6),
-  :set(0, 1, 5),
-  :set(3, 1, 4),
+  :set(0, 0, 0, 3),
+  :set(0, 2, 0, 4),
+  :set(0, 3, 0, 6),
+  :set(0, 0, 1, 5),
+  :set(0, 3, 1, 4),
   :release(0),
   :ship(0),
   :release(1),
+  :set(1, 3, 0, 3),
+  :set(1, 0, 0, 6),
+  :release(3),
+  :ship(3),
+  :release(4),
 ]
 
 fn play_history(steps: [Step]) {
   with_server(() => {
-    var plant = open_plant()
-    ingot = Ingot { serial: "uneven", pieces: uneven }
-    plant.ingot = plant.technician.post("/ingots", ingot.form()).text_at("id")
-    buyers: List<Buyer> = [add_buyer(plant, "Acme"), add_buyer(plant, "Bolt")]
-    var model = Model { plant, buyers, ingot }
-    model.sell(buyer: 0, wafers: [2, 6, 9], wanted: [0, 1])
-    model.sell(buyer: 1, wafers: [3, 5], wanted: [0])
-    model.sell(buyer: 0, wafers: [8], wanted: [1])
+    plant = open_plant()
+    var model = Model {
+      plant,
+      buyers: [add_buyer(plant, "Acme"), add_buyer(plant, "Bolt")],
+      ingots: [add_ingot(plant, "uneven", uneven), add_ingot(plant, "scrappy", scrappy)],
+    }
 
+    for lot in first_lots { model.sell(lot) }
     for step in opening { model.play(step) }
     for step in steps {
       model.play(step)
@@ -242,6 +355,32 @@ fn play_history(steps: [Step]) {
 }
 
 test "the server agrees with a plain model" (steps: List<Step>) with scenarios {
-  set_time_limit(5m)
+  set_time_limit(10m)
   play_history(steps)
+}
+
+// Generated histories seldom take the steps that these need in the right order.
+test "it agrees when corrections are undone, and canceled wafers are sold again" with scenarios {
+  set_time_limit(2m)
+  play_history([
+    :correct(1, :saw_loss(4)),
+    :correct(1, :saw_loss(4)),
+    :correct(0, :serial),
+    :release_all,
+    :correct(0, :thickness(6)),
+    :release_all,
+    :set(0, 0, 0, 0),
+    :cancel(1),
+    :resell(1),
+    :resell(1),
+    :release_all,
+    :crash,
+    :set(0, 0, 0, 3),
+    :release_all,
+    :ship(6),
+    :discard(0, 0, 0),
+    :discard(1, 3, 0),
+    :set(1, 1, 0, 5),
+    :release_all,
+  ])
 }

@@ -14,6 +14,7 @@ pub type Piece = (Kind, Int, Int)
 pub data Valid { number: Int, level: Int }
 
 pub data Ingot {
+  id: Text = "",
   serial: Text,
   pieces: List<Piece>,
   valid: Map<(Int, Int), Valid> = Map(),  // By piece and property.
