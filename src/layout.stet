@@ -59,6 +59,11 @@ pub fn lay_out(length_um: Length, cuts: [Cut]) -> Layout {
   claim if succeeds { result.length_um == length_um }
   claim if succeeds { result.pieces.size == cuts.sum(cut => cut.count) }
 
+  // Each piece has the kind and size that was entered for it.
+  claim if succeeds {
+    result.pieces.map(piece => piece.shape()) == cuts.flat_map(cut => cut.shapes())
+  }
+
   if cuts.sum(cut => cut.count) > max_pieces { fail Refusal.too_many_pieces }
   if cuts.sum(cut => cut.test_slices()) > max_test_slices { fail Refusal.too_many_test_slices }
   total_um = cuts.sum(cut => cut.count * cut.pitch_um())
@@ -68,11 +73,14 @@ pub fn lay_out(length_um: Length, cuts: [Cut]) -> Layout {
   for at, cut in cuts {
     invariant start_um == cuts[..at].sum(done => done.count * done.pitch_um())
     invariant reach(pieces, start_um)
+    invariant pieces.map(piece => piece.shape()) == cuts[..at].flat_map(done => done.shapes())
 
     Cut { kind, thickness_um, saw_loss_um, count } = cut
     for made in 0..count {
       invariant start_um
         == cuts[..at].sum(done => done.count * done.pitch_um()) + made * cut.pitch_um()
+      invariant pieces.map(piece => piece.shape())
+        == cuts[..at].flat_map(done => done.shapes()) + cut.shapes()[..made]
 
       pieces.push(Piece { kind, start_um, thickness_um, saw_loss_um })
       start_um += cut.pitch_um()
@@ -89,6 +97,12 @@ spec fn reach(pieces: [Piece], end_um: Int) -> Bool {
     and pieces[0].start_um == 0
     and last.start_um + last.thickness_um + last.saw_loss_um == end_um
     and every i in 1..pieces.size { follows(pieces[i], pieces[i - 1]) }
+}
+
+spec fn Piece.shape(self) -> (Kind, Length, Distance) { (@kind, @thickness_um, @saw_loss_um) }
+
+spec fn Cut.shapes(self) -> [(Kind, Length, Distance)] {
+  range_list(0, @count).map(_ => (@kind, @thickness_um, @saw_loss_um))
 }
 
 fn Cut.pitch_um(self) -> Int { @thickness_um + @saw_loss_um }
