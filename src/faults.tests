@@ -2,7 +2,9 @@
 // with a different fault each time.
 import tasks
 import server/scenarios { power_loss, start }
-import ./scene { Plant, add_customer, measured_plant, with_server }
+import ./scene {
+  Plant, add_customer, ingot_form, measured_plant, open_plant, sample_cuts, with_server,
+}
 
 fn with_key(plant: Plant, key: Str) -> Plant {
   Plant {
@@ -78,5 +80,49 @@ test "a shipment that races with a discard is either refused or recalled" with s
 
     recalls = plant.manager.get("/recalls").int_at("items.size")
     expect (shipped.status(), recalls) is (204, 1) | (409, 0)
+  })
+}
+
+test "a draft that's released three times at once makes one revision" with scenarios {
+  with_server(() => {
+    plant = measured_plant()
+    lot = plant.certify(add_customer(plant.manager, "Acme"), [2])
+    _ = plant.correct(1, "11")
+    draft = plant.draft(lot).text_at("id")
+    statuses =
+      simulate(only: [], () => tasks.map_index(3, _ => plant.release_draft(lot, draft).status()))
+
+    expect statuses.sorted() == [201, 409, 409]
+    expect plant.manager.get("/certificates/{lot}/1").int_at("superseded_by") == 2
+  })
+}
+
+test "a reading that races with a change to its slice's kind never lands on a wafer"
+    with scenarios {
+  with_server(() => {
+    plant = open_plant()
+    no_slices = ingot_form("CZ-1", cuts: sample_cuts.replace("test_slice", "wafer"))
+    (measured, recut) = simulate(only: [], () => {
+      tasks.all(
+        () => plant.measure(1, "10"),
+        () => plant.technician.put("/ingots/{plant.ingot}", no_slices),
+      )
+    })
+
+    expect (measured.status(), recut.status()) is (201, 409) | (400, 200)
+  })
+}
+
+test "a lot that's shipped and canceled at once frees its wafers only if it stays" with scenarios {
+  with_server(() => {
+    plant = measured_plant()
+    acme = add_customer(plant.manager, "Acme")
+    lot = plant.certify(acme, [2])
+    (shipped, canceled) =
+      simulate(only: [], () => tasks.all(() => plant.ship(lot), () => plant.cancel(lot)))
+
+    resold = plant.sell(acme, [2])
+    expect (shipped.status(), canceled.status(), resold.status()) is (204, 409, 409)
+      | (409, 204, 201)
   })
 }
