@@ -94,7 +94,15 @@ test "a draft can't be lost or left stale" {
   }) is none
 }
 
-test "a lot can't be given to another customer" {
+test "a canceled lot can't keep its draft" {
+  expect follows_readings == broken_rule(drafted(), :admin, state => {
+    _ = state.lots.update("l", row => row.stage = :canceled)
+  })
+}
+
+test "a lot can't be removed, or given to another customer" {
+  expect broken_rule(drafted(), :admin, state => state.lots.remove("l"))
+    == "a lot changes only by being closed"
   expect broken_rule(drafted(), :admin, state => {
     _ = state.lots.update("l", row => row.customer = "bolt")
   }) == "a lot changes only by being closed"

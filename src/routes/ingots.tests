@@ -29,6 +29,29 @@ test "cuts that don't add up, or a serial that's in use, save nothing" with scen
   })
 }
 
+test "an ingot that's past any one limit is refused" with scenarios {
+  (kind, thickness_um, count, reason) = each(
+    ("wafer", 1, 20_001, "at most 20000 pieces"),
+    ("test_slice", 1, 101, "at most 100 test slices"),
+    ("scrap", 909_091, 11, "length_um"),
+  )
+
+  with_server(() => {
+    cuts = [1, count - 1].map(run => {
+      json.object()
+        .put("kind", kind)
+        .put("thickness_um", thickness_um)
+        .put("saw_loss_um", 0)
+        .put("count", run)
+        .finish()
+    })
+
+    form = ingot_form("CZ-2", count * thickness_um, "[{cuts.join(",")}]")
+    refused = open_plant().technician.post("/ingots", form)
+    expect refused.status() == 400 and refused.contains(reason)
+  })
+}
+
 test "a wafer's estimate follows its valid neighbors" with scenarios {
   with_server(() => {
     plant = open_plant()

@@ -1,6 +1,8 @@
 import tasks
 import server/scenarios
+import ../layout { Cut }
 import ../scene { add_customer, measured_plant, with_server }
+import ../state { Customer, Ingot }
 
 test "a lot needs a customer, free wafers and sensible limits" with scenarios {
   with_server(() => {
@@ -63,4 +65,23 @@ test "canceling a lot voids its certificate and frees its wafers, until it ships
     _ = plant.ship(again)
     expect plant.manager.post("/lots/{again}/cancel", "").text_at("error") == "lot_closed"
   })
+}
+
+test "an ingot has room for 2,000 lots that aren't canceled" {
+  entered = Signature { by: "ann", at: Moment.epoch() }
+  cut = Cut { kind: :wafer, thickness_um: 1, saw_loss_um: 0, count: 2_001 }
+  limits: Limits = [findings.Limit { property: :oxygen_ppma, min: none, max: none }]
+  last = NewLot { customer: "acme", ingot: "i", reference: "PO-1", wafers: [2_001], limits }
+  sold = Lot { customer: "acme", ingot: "i", reference: "PO-1", wafers: [1], limits, entered }
+
+  var stored = State {}
+  stored.customers.insert("acme", Customer { name: "Acme" })
+  stored.ingots.insert("i", Ingot { serial: "CZ-1", layout: layout.lay_out(2_001, [cut]), entered })
+  for number in 1..=2_000 {
+    stored.lots.insert("{number}", Lot { ..sold, wafers: [number] })
+  }
+
+  expect check_new_lot(stored, last) fails error.Error { code: "too_many_lots", .. }
+  stored.close_lot("1", :canceled, entered)
+  expect check_new_lot(stored, last) succeeds
 }

@@ -1,5 +1,5 @@
 import tasks
-import server/scenarios { anonymous }
+import server/scenarios { anonymous, wait }
 import ../scene { accept_invitation, add_customer, add_person, log_in, with_server }
 
 test "an invitation works once, and a removed person is shut out" with scenarios {
@@ -73,5 +73,33 @@ test "one admin remains, even if two remove each other at once" with scenarios {
     statuses =
       simulate(only: [], () => tasks.map_index(2, i => admins[i].delete(paths[1 - i]).status()))
     expect statuses.count(status => status == 204) == 1
+  })
+}
+
+test "an invitation lasts a week" with scenarios {
+  with_server(() => {
+    root = log_in("root")
+    prompt = root.post("/people", `{"name":"tess","role":"technician"}`).text_at("code")
+    late = root.post("/people", `{"name":"tom","role":"technician"}`).text_at("code")
+    wait(167h)
+    expect accept_invitation("tess", prompt).status() == 204
+    wait(2h)
+    expect accept_invitation("tom", late).status() == 403
+  })
+}
+
+test "an invitation ends when its invitee is removed, but not when its admin is" with scenarios {
+  with_server(() => {
+    root = log_in("root")
+    leaver = add_person(root, "leaver", "admin")
+    kept = leaver.post("/people", `{"name":"tess","role":"technician"}`)
+    revoked = leaver.post("/people", `{"name":"tom","role":"admin"}`)
+    for id in [root.get("/people").text_at("items.1.id"), revoked.text_at("id")] {
+      expect root.delete("/people/{id}").status() == 204
+    }
+
+    expect leaver.get("/people").status() == 401
+    expect accept_invitation("tom", revoked.text_at("code")).status() == 403
+    expect accept_invitation("tess", kept.text_at("code")).status() == 204
   })
 }
