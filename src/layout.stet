@@ -117,7 +117,11 @@ pub fn Layout.find(self, kind: Kind, number: PieceNumber) -> Piece? {
   if piece.kind == kind { piece } else { none }
 }
 
-pub fn Layout.kinds(self) -> List<Kind> { @pieces.map(piece => piece.kind) }
+pub fn Layout.kinds(self) -> List<Kind> {
+  claim result.size == @pieces.size and every i in 0..result.size { result[i] == @pieces[i].kind }
+
+  @pieces.map(piece => piece.kind)
+}
 
 pub data Totals is Json { wafers_um: Int, test_slices_um: Int, scrap_um: Int, saw_losses_um: Int }
 

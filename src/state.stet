@@ -99,6 +99,9 @@ pub fn State.lots_from(self, ingot: Str) -> List<Text> {
 
 // Whether a reading or a lot refers to one of the ingot's pieces by its number.
 pub fn State.is_in_use(self, ingot: Str) -> Bool {
+  claim result or every number: Int { @readings.row((ingot, number)) is none }
+  claim result or every id: Text { not @is_live_lot_of(ingot, id) }
+
   @readings.count_under(ingot) > 0 or @lots.count_by(it => it.ingot, ingot) > 0
 }
 
@@ -116,6 +119,11 @@ pub fn State.status_of(self, lot: Str, revision: Int) -> Status {
 }
 
 pub fn State.is_fully_certified(self, lot: Str) -> Bool {
+  claim result
+    == (@drafts.row(lot) is none
+      and @newest_findings(lot) is some(found)
+      and every wafer in found.wafers { wafer.qualifies })
+
   released = @released_findings(lot) else return false
   released.unqualified().is_empty() and not @drafts.has(lot)
 }
@@ -213,6 +221,7 @@ pub State is saved_state.Stored {
 
     tx.guard_rule("every lot follows the valid readings", freshness.is_kept(before, after))
 
+    // These are from invariants.stet, and never run. Only the tests that break rules skip them.
     if not tx.skips_proof {
       proved require if before.has_numbered_revisions() { after.has_numbered_revisions() }
       proved require if before.issues_to_buyers() { after.issues_to_buyers() }
