@@ -12,6 +12,11 @@
 - **Can a lot mix ingots?** Here a lot comes from one ingot, and ships whole.
 - **Which properties are measured?** The spec names none. There are four: resistivity, oxygen,
   carbon and carrier lifetime.
+- **Should an invitation end when its admin is removed?** Today it doesn't, so an admin who kept an
+  unused code could rejoin with its role for up to a week. When you remove an admin, also remove
+  anyone whom `GET /people` shows as not having joined.
+- **Can a customer be renamed?** Not today, since its released certificates show its present name.
+  To allow it, first store the name on each certificate.
 
 ## What must always hold
 1. An ingot's wafers, test slices, saw losses and scrap add up exactly to its length.
@@ -21,9 +26,12 @@
    amendment, no other does, and every shipped wafer that no longer qualifies is listed.
 4. Nothing reaches a customer until a quality manager has released it, and what's released is the
    draft that they named.
-5. A released certificate never changes or disappears, and is clearly marked once it's superseded.
+5. A released certificate never changes or disappears, nor does the customer's name on it. Revisions
+   are numbered from 1 with no gaps, and each but the newest is clearly marked as superseded.
 6. Customers see only their own certificates.
 7. No wafer is sold twice.
+8. Readings are of test slices, and lots are of wafers. Once an ingot has a reading, or a lot that
+   isn't canceled, the number and the kinds of its pieces can't change.
 
 ## Other rules
 - A cut's saw loss follows its piece. Distances for an estimate are between centers.
@@ -39,9 +47,10 @@
 - A lot ships only with a current certificate on which every wafer qualifies. To drop a wafer or
   change a limit, cancel the lot and make another. A shipped lot can't be canceled or unshipped.
 - A shipped wafer is listed for as long as it doesn't qualify, even after its amendment is released.
-- Once an ingot has a reading, or a lot that isn't canceled, a correction can't change the number or
-  the kinds of its pieces. Only the latest cuts are kept. Serials are unique, ignoring ASCII case
-  and surrounding spaces.
+- Only an ingot's latest cuts are kept. Serials are unique, ignoring ASCII case and surrounding
+  spaces.
+- An amendment's `changes` compare it with the revision just before it. They don't list a corrected
+  serial, or a reading whose slice has only moved.
 - Customers see the readings that their certificates use, but not why one was withdrawn.
 - An ingot has at most 10 m, 20,000 pieces, 100 test slices and 2,000 lots, and a lot 5,000 wafers.
 - An invitation works once, within a week, for whoever holds its code. Inviting the same name again

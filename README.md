@@ -74,33 +74,60 @@ it may. A `?` marks an optional field.
 - For each limit, a wafer is `in_spec`, `out_of_spec`, or `unbracketed` if it lacks a valid reading
   on one side.
 - A certificate's `status` is `current`, `under_review` while an amendment is in draft,
-  `superseded`, or `void` if its lot was canceled. Its `notice` says so in words.
+  `superseded`, or `void` if its lot was canceled. Its `notice` says so in words, and
+  `superseded_by` is the lot's newest revision.
 - A change to readings or cuts responds with its `drafted_lots`, and all of the ingot's `recalls`.
 - A list is `{"items", "next"}`. Pass `next` as `?from=`, and `?limit=` for up to 200 items.
 - An error is `{"error", "message"}`. To retry a write safely, send an `Idempotency-Key` header.
 
 ## How we know it's right
 
-**Proved, for every input:**
-- An ingot's wafers, test slices, scrap and saw losses add up exactly to its length, with no gap or
-  overlap. That each piece has the kind and size that was entered is only tested.
-- Given an ingot's valid readings, a wafer qualifies exactly when each property in its lot's limits
-  has a reading on each side of it, and an estimate within the limit. An estimate lies between the
-  two readings that it names. Fetching those readings, and working out how far and on which side
-  each is from the wafer, are only tested.
-- A release saves the findings of the draft that was named.
-- No route changes or removes a released certificate, changes a reading except to withdraw it, or
-  changes a lot's customer, wafers or limits.
-- A certificate's status is `superseded` exactly when its lot has more certificates than its
-  revision number. Numbering them in order is only tested.
-- The lookup of a certificate, and the filter on the list, let a customer have only their own. That
-  no route goes around them is only tested.
+**Proved of the saved data, whatever route changes it:**
+- An ingot's wafers, test slices, scrap and saw losses add up exactly to its length. Its pieces lie
+  in the order of their numbers, with no gap or overlap.
+- Every reading is of a test slice. A lot that isn't canceled holds only wafers, and shares none
+  with another such lot. An ingot that has a reading or such a lot keeps the number and kinds of its
+  pieces.
+- Unless a lot is canceled, its draft, or its latest certificate if it has no draft, agrees with the
+  stored readings. So does every certificate when it's released. That means:
+  - Each estimate names the nearest valid reading before the wafer and the nearest after it, by
+    piece number, and is within half a millionth of the straight line between them. It's missing
+    only if one side has no valid reading.
+  - A wafer qualifies exactly when it has an estimate within each of its lot's limits.
+- The recalls hold exactly the shipped wafers that don't qualify now.
+- A certificate is its lot's draft, is issued to the lot's customer, and takes the next revision
+  number, from 1 with no gaps. Every wafer on a first certificate qualifies. A lot ships only if it
+  has no draft, and every wafer on its latest certificate qualifies.
+- No certificate, customer, ingot, reading or lot is removed. A certificate and its customer's name
+  never change, a reading changes only by being withdrawn, and a lot only by being shipped or
+  canceled, once.
+
+**Proved of the functions that the handlers call:**
+- Cuts that add up and keep to the size limits are accepted, and each piece gets the kind and size
+  that was entered.
+- A release saves the draft that was named.
+- A certificate is marked `superseded` exactly when a later revision is stored, and then names the
+  newest. Otherwise it's `void` if its lot is canceled, `under_review` if there's a draft, and else
+  `current`. One that's `current` agrees with the stored readings.
+- A customer's list has only their own certificates. When they ask for one, the answer or refusal
+  doesn't depend on any other customer's rows, or on what a draft says.
+
+**Where the proofs stop.** They trust the store and the HTTP library, and that a handler passes on
+its real caller and inputs and sends what it's given. They say nothing of a request that panics,
+which saves nothing, or of how long a reply takes. The facts in src/invariants.stet are proved from
+an empty store on, and rows that an older build saved aren't checked against them.
 
 **Checked on every change,** which is refused if one fails:
-- Each lot that it touches has a draft exactly when the valid readings give something other than
-  its latest certificate, and has just the right wafers recalled. A canceled lot has neither.
-- Only a manager or an admin releases, a lot ships only when it's fully certified, and no wafer is
-  in two lots that aren't canceled.
+- Each lot that it touches has a draft exactly when the server's own assessment differs from its
+  latest certificate. So no certificate is amended needlessly, and a corrected serial is drafted.
+- Only a manager or an admin releases, and only an admin says who acts for a customer.
 
-**Only tested:** the estimates' values, amendments and recalls, against a separate model; what each
-role may call; crashes, disk faults, retries and races; and the largest ingot, on the built server.
+**Only tested:**
+- Against a separate model, on two ingots and two customers: a certificate's serial, positions,
+  verdicts, `readings` and `changes`; the `drafted_lots` and `recalls` in replies; that lists leave
+  nothing out; and that valid requests are accepted.
+- That no route, id or page cursor tells one customer of another's release, review, amendment,
+  recall or cancellation. Customers whose wafers use the same reading do each see it withdrawn.
+- The wording of notices, which way a half rounds, what each role may call, invitations and the size
+  limits.
+- Crashes, disk faults, retries and races, and the largest ingot on the built server.

@@ -3,12 +3,15 @@
 //
 // What must never happen, and what stops it:
 // - An ingot's parts don't add up to its length. See the claims on `Layout`.
-// - A wafer qualifies without a valid reading on each side. See the claims in findings.stet.
-// - A withdrawal misses an amendment or a shipped wafer. freshness.stet checks every change.
-// - A certificate is released unseen, or changes afterward. See `drafting.release` and
-//   `State.rules`.
-// - A customer reads another's certificate. See the claims in access.stet.
-// - A wafer is sold twice. `LotIndexes` gives each a unique key.
+// - A wafer qualifies without a valid reading on each side. evidence.stet says what right findings
+//   are, and `State.rules` proves that every route keeps the facts in invariants.stet.
+// - A withdrawal misses an amendment or a shipped wafer. See `State.follows_readings`.
+//   freshness.stet also checks every change, and refuses a needless amendment.
+// - A certificate is released unseen, out of order, or changes afterward. See `drafting.release`
+//   and `State.rules`.
+// - A customer reads another's certificate. See the claims in access.stet and routes/privacy.stet.
+// - A wafer is sold twice. See `State.sells_each_wafer_once`, and the unique key in `LotIndexes`.
+// - A corrected cut changes what a reading or a lot refers to. See `State.rules`.
 
 import cores
 import settings
