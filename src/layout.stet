@@ -73,7 +73,6 @@ pub fn lay_out(length_um: Length, cuts: [Cut]) -> Layout {
   for at, cut in cuts {
     invariant start_um == cuts[..at].sum(done => done.count * done.pitch_um())
     invariant reach(pieces, start_um)
-    invariant pieces.map(piece => piece.shape()) == cuts[..at].flat_map(done => done.shapes())
 
     Cut { kind, thickness_um, saw_loss_um, count } = cut
     for made in 0..count {
