@@ -63,6 +63,18 @@ test "a second invitation replaces the first, until the person has joined" with 
   })
 }
 
+test "an admin's invitation can be replaced, as with a lower role" with scenarios {
+  with_server(() => {
+    root = log_in("root")
+    mistake = root.post("/people", `{"name":"tess","role":"admin"}`)
+    meant = root.post("/people", `{"name":"tess","role":"technician"}`)
+    expect meant.status() == 201
+    expect accept_invitation("tess", mistake.text_at("code")).status() == 403
+    expect accept_invitation("tess", meant.text_at("code")).status() == 204
+    expect log_in("tess").get("/people").status() == 403
+  })
+}
+
 test "one admin remains, even if two remove each other at once" with scenarios {
   with_server(() => {
     root = log_in("root")
