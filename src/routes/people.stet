@@ -30,7 +30,8 @@ fn invite(admin: Admin, request: Request, new: NewPerson) -> Response {
 
   code = auth.new_token()
   response = database.write(request, admin, (state, tx) => {
-    permission = members.as_staff(admin)
+    // `as_staff` wouldn't cover an invited admin. Either way, someone who has joined gets 409.
+    permission = members.allowed_by_app()
     member = password_reset.invite_by_hand(edit tx, new.name, code, permission, database)
     members.set_role(edit tx, member.id, new.role.rank, permission, database)
     state.contacts.remove(member.id)
