@@ -100,11 +100,11 @@ test "an invitation lasts a week" with scenarios {
   })
 }
 
-test "an invitation ends when its invitee is removed, but not when its admin is" with scenarios {
+test "an invitation ends when its invitee or its admin is removed" with scenarios {
   with_server(() => {
     root = log_in("root")
     leaver = add_person(root, "leaver", "admin")
-    kept = leaver.post("/people", `{"name":"tess","role":"technician"}`)
+    kept = leaver.post("/people", `{"name":"tess","role":"admin"}`)
     revoked = leaver.post("/people", `{"name":"tom","role":"admin"}`)
     for id in [root.get("/people").text_at("items.1.id"), revoked.text_at("id")] {
       expect root.delete("/people/{id}").status() == 204
@@ -112,6 +112,8 @@ test "an invitation ends when its invitee is removed, but not when its admin is"
 
     expect leaver.get("/people").status() == 401
     expect accept_invitation("tom", revoked.text_at("code")).status() == 403
-    expect accept_invitation("tess", kept.text_at("code")).status() == 204
+    expect accept_invitation("tess", kept.text_at("code")).status() == 403
+    expect anonymous().post("/login", `{"name":"tess","password":"tess password"}`).status() == 401
+    expect add_person(root, "tess", "technician").get("/customers").status() == 200
   })
 }
