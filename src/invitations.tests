@@ -12,9 +12,9 @@ type Role = customer | technician | quality_manager | admin
 
 type Step = invite(Choice, NameIndex, Role) | join(Choice) | remove(NameIndex)
 
-// `code` is the latest that they were given, until they join.
-data Person { id: Text, name: Text, role: Role, code: Text? }
-data Admin { name: Text, client: TestClient }
+// `code` is the latest that they were given, until they join, and `invited_by` is its admin's id.
+data Person { id: Text, name: Text, role: Role, code: Text?, invited_by: Text }
+data Admin { id: Text, client: TestClient }
 
 data Model {
   customer: Text,
@@ -34,21 +34,27 @@ fn Model.invite(edit self, by: Admin, name: Str, role: Role) {
   code = reply.text_at("code")
   @codes.insert(0, (copy name, copy code))
   @people.retain(person => person.name != name)
-  @people.push(Person { id: reply.text_at("id"), name, role, code })
+  @people.push(Person { id: reply.text_at("id"), name, role, code, invited_by: by.id })
 }
 
 fn Model.join(edit self, name: Str, code: Str) {
-  invited = @people.find_where(person => person.code == code)
+  invited = @people.find_where(person => {
+    person.code == code and @admins.any(admin => admin.id == person.invited_by)
+  })
+
   expect accept_invitation(name, code).status() == if invited is none { 403 } else { 204 }
   at = invited else return
   @people[at].code = none
-  if @people[at].role is :admin { @admins.push(Admin { name, client: log_in(name) }) }
+  if @people[at].role is :admin {
+    @admins.push(Admin { id: @people[at].id, client: log_in(name) })
+  }
 }
 
 fn Model.remove(edit self, name: Str) {
   at = @people.find_where(person => person.name == name) else return
-  expect @admins[0].client.delete("/people/{@people.remove(at).id}").status() == 204
-  @admins.retain(admin => admin.name != name)
+  id = @people.remove(at).id
+  expect @admins[0].client.delete("/people/{id}").status() == 204
+  @admins.retain(admin => admin.id != id)
 }
 
 data Listed { name: Text, role: Text, customer: Text?, has_joined: Bool }
@@ -85,7 +91,7 @@ const opening: List<Step> = [:invite(0, 0, :admin), :join(0), :invite(1, 1, :tec
 test "just the invitations that are in force let someone in" (steps: List<Step>) with scenarios {
   set_time_limit(10m)
   with_server(() => {
-    root = Admin { name: "root", client: log_in("root") }
+    root = Admin { id: "root", client: log_in("root") }
     var model = Model { customer: add_customer(root.client, "Acme"), admins: [root] }
     for step in opening + steps { model.play(step) }
     for at in 0..model.codes.size {
