@@ -12,9 +12,6 @@
 - **Can a lot mix ingots?** Here a lot comes from one ingot, and ships whole.
 - **Which properties are measured?** The spec names none. There are four: resistivity, oxygen,
   carbon and carrier lifetime.
-- **Should an invitation end when its admin is removed?** Today it doesn't, so an admin who kept an
-  unused code could rejoin with its role for up to a week. When you remove an admin, also remove
-  anyone whom `GET /people` shows as not having joined.
 - **Can a customer be renamed?** Not today, since its released certificates show its present name.
   To allow it, first store the name on each certificate.
 
@@ -32,6 +29,7 @@
 7. No wafer is sold twice.
 8. Readings are of test slices, and lots are of wafers. Once an ingot has a reading, or a lot that
    isn't canceled, the number and the kinds of its pieces can't change.
+9. An invitation works only while the admin who made it is still an admin.
 
 ## Other rules
 - A cut's saw loss follows its piece. Distances for an estimate are between centers.

@@ -1,6 +1,7 @@
 // Who may do what. A staff route's first parameter is one of the callers below.
 import error
 import server/http
+import server/saved_state { Tx }
 import server/verbs
 import ./certificate { Certificate }
 import ./role
@@ -9,6 +10,17 @@ import ./state { State }
 pub type Technician = verbs.HasRole<Text, role.technician_rank>
 pub type Manager = verbs.HasRole<Text, role.manager_rank>
 pub type Admin = http.Staff<Text>
+
+// An invitation rests on its admin's word, so it's good only while they're still an admin.
+pub fn check_inviter(state: State, tx: Tx, invitee: Str) {
+  if state.inviters.get(invitee) is some(id)
+      and tx.members.get(id) is some(inviter)
+      and inviter.role >= role.admin_rank {
+    return
+  }
+
+  fail error.new(403, "ask an admin for a new invitation", code: "bad_code")
+}
 
 // Someone who is reading certificates. `customer` is none for the grower's own staff.
 pub check Viewer { pub readonly customer: Text? }

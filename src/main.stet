@@ -12,6 +12,7 @@
 // - A customer reads another's certificate. See the claims in access.stet and routes/privacy.stet.
 // - A wafer is sold twice. See `State.sells_each_wafer_once`, and the unique key in `LotIndexes`.
 // - A corrected cut changes what a reading or a lot refers to. See `State.rules`.
+// - A removed admin's invitation lets someone in. See `access.check_inviter`.
 
 import cores
 import settings

@@ -47,6 +47,8 @@ pub type State {
   pub customers: store.Table<Text, Customer> = store.Table(),
   // The customer that each account from outside belongs to, by the account's id.
   pub contacts: store.Table<Text, Text> = store.Table(),
+  // The id of the admin who last invited each account that hasn't joined yet, by the account's id.
+  pub inviters: store.Table<Text, Text> = store.Table(),
   pub ingots: store.Table<Text, Ingot, store.InMemory, IngotIndexes> = store.Table(),
   // By ingot and number.
   pub readings: store.Table<(Text, Int), Reading, store.InMemory, ReadingIndexes> = store.Table(),
@@ -143,8 +145,17 @@ pub State is saved_state.Stored {
   // This runs after every change, whichever route made it. If a rule is broken, nothing is saved.
   fn rules(before: State, after: State, edit tx: Tx) {
     // A new table won't compile until it's listed here.
-    State { customers, contacts, ingots, readings, lots, drafts: _, recalls: _, certificates } =
-      after
+    State {
+      customers,
+      contacts,
+      inviters,
+      ingots,
+      readings,
+      lots,
+      drafts: _,
+      recalls: _,
+      certificates,
+    } = after
 
     // A certificate is shown with its customer's present name, so a new name would change it.
     customers_stay = customers.all_old_rows(before.customers, _ => false)
@@ -153,6 +164,10 @@ pub State is saved_state.Stored {
 
     by_admin = contacts.all_changes(before.contacts, (_, _, _) => tx.role >= role.admin_rank)
     tx.guard_rule("only an admin says who acts for a customer", by_admin)
+
+    own_name =
+      inviters.all_changes(before.inviters, (_, _, now) => now is none or now == tx.user_id)
+    tx.guard_rule("an invitation names the admin who made it", own_name)
 
     same_pieces = ingots.all_changes(before.ingots, (id, was, now) => {
       earlier = was else return true

@@ -43,6 +43,12 @@ test "only an admin says who acts for a customer" {
     == "only an admin says who acts for a customer"
 }
 
+test "an invitation can't be put down to another admin" {
+  expect broken_rule(measured(), :admin, state => state.inviters.put("bo", "ann")) is none
+  expect broken_rule(measured(), :admin, state => state.inviters.put("bo", "root"))
+    == "an invitation names the admin who made it"
+}
+
 test "a reading can't be edited, removed or restored" {
   rule = "a reading changes only by being withdrawn"
   var before = measured()

@@ -4,7 +4,9 @@ import server/account { Password }
 import server/http { Anyone, NoLimit, Request, Response, SignedIn }
 import server/members
 import server/password_reset
+import server/saved_state { Draft }
 import server/verbs { Verbs }
+import ../access
 import ../state { database }
 
 pub fn add_routes(edit router: http.Router<Text>) {
@@ -22,7 +24,12 @@ data Acceptance is Json { code: Text, password: Password }
 
 // Accepts an invitation. The library limits the rate of attempts itself.
 fn join(_: Anyone<NoLimit>, request: Request, form: Acceptance) -> Response {
-  password_reset.finish(request, form.code, form.password, database, (_, _) => http.empty(204))
+  Acceptance { code, password } = form
+  password_reset.finish(request, code, password, database, (Draft { state, tx }, member) => {
+    access.check_inviter(state, tx, member.id)
+    state.inviters.remove(member.id)
+    http.empty(204)
+  })
 }
 
 // The library limits the rate of guesses itself.

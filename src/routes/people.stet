@@ -34,6 +34,7 @@ fn invite(admin: Admin, request: Request, new: NewPerson) -> Response {
     permission = members.allowed_by_app()
     member = password_reset.invite_by_hand(edit tx, new.name, code, permission, database)
     members.set_role(edit tx, member.id, new.role.rank, permission, database)
+    state.inviters.put(member.id, tx.user_id)
     state.contacts.remove(member.id)
     if new.customer is some(customer) {
       error.check(state.customers.has(customer), "no such customer", code: "unknown_customer")
@@ -77,6 +78,7 @@ fn remove(admin: Admin, request: Request, id: Str) -> Response {
     }
 
     members.remove_account(edit tx, id, members.allowed_by_app(), database)
+    state.inviters.remove(id)
     state.contacts.remove(id)
     http.empty(204)
   })

@@ -117,3 +117,17 @@ test "an invitation ends when its invitee or its admin is removed" with scenario
     expect add_person(root, "tess", "technician").get("/customers").status() == 200
   })
 }
+
+test "someone who joins as their admin is removed is either in or out" with scenarios {
+  with_server(() => {
+    root = log_in("root")
+    invited = add_person(root, "leaver", "admin").post("/people", `{"name":"tess","role":"admin"}`)
+    leaver = "/people/{root.get("/people").text_at("items.1.id")}"
+    (joined, _) = simulate(only: [], () => {
+      tasks.all(() => accept_invitation("tess", invited.text_at("code")), () => root.delete(leaver))
+    })
+
+    login = anonymous().post("/login", `{"name":"tess","password":"tess password"}`)
+    expect (joined.status(), login.status()) is (204, 200) | (403, 401)
+  })
+}
