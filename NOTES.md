@@ -51,6 +51,8 @@
   serial, or a reading whose slice has only moved.
 - Customers see the readings that their certificates use, but not why one was withdrawn.
 - An ingot has at most 10 m, 20,000 pieces, 100 test slices and 2,000 lots, and a lot 5,000 wafers.
+- New ingots, added pieces and new lots get 507 from 32 MB short of 70% of the memory limit. Other
+  writes go on until 75%, so that readings can still be withdrawn and amendments released.
 - An invitation works once, within a week, for whoever holds its code. Inviting the same name again
   replaces it. Someone who forgets their password is removed and invited again. Admins can remove
   each other, but not themselves.

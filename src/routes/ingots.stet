@@ -14,6 +14,7 @@ import ../signature { Signature, sign }
 import ../state { Ingot, State, database, other_ingots_are_unaffected }
 import ../words { Name }
 import ./paging { Page, PageQuery, PageSize, page_of }
+import ./room
 
 pub fn add_routes(edit router: http.Router<Text>) {
   router.read("GET /ingots", list)
@@ -51,7 +52,9 @@ fn view(id: Str, ingot: Ingot) -> IngotView {
 }
 
 fn create(technician: Technician, request: Request, form: IngotForm) -> Response {
+  left = room.measure()
   database.write(request, technician.caller, (state, tx) => {
+    left.check_for_new_work()
     (id, ingot) = (tx.new_id(), form.to_ingot(tx))
     check_serial(state, id, ingot)
     state.ingots.insert(id, ingot)
@@ -63,6 +66,7 @@ data Corrected is Json { ingot: Flat<IngotView>, impact: Flat<drafting.Impact> }
 
 // Correcting a thickness or a saw loss moves the pieces after it, so it may amend certificates too.
 fn correct(technician: Technician, request: Request, id: Str, form: IngotForm) -> Response {
+  left = room.measure()
   database.write(request, technician.caller, (state, tx) => {
     earlier = error.found(state.ingots.get(id))
     ingot = form.to_ingot(tx)
@@ -73,6 +77,7 @@ fn correct(technician: Technician, request: Request, id: Str, form: IngotForm) -
       )
     }
 
+    if ingot.layout.pieces.size > earlier.layout.pieces.size { left.check_for_new_work() }
     check_serial(state, id, ingot)
     spec before = state
     state.ingots.put(id, ingot)

@@ -11,6 +11,7 @@ import ../signature { Signature, sign }
 import ../state { State, database }
 import ../words { Name }
 import ./paging { Page, PageQuery, page_of }
+import ./room
 
 pub fn add_routes(edit router: http.Router<Text>) {
   router.write("POST /lots", create)
@@ -61,7 +62,9 @@ data NewLot is Json {
 }
 
 fn create(manager: Manager, request: Request, new: NewLot) -> Response {
+  left = room.measure()
   database.write(request, manager.caller, (state, tx) => {
+    left.check_for_new_work()
     check_new_lot(state, new)
     NewLot { customer, ingot, reference, wafers, limits } = new
     lot = Lot { customer, ingot, reference, wafers: wafers.sorted(), limits, entered: sign(tx) }
