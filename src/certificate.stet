@@ -23,13 +23,14 @@ pub table Status | notice: Str {
 
 // How an amendment differs from the revision before it.
 pub data Changes is Json {
-  dropped_readings: List<Int>,
-  added_readings: List<Int>,
-  changed_wafers: List<PieceNumber>,
+  dropped_readings: List<Int> = [],
+  added_readings: List<Int> = [],
+  changed_wafers: List<PieceNumber> = [],
 }
 
 pub fn changes_between(earlier: Findings, later: Findings) -> Changes {
   require earlier.wafers.size == later.wafers.size  // A lot keeps its wafers.
+  claim if result == Changes {} { say_the_same(earlier, later) }
 
   var changed_wafers = List<PieceNumber>()
   for at, wafer in later.wafers {
@@ -41,6 +42,15 @@ pub fn changes_between(earlier: Findings, later: Findings) -> Changes {
     added_readings: readings_only_in(later, earlier),
     changed_wafers,
   }
+}
+
+spec fn say_the_same(earlier: Findings, later: Findings) -> Bool {
+  // A new field won't compile until it's listed here.
+  Findings { ingot_serial, readings, wafers } = later
+  ingot_serial == earlier.ingot_serial
+    and (every used in readings { earlier.readings.has(used) })
+    and (every used in earlier.readings { readings.has(used) })
+    and every at in 0..wafers.size { wafers[at] == earlier.wafers[at] }
 }
 
 fn readings_only_in(these: Findings, others: Findings) -> List<Int> {
