@@ -47,8 +47,6 @@
 - A shipped wafer is listed for as long as it doesn't qualify, even after its amendment is released.
 - Only an ingot's latest cuts are kept. Serials are unique, ignoring ASCII case and surrounding
   spaces.
-- An amendment's `changes` compare it with the revision just before it. They don't list a corrected
-  serial, or a reading whose slice has only moved.
 - Customers see the readings that their certificates use, but not why one was withdrawn.
 - An ingot has at most 10 m, 20,000 pieces, 100 test slices and 2,000 lots, and a lot 5,000 wafers.
 - New ingots, added pieces and new lots get 507 from 32 MB short of 70% of the memory limit. Other

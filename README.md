@@ -76,6 +76,9 @@ it may. A `?` marks an optional field.
 - A certificate's `status` is `current`, `under_review` while an amendment is in draft,
   `superseded`, or `void` if its lot was canceled. Its `notice` says so in words, and
   `superseded_by` is the lot's newest revision.
+- An amendment's `changes` compare it with the revision just before it: `dropped_readings`,
+  `added_readings`, `moved_readings` whose slices' cuts were corrected, `changed_wafers`, and a
+  `previous_serial?`.
 - A change to readings or cuts responds with its `drafted_lots`, and all of the ingot's `recalls`.
 - A list is `{"items", "next"}`. Pass `next` as `?from=`, and `?limit=` for up to 200 items.
 - An error is `{"error", "message"}`. To retry a write safely, send an `Idempotency-Key` header.

@@ -23,8 +23,11 @@ pub table Status | notice: Str {
 
 // How an amendment differs from the revision before it.
 pub data Changes is Json {
+  previous_serial: Text? = none,
   dropped_readings: List<Int> = [],
   added_readings: List<Int> = [],
+  // These are used by both, but a corrected cut has moved or resized their slices.
+  moved_readings: List<Int> = [],
   changed_wafers: List<PieceNumber> = [],
 }
 
@@ -37,9 +40,16 @@ pub fn changes_between(earlier: Findings, later: Findings) -> Changes {
     if wafer != earlier.wafers[at] { changed_wafers.push(wafer.number) }
   }
 
+  (gone, new) = (readings_only_in(earlier, later), readings_only_in(later, earlier))
   Changes {
-    dropped_readings: readings_only_in(earlier, later),
-    added_readings: readings_only_in(later, earlier),
+    previous_serial: if later.ingot_serial == earlier.ingot_serial {
+      none
+    } else {
+      earlier.ingot_serial
+    },
+    dropped_readings: gone.filter(number => not new.has(number)),
+    added_readings: new.filter(number => not gone.has(number)),
+    moved_readings: new.filter(number => gone.has(number)),
     changed_wafers,
   }
 }
@@ -53,7 +63,12 @@ spec fn say_the_same(earlier: Findings, later: Findings) -> Bool {
     and every at in 0..wafers.size { wafers[at] == earlier.wafers[at] }
 }
 
+// The numbers of the readings that `others` lacks, or has in another place.
 fn readings_only_in(these: Findings, others: Findings) -> List<Int> {
-  known = Set.of(others.readings.map(used => used.reading))
-  these.readings.map(used => used.reading).filter(number => not known.has(number))
+  claim if result.is_empty() {
+    every used in these.readings { others.readings.has(used) }
+  }
+
+  known = Set.of(others.readings)
+  these.readings.filter(used => not known.has(used)).map(used => used.reading)
 }

@@ -194,7 +194,14 @@ fn Model.compare_impact(self, reply: Reply, ingot: Int, before: Model) {
   }
 }
 
-data Changes { dropped_readings: List<Int>, added_readings: List<Int>, changed_wafers: List<Int> }
+data Changes {
+  previous_serial: Text?,
+  dropped_readings: List<Int>,
+  added_readings: List<Int>,
+  moved_readings: List<Int>,
+  changed_wafers: List<Int>,
+}
+
 data Heading is Json { revision: Int, unqualified_wafers: List<Int>, changes: Changes? }
 
 // Compares a draft or a certificate, given the revisions before it. Readings may be in any order.
@@ -205,6 +212,7 @@ fn compare_document(reply: Reply, expected: Body, earlier: [Body]) {
   if edit heading.changes is some(changes) {
     changes.dropped_readings.sort()
     changes.added_readings.sort()
+    changes.moved_readings.sort()
   }
 
   expect body == expected
@@ -220,9 +228,12 @@ fn changes_from(was: Body, now: Body) -> Changes {
   earlier = was.readings.map(used => used.reading)
   later = now.readings.map(used => used.reading)
   changed = now.wafers.filter(wafer => not was.wafers.has(wafer))
+  moved = now.readings.filter(used => earlier.has(used.reading) and not was.readings.has(used))
   Changes {
+    previous_serial: if was.ingot_serial != now.ingot_serial { was.ingot_serial } else { none },
     dropped_readings: earlier.filter(number => not later.has(number)),
     added_readings: later.filter(number => not earlier.has(number)),
+    moved_readings: moved.map(used => used.reading),
     changed_wafers: changed.map(wafer => wafer.number),
   }
 }

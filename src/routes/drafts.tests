@@ -32,7 +32,7 @@ test "a correction amends the certificates that used the reading, and no others"
     drafts = plant.manager.get("/drafts")
     expect drafts.int_at("items.size") == 1 and drafts.text_at("items.0.lot") == near
     expect drafts.json_at("items.0.changes")
-      == `{"dropped_readings":[1],"added_readings":[6],"changed_wafers":[2]}`
+      == `{"dropped_readings":[1],"added_readings":[6],"moved_readings":[],"changed_wafers":[2]}`
     expect drafts.json_at("items.0.unqualified_wafers") == "[2]"
     expect plant.release(near).int_at("revision") == 2
   })
