@@ -29,6 +29,16 @@ test "cuts that don't add up, or a serial that's in use, save nothing" with scen
   })
 }
 
+test "a serial that's pasted with any kind of space around it is still taken" with scenarios {
+  space = each("\t", "\u{a0}", "\u{2009}", "\u{3000}")
+  with_server(() => {
+    technician = open_plant().technician
+    other = technician.post("/ingots", ingot_form("CZ-2")).text_at("id")
+    expect technician.post("/ingots", ingot_form("CZ-1{space}")).status() == 409
+    expect technician.put("/ingots/{other}", ingot_form("{space}CZ-1")).status() == 409
+  })
+}
+
 test "an ingot that's past any one limit is refused" with scenarios {
   (kind, thickness_um, count, reason) = each(
     ("wafer", 1, 20_001, "at most 20000 pieces"),
