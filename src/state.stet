@@ -3,6 +3,7 @@
 part invariants
 
 import error
+import unicode
 import server/saved_state { Tx }
 import server/store
 import ./certificate { Certificate, CertificateIndexes, Status }
@@ -24,7 +25,7 @@ pub data IngotIndexes { serial: store.Index<Text> }
 
 pub IngotIndexes is store.Indexes<Text, Ingot> {
   fn add_keys(edit self, _id: Text, ingot: Ingot) {
-    @serial.add_unique(ingot.serial.trim().lower_ascii())
+    @serial.add_unique(unicode.trim(ingot.serial).lower_ascii())
   }
 }
 
