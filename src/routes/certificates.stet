@@ -98,6 +98,13 @@ fn page_for(state: State, caller: SignedIn<Text>, query: PageQuery) -> Page<Summ
     }
   }
 
+  claim if succeeds {
+    every item in result.items {
+      state.certificates.row((item.lot, item.revision)) is not none
+        and item.status == state.status_of(item.lot, item.revision)
+    }
+  }
+
   viewer = access.viewer_for(state, caller)
   page = match viewer.customer {
     some(id) => state.certificates
@@ -120,6 +127,8 @@ fn summary_for(
 ) -> Summary? {
   claim (result is not none) == viewer.may_see(row)
   claim if result is some(item) { item.lot == key.0 and item.revision == key.1 }
+  claim if result is some(item) { item == summarize(state, key.0, key.1, row) }
+  claim if result is some(item) { item.status == state.status_of(key.0, key.1) }
 
   if viewer.may_see(row) { summarize(state, key.0, key.1, row) } else { none }
 }
@@ -138,6 +147,14 @@ fn show(caller: SignedIn<Text>, request: Request, lot: Str, revision: Int) -> Ce
 
 // privacy.stet covers this, so put any new logic here and not in the handler.
 fn view_for(state: State, caller: SignedIn<Text>, lot: Str, revision: Int) -> CertificateView {
+  // It shows the revision that was asked for, as it was released, under that revision's status.
+  claim if succeeds {
+    state.certificates.row((lot, revision)) is some(stored)
+      and result.findings.value == stored.findings
+      and result.summary.value == summarize(state, lot, revision, stored)
+      and state.lots.row(lot)?.limits == result.limits
+  }
+
   issued = access.find_certificate(state, caller, lot, revision)
   previous = state.certificates.get((lot, revision - 1))
   CertificateView {
