@@ -14,6 +14,20 @@
   carbon and carrier lifetime.
 - **Can a customer be renamed?** Not today, since its released certificates show its present name.
   To allow it, first store the name on each certificate.
+- **How much may be stored?** There's no quota, nothing is ever removed, and it's all in memory. The
+  largest ingot takes 0.6 MB, and each revision of the largest lot about 1 MB. Some room is kept
+  for amendments, but enough of those would fill it too, and then a discard gets 507 while its lots
+  can still ship. The alternatives are a quota for each account, or certificates on disk.
+- **What if pieces were miscounted, or a wafer breaks, after the first reading?** Today the number
+  and kinds of pieces can't change then, even if every reading is discarded. The only way round is
+  to enter the ingot again under another serial. The alternative is a correction that renumbers
+  readings and lots, and amends their certificates.
+- **Must a release have a second pair of eyes?** The spec gives readings to technicians and releases
+  to a quality manager. Here a manager or an admin may do both. The alternative is to keep the roles
+  apart.
+- **Should the people whom a removed admin let in be reviewed?** They stay, and one could be a
+  second account of that admin's. Nothing says who invited someone who has joined, so go through
+  `GET /people` when you remove an admin.
 
 ## What must always hold
 1. An ingot's wafers, test slices, saw losses and scrap add up exactly to its length.

@@ -12,7 +12,8 @@ the shipped wafers that no longer qualify. NOTES.md has the open questions and t
     ADMIN_NAME=root ADMIN_PASSWORD='a long password' tmp/main
 
 It listens on `HOST`:`PORT` (127.0.0.1:8080), and saves its data in the folder `DATA` (data/). All
-of that is also held in memory. In another shell:
+of that is also held in memory, so keep it under half of `STET_MEMORY` (the machine's). In another
+shell:
 
 ```sh
 api() { path=$1; shift; curl -s "127.0.0.1:8080$path" -H "Authorization: Bearer $token" "$@"; echo; }
@@ -80,8 +81,10 @@ it may. A `?` marks an optional field.
   `added_readings`, `moved_readings` whose slices' cuts were corrected, `changed_wafers`, and a
   `previous_serial?`.
 - A change to readings or cuts responds with its `drafted_lots`, and all of the ingot's `recalls`.
-- A list is `{"items", "next"}`. Pass `next` as `?from=`, and `?limit=` for up to 200 items.
+- A list is `{"items", "next"}`. Pass `next` as `?from=`, and `?limit=` for up to 200 items. A page
+  of large items may be shorter, so go on until `next` is null.
 - An error is `{"error", "message"}`. To retry a write safely, send an `Idempotency-Key` header.
+  An invitation's code isn't sent twice, so if a retry gets `already_done`, invite the person again.
 
 ## How we know it's right
 
@@ -112,6 +115,9 @@ it may. A `?` marks an optional field.
 - A certificate is marked `superseded` exactly when a later revision is stored, and then names the
   newest. Otherwise it's `void` if its lot is canceled, `under_review` if there's a draft, and else
   `current`. One that's `current` agrees with the stored readings.
+- Asking for a revision gives its findings as they were released, its lot's limits and its own
+  status. Each item of a list has its own status too.
+- An amendment's `changes` are empty only if its serial, readings and wafers are all the same.
 - A customer's list has only their own certificates. When they ask for one, the answer or refusal
   doesn't depend on any other customer's rows, or on what a draft says.
 
@@ -124,6 +130,7 @@ an empty store on, and rows that an older build saved aren't checked against the
 - Each lot that it touches has a draft exactly when the server's own assessment differs from its
   latest certificate. So no certificate is amended needlessly, and a corrected serial is drafted.
 - Only a manager or an admin releases, and only an admin says who acts for a customer.
+- An invitation is recorded under whoever made it.
 
 **Only tested:**
 - Against a separate model, on two ingots and two customers: a certificate's serial, positions,
@@ -131,6 +138,9 @@ an empty store on, and rows that an older build saved aren't checked against the
   nothing out; and that valid requests are accepted.
 - That no route, id or page cursor tells one customer of another's release, review, amendment,
   recall or cancellation. Customers whose wafers use the same reading do each see it withdrawn.
-- The wording of notices, which way a half rounds, what each role may call, invitations and the size
-  limits.
-- Crashes, disk faults, retries and races, and the largest ingot on the built server.
+- Against a second model: that a code lets someone in, with its role and customer, only until it's
+  used or replaced, or its invitee or its admin is removed.
+- The wording of notices, which way a half rounds, what each role may call, which serials clash,
+  that a lot lists no wafer twice, and the size limits.
+- Crashes, disk faults, retries and races. On the built server, the largest ingot, and that it can
+  still be amended once new work has filled memory.
