@@ -1,5 +1,5 @@
-// Fills the built server's memory with new work, and checks that bad readings can still be
-// withdrawn, and their customers told. A simulation has no memory limit.
+// Fills the built server's memory, and checks that bad readings can still be withdrawn and their
+// customers told, or else that nothing ships. A simulation has no memory limit.
 import exec
 import json { Json }
 import settings
@@ -9,15 +9,17 @@ data Session is Json { token: Text }
 data Invitation is Json { code: Text }
 data Made is Json { id: Text, draft: Text = "" }
 data Marked is Json { status: Text }
-data Outcome { status: Int, id: Text? }
+data Staged is Json { stage: Text }
+data Refusal is Json { error: Text }
+data Outcome { status: Int, id: Text?, error: Text? }
 
 const password = "a long password"
 const most_wafers = 19_998
 const largest_lot = 5_000
 const properties: List<Text> = ["resistivity_ohm_cm", "oxygen_ppma", "carbon_ppma", "lifetime_us"]
 
-// Starts the server, and waits until it says that it's ready.
-fn start() -> exec.Child {
+// Starts the server on the data in a folder, and waits until it says that it's ready.
+fn start(folder: Setting, memory: Setting = "256M") -> exec.Child {
   program = settings.program("PROGRAM") else panic("PROGRAM isn't set")
   options = exec.Start {
     output: :pipe,
@@ -26,13 +28,18 @@ fn start() -> exec.Child {
     settings: [
       exec.EnvVar { name: "ADMIN_NAME", value: "root" },
       exec.EnvVar { name: "ADMIN_PASSWORD", value: password },
-      exec.EnvVar { name: "STET_MEMORY", value: "256M" },
+      exec.EnvVar { name: "DATA", value: folder },
+      exec.EnvVar { name: "STET_MEMORY", value: memory },
     ],
   }
 
   :started(server) = exec.start(program, options) else panic("the server didn't start")
   if Exec.stream(server, :output)?.next() is none { panic("the server didn't start") }
   server
+}
+
+fn stop(server: exec.Child) {
+  if exec.stop(server, :term, 10s) is not :exited(0) { panic("the server didn't stop cleanly") }
 }
 
 fn log_in(name: Str) -> web.Client {
@@ -50,11 +57,16 @@ fn add_manager(root: web.Client) -> web.Client {
   log_in("mia")
 }
 
-fn send(api: web.Client, method: Str, path: Url, body: Str) -> Outcome {
-  call = web.Request { method, body: :bytes("application/json", body) }
+fn send(api: web.Client, method: Str, path: Url, body: Str, key: Str? = none) -> Outcome {
+  headers: List<(Str, Str)> = if key is some(given) { [("idempotency-key", given)] } else { [] }
+  call = web.Request { method, headers, body: :bytes("application/json", body) }
   :response(response) = api.send(path, call) else panic("the server didn't respond")
-  made = json.try_decode<Made>(response.body.utf8_lossy())
-  Outcome { status: Int(response.status), id: made?.id }
+  reply = response.body.utf8_lossy()
+  Outcome {
+    status: Int(response.status),
+    id: json.try_decode<Made>(reply)?.id,
+    error: json.try_decode<Refusal>(reply)?.error,
+  }
 }
 
 fn post(api: web.Client, path: Url, body: Str, expected: Int) {
@@ -69,22 +81,64 @@ fn ingot_form(serial: Str, wafers: Int) -> Text {
   "\{\"serial\":\"{serial}\",\"length_um\":{wafers + 2},\"cuts\":[{slice},{run},{slice}]}"
 }
 
-// One of the four lots that share the largest ingot's wafers.
-fn lot_form(customer: Str, ingot: Str, quarter: Int) -> Text {
-  skipped = quarter * largest_lot
+// Readings 1 to 4 are of the first slice, and 5 to 8 of the last. Returns the ingot's id.
+fn add_measured_ingot(api: web.Client, serial: Str, wafers: Int) -> Text {
+  ingot = api.post_json<Made>("/ingots", ingot_form(serial, wafers)).id
+  for slice in [1, wafers + 2] {
+    for property in properties {
+      form = json.object().put("slice", slice).put("property", property).put("value", 10)
+      post(api, "/ingots/{ingot}/readings", form.finish(), 201)
+    }
+  }
+
+  ingot
+}
+
+fn lot_form(customer: Str, ingot: Str, wafers: List<Int>) -> Text {
   json.object()
     .put("customer", customer)
     .put("ingot", ingot)
-    .put("reference", "PO-{quarter}")
-    .put("wafers", List.filled_by(min(largest_lot, most_wafers - skipped), at => 2 + skipped + at))
+    .put("reference", "PO-{wafers[0]}")
+    .put("wafers", wafers)
     .put("limits", properties.map(property => Map.of_pairs([("property", copy property)])))
     .finish()
 }
 
-fn release(api: web.Client, lot: Str) {
+// The wafers of one of the four lots that share the largest ingot.
+fn quarter(nth: Int) -> List<Int> {
+  skipped = nth * largest_lot
+  List.filled_by(min(largest_lot, most_wafers - skipped), at => 2 + skipped + at)
+}
+
+fn try_release(api: web.Client, lot: Str) -> Outcome {
   draft = api.get_json<Made>("/lots/{lot}").draft
   form = json.object().put("draft", draft).put("note", "n".repeat(2_000))
-  post(api, "/lots/{lot}/release", form.finish(), 201)
+  send(api, "POST", "/lots/{lot}/release", form.finish())
+}
+
+fn release(api: web.Client, lot: Str) {
+  status = try_release(api, lot).status
+  if status != 201 { panic("a release got {status}") }
+}
+
+// Makes a lot and releases its first certificate. Returns the lot's id.
+fn certify(api: web.Client, form: Str) -> Text {
+  lot = api.post_json<Made>("/lots", form).id
+  release(api, lot)
+  lot
+}
+
+fn ship(api: web.Client, lot: Str, key: Str? = none) -> Outcome {
+  send(api, "POST", "/lots/{lot}/ship", "", key)
+}
+
+fn check_held_back(api: web.Client, lot: Str, key: Str? = none) {
+  outcome = ship(api, lot, key)
+  if outcome.status != 507 or outcome.error != "memory" {
+    panic("shipping on full memory got {outcome.status}")
+  }
+
+  if api.get_json<Staged>("/lots/{lot}").stage != "open" { panic("a refused shipment was saved") }
 }
 
 // Returns the ids of what was saved.
@@ -109,24 +163,27 @@ fn fill(api: web.Client, customer: Str) {
   large = until_full(at => send(api, "POST", "/ingots", ingot_form("large-{at}", most_wafers)))
   if large.size < 150 { panic("there was room for only {large.size} ingots") }
   _ = until_full(at => send(api, "PUT", "/ingots/{small[at]}", ingot_form("{at}", most_wafers)))
-  _ = until_full(at => send(api, "POST", "/lots", lot_form(customer, large[at], 0)))
+  _ = until_full(at => send(api, "POST", "/lots", lot_form(customer, large[at], quarter(0))))
 }
 
-fn main() {
-  server = start()
+// Corrects a reading under the largest lot, and releases its amendment. Returns false if there
+// wasn't the memory for both. `round` counts these from 0.
+fn amend(api: web.Client, ingot: Str, lot: Str, round: Int) -> Bool {
+  form = json.object().put("value", 11 + round).put("reason", "drift").finish()
+  var outcome = send(api, "POST", "/ingots/{ingot}/readings/{8 + round}/correct", form)
+  if outcome.status == 201 { outcome = try_release(api, lot) }
+  if outcome.status is not 201 | 507 { panic("an amendment got {outcome.status}") }
+  outcome.status == 201
+}
+
+fn new_work_leaves_room_for_amendments() {
+  server = start("new-work")
   api = add_manager(log_in("root"))
   customer = api.post_json<Made>("/customers", `{"name":"Acme"}`).id
-  ingot = api.post_json<Made>("/ingots", ingot_form("CZ-1", most_wafers)).id
-  for slice in [1, most_wafers + 2] {
-    for property in properties {
-      form = json.object().put("slice", slice).put("property", property).put("value", 10)
-      post(api, "/ingots/{ingot}/readings", form.finish(), 201)
-    }
-  }
-
+  ingot = add_measured_ingot(api, "CZ-1", most_wafers)
   var lots = List<Text>()
   for at in 0..4 {
-    lots.push(api.post_json<Made>("/lots", lot_form(customer, ingot, at)).id)
+    lots.push(api.post_json<Made>("/lots", lot_form(customer, ingot, quarter(at))).id)
   }
 
   for lot in lots { release(api, lot) }
@@ -146,5 +203,56 @@ fn main() {
     panic("a customer wasn't told")
   }
 
-  if exec.stop(server, :term, 10s) is not :exited(0) { panic("the server didn't stop cleanly") }
+  stop(server)
+}
+
+fn shipping_waits_for_a_larger_limit() {
+  var server = start("shipping")
+  api = add_manager(log_in("root"))
+  customer = api.post_json<Made>("/customers", `{"name":"Acme"}`).id
+  ingot = add_measured_ingot(api, "CZ-1", 3)
+  shipped = certify(api, lot_form(customer, ingot, [2]))
+  waiting = certify(api, lot_form(customer, ingot, [3]))
+  unreleased = api.post_json<Made>("/lots", lot_form(customer, ingot, [4])).id
+  if ship(api, shipped, "first").status != 204 { panic("a lot didn't ship") }
+  fill(api, customer)
+
+  check_held_back(api, waiting, "second")
+  for (lot, refusal) in [(unreleased, "not_certified"), (shipped, "lot_closed")] {
+    outcome = ship(api, lot)
+    if outcome.status != 409 or outcome.error != refusal { panic("{refusal} got {outcome.status}") }
+  }
+
+  post(api, "/lots/unknown/ship", "", 404)
+  if ship(api, shipped, "first").status != 204 { panic("a retry didn't get its first reply") }
+
+  stop(server)
+  server = start("shipping", "512M")
+  if ship(api, waiting, "second").status != 204 { panic("a larger limit didn't let a lot ship") }
+  stop(server)
+}
+
+fn amendments_alone_stop_shipping() {
+  server = start("amendments")
+  api = add_manager(log_in("root"))
+  customer = api.post_json<Made>("/customers", `{"name":"Acme"}`).id
+  small = add_measured_ingot(api, "small", 1)
+  waiting = certify(api, lot_form(customer, small, [2]))
+  large = add_measured_ingot(api, "large", largest_lot)
+  amended = certify(api, lot_form(customer, large, quarter(0)))
+
+  var round = 0
+  while amend(api, large, amended, round) {
+    round += 1
+    if round == 1_000 { panic("memory never filled") }
+  }
+
+  check_held_back(api, waiting)
+  stop(server)
+}
+
+fn main() {
+  new_work_leaves_room_for_amendments()
+  amendments_alone_stop_shipping()
+  shipping_waits_for_a_larger_limit()
 }
