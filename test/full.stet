@@ -104,6 +104,10 @@ fn lot_form(customer: Str, ingot: Str, wafers: List<Int>) -> Text {
     .finish()
 }
 
+fn next_lot(customer: Str, ingot: Str, edit unsold: List<Int>) -> Text {
+  lot_form(customer, ingot, [unsold.pop() else panic("there's a wafer for every try")])
+}
+
 // The wafers of one of the four lots that share the largest ingot.
 fn quarter(nth: Int) -> List<Int> {
   skipped = nth * largest_lot
@@ -232,22 +236,41 @@ fn shipping_waits_for_a_larger_limit() {
   stop(server)
 }
 
+// Fills memory a megabyte at a time, and at each level has a manager and an admin try to ship.
 fn amendments_alone_stop_shipping() {
   server = start("amendments")
-  api = add_manager(log_in("root"))
+  shippers = [add_manager(log_in("root")), log_in("root")]
+  api = shippers[0]
   customer = api.post_json<Made>("/customers", `{"name":"Acme"}`).id
-  small = add_measured_ingot(api, "small", 1)
-  waiting = certify(api, lot_form(customer, small, [2]))
+  small = add_measured_ingot(api, "small", 1_500)
+  var waiting = List<Text>(), unsold = List.filled_by(1_500, at => 2 + at)
+  for _ in 0..500 {
+    waiting.push(certify(api, next_lot(customer, small, edit unsold)))
+  }
+
   large = add_measured_ingot(api, "large", largest_lot)
   amended = certify(api, lot_form(customer, large, quarter(0)))
 
   var round = 0
   while amend(api, large, amended, round) {
     round += 1
-    if round == 1_000 { panic("memory never filled") }
+    for shipper in shippers {
+      lot = waiting.pop() else panic("memory never filled")
+
+      // Memory may cross the line at the shipment itself, so a new lot is tried on each side of it.
+      before = send(shipper, "POST", "/lots", next_lot(customer, small, edit unsold)).status
+      shipped = ship(shipper, lot).status
+      after = send(shipper, "POST", "/lots", next_lot(customer, small, edit unsold)).status
+      if (before, shipped, after) is not (201, 204, _)
+          | (_, 204, 201)
+          | (507, 507, _)
+          | (_, 507, 507) {
+        panic("shipping got {shipped}, between new lots that got {before} and {after}")
+      }
+    }
   }
 
-  check_held_back(api, waiting)
+  for shipper in shippers { check_held_back(shipper, waiting[0]) }
   stop(server)
 }
 
