@@ -14,10 +14,6 @@
   carbon and carrier lifetime.
 - **Can a customer be renamed?** Not today, since its released certificates show its present name.
   To allow it, first store the name on each certificate.
-- **How much may be stored?** There's no quota, nothing is ever removed, and it's all in memory. The
-  largest ingot takes 0.6 MB, and each revision of the largest lot about 1 MB. Some room is kept
-  for amendments, but enough of those would fill it too, and then a discard gets 507 while its lots
-  can still ship. The alternatives are a quota for each account, or certificates on disk.
 - **What if pieces were miscounted, or a wafer breaks, after the first reading?** Today the number
   and kinds of pieces can't change then, even if every reading is discarded. The only way round is
   to enter the ingot again under another serial. The alternative is a correction that renumbers
@@ -44,6 +40,7 @@
 8. Readings are of test slices, and lots are of wafers. Once an ingot has a reading, or a lot that
    isn't canceled, the number and the kinds of its pieces can't change.
 9. An invitation works only while the admin who made it is still an admin.
+10. No lot ships while stored data has filled memory so far that a withdrawal would be refused.
 
 ## Other rules
 - A cut's saw loss follows its piece. Distances for an estimate are between centers.
@@ -63,8 +60,12 @@
   spaces.
 - Customers see the readings that their certificates use, but not why one was withdrawn.
 - An ingot has at most 10 m, 20,000 pieces, 100 test slices and 2,000 lots, and a lot 5,000 wafers.
-- New ingots, added pieces and new lots get 507 from 32 MB short of 70% of the memory limit. Other
-  writes go on until 75%, so that readings can still be withdrawn and amendments released.
+- There's no quota, nothing is ever removed, and it's all in memory. The largest ingot takes 0.6 MB,
+  and each revision of the largest lot about 1 MB.
+- New ingots, added pieces, new lots and shipments get 507 from 32 MB short of 70% of the memory
+  limit, as measured when the request arrives. Other writes go on until 75%, so that readings can
+  still be withdrawn and amendments released. A lot that couldn't ship anyway gets its usual
+  refusal, and a retry of a saved shipment its first reply.
 - An invitation works once, within a week, for whoever holds its code. Inviting the same name again
   replaces it. Someone who forgets their password is removed and invited again. Admins can remove
   each other, but not themselves.

@@ -42,6 +42,11 @@ api /lots/$lot/release --json '{"draft":"'$(api /lots/$lot/draft | field id)'"}'
 api /certificates  # Revision 2 is current, and revision 1 is superseded.
 ```
 
+**When memory runs short,** new ingots, added pieces, new lots and shipments get 507 `memory`.
+Corrections, discards and releases go on for longer, until they get 507 too. A certificate can then
+be `current` on a reading that someone tried to withdraw. So restart with a larger `STET_MEMORY`,
+and repeat the refused withdrawals before you ship anything, since the service doesn't keep them.
+
 ## Routes
 
 The roles are `customer`, `technician`, `quality_manager` and `admin`. Each may do what those before
@@ -142,5 +147,5 @@ an empty store on, and rows that an older build saved aren't checked against the
   used or replaced, or its invitee or its admin is removed.
 - The wording of notices, which way a half rounds, what each role may call, which serials clash,
   that a lot lists no wafer twice, and the size limits.
-- Crashes, disk faults, retries and races. On the built server, the largest ingot, and that it can
-  still be amended once new work has filled memory.
+- Crashes, disk faults, retries and races. On the built server, the largest ingot, that it can
+  still be amended once new work has filled memory, and that shipping stops when new lots do.

@@ -13,7 +13,8 @@
 // - A wafer is sold twice. See `State.sells_each_wafer_once`, and the unique key in `LotIndexes`.
 // - A corrected cut changes what a reading or a lot refers to. See `State.rules`.
 // - A removed admin's invitation lets someone in. See `access.check_inviter`.
-// - New work takes the memory that a withdrawal needs. See routes/room.stet.
+// - New work takes the memory that a withdrawal needs, or a lot ships when there's none left for
+//   one. See routes/room.stet.
 
 import cores
 import settings

@@ -1,5 +1,6 @@
 // When the store's memory is full it refuses a discard like any other change, which would leave a
 // bad reading in force. So new work is refused sooner, and the rest is kept for amendments.
+// Those can still fill it, so shipping is refused along with new work.
 import error
 import server/config
 

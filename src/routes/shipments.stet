@@ -8,6 +8,7 @@ import ../findings { WaferFinding }
 import ../signature { sign }
 import ../state { Recall, State, database }
 import ./paging { Page, PageQuery, page_of }
+import ./room
 
 pub fn add_routes(edit router: http.Router<Text>) {
   router.write("POST /lots/:id/ship", ship)
@@ -15,6 +16,7 @@ pub fn add_routes(edit router: http.Router<Text>) {
 }
 
 fn ship(manager: Manager, request: Request, id: Str) -> Response {
+  left = room.measure()
   database.write(request, manager.caller, (state, tx) => {
     state.close_lot(id, :shipped, sign(tx))
     if not state.is_fully_certified(id) {
@@ -24,6 +26,8 @@ fn ship(manager: Manager, request: Request, id: Str) -> Response {
       )
     }
 
+    // Without room, a certificate may be current only because a withdrawal was refused.
+    left.check_for_new_work()
     http.empty(204)
   })
 }
