@@ -3,13 +3,18 @@
 import exec
 import json { Json }
 import settings
+import tasks
 import web
 
 data Session is Json { token: Text }
 data Invitation is Json { code: Text }
 data Made is Json { id: Text, draft: Text = "" }
 data Marked is Json { status: Text }
-data Staged is Json { stage: Text }
+data Signed { at: Moment }
+data Staged is Json { stage: Text, closed: Signed? }
+data Withdrawal { entered: Signed }
+data Reading { withdrawal: Withdrawal? }
+data Readings is Json { items: List<Reading> }
 data Refusal is Json { error: Text }
 data Outcome { status: Int, id: Text?, error: Text? }
 
@@ -274,8 +279,67 @@ fn amendments_alone_stop_shipping() {
   stop(server)
 }
 
+fn discard(api: web.Client, ingot: Str) -> Int {
+  send(api, "POST", "/ingots/{ingot}/readings/1/discard", `{"reason":"cracked"}`).status
+}
+
+// There's room when these shipments arrive, but the discards that are ahead of them use it all up.
+fn shipments_race_with_the_discards_that_fill_memory() {
+  server = start("race", "192M")
+  api = add_manager(log_in("root"))
+  customer = api.post_json<Made>("/customers", `{"name":"Acme"}`).id
+  small = add_measured_ingot(api, "small", 8)
+  var waiting = List<Text>(), large = List<Text>()
+  for at in 0..8 {
+    waiting.push(certify(api, lot_form(customer, small, [2 + at])))
+  }
+
+  for at in 0..13 {
+    ingot = add_measured_ingot(api, "large-{at}", most_wafers)
+    for nth in 0..4 {
+      lot = certify(api, lot_form(customer, ingot, quarter(nth)))
+      post(api, "/lots/{lot}/ship", "", 204)
+    }
+
+    large.push(ingot)
+  }
+
+  (discards, shipments) = tasks.all(
+    () => tasks.map(large, ingot => discard(api, ingot)),
+    () => tasks.map_index(waiting.size, at => {
+      _ = tasks.sleep(50ms * at)
+      ship(api, waiting[at]).status
+    }),
+  )
+
+  // The server library may answer 503 to a change that runs out of memory partway through.
+  if discards.any(status => status is not 200 | 503 | 507) { panic("the discards got {discards}") }
+  repeats = large.map(ingot => discard(api, ingot))
+  if not repeats.any(status => status is 503 | 507) { panic("memory never filled") }
+
+  var last_withdrawal = Moment.epoch()
+  for ingot in large {
+    readings = api.get_json<Readings>("/ingots/{ingot}/readings").items
+    last_withdrawal = max(last_withdrawal, (readings[0].withdrawal else continue).entered.at)
+  }
+
+  // Any lot that shipped did so while there was still room for a withdrawal.
+  for at, lot in waiting {
+    match (shipments[at], api.get_json<Staged>("/lots/{lot}").closed) {
+      (204, some(closed)) => if closed.at >= last_withdrawal {
+        panic("a lot shipped on full memory")
+      }
+      (507, none) => {}
+      else => panic("a shipment got {shipments[at]}")
+    }
+  }
+
+  stop(server)
+}
+
 fn main() {
   new_work_leaves_room_for_amendments()
   amendments_alone_stop_shipping()
   shipping_waits_for_a_larger_limit()
+  shipments_race_with_the_discards_that_fill_memory()
 }
