@@ -148,4 +148,5 @@ an empty store on, and rows that an older build saved aren't checked against the
 - The wording of notices, which way a half rounds, what each role may call, which serials clash,
   that a lot lists no wafer twice, and the size limits.
 - Crashes, disk faults, retries and races. On the built server, the largest ingot, that it can
-  still be amended once new work has filled memory, and that shipping stops when new lots do.
+  still be amended once new work has filled memory, and that shipping stops when new lots do, even
+  in a race with the writes that fill it.

@@ -17,6 +17,7 @@
 //   one. See routes/room.stet.
 
 import cores
+import semaphore { Semaphore }
 import settings
 import system
 import server/auth
@@ -34,6 +35,7 @@ import ./routes/lots
 import ./routes/drafts
 import ./routes/certificates
 import ./routes/shipments
+import ./routes/room
 import ./state { database }
 
 fn add_routes(edit router: http.Router<Text>) {
@@ -66,7 +68,9 @@ pub fn main() {
 
   // Check the settings first, since opening the data may upgrade it, and that can't be undone.
   http_config.validate(host)
-  with saved_state.Store = database.open() {
+  with saved_state.Store = database.open(),
+      room.Gate = Semaphore.new(1),
+      room.Slots = Semaphore.new(room.slot_count) {
     members.add_admin_from_env("ADMIN_NAME", "ADMIN_PASSWORD", database, role: role.admin_rank)
     cores.each(config.core_count(port), _ => {
       http.serve(

@@ -53,7 +53,7 @@ fn view(id: Str, ingot: Ingot) -> IngotView {
 
 fn create(technician: Technician, request: Request, form: IngotForm) -> Response {
   left = room.measure()
-  database.write(request, technician.caller, (state, tx) => {
+  room.large_write(request, technician.caller, (state, tx) => {
     left.check_for_new_work()
     (id, ingot) = (tx.new_id(), form.to_ingot(tx))
     check_serial(state, id, ingot)
@@ -67,7 +67,7 @@ data Corrected is Json { ingot: Flat<IngotView>, impact: Flat<drafting.Impact> }
 // Correcting a thickness or a saw loss moves the pieces after it, so it may amend certificates too.
 fn correct(technician: Technician, request: Request, id: Str, form: IngotForm) -> Response {
   left = room.measure()
-  database.write(request, technician.caller, (state, tx) => {
+  room.large_write(request, technician.caller, (state, tx) => {
     earlier = error.found(state.ingots.get(id))
     ingot = form.to_ingot(tx)
     if state.is_in_use(id) and ingot.layout.kinds() != earlier.layout.kinds() {

@@ -63,7 +63,7 @@ data NewLot is Json {
 
 fn create(manager: Manager, request: Request, new: NewLot) -> Response {
   left = room.measure()
-  database.write(request, manager.caller, (state, tx) => {
+  room.large_write(request, manager.caller, (state, tx) => {
     left.check_for_new_work()
     check_new_lot(state, new)
     NewLot { customer, ingot, reference, wafers, limits } = new

@@ -13,6 +13,7 @@ import ../signature { sign }
 import ../state { State, database, other_ingots_are_unaffected }
 import ../words { Remark }
 import ./paging { Page, PageQuery, page_of }
+import ./room
 
 pub fn add_routes(edit router: http.Router<Text>) {
   router.read("GET /ingots/:id/readings", list)
@@ -41,7 +42,7 @@ fn list(_: Technician, request: Request, id: Str, query: PageQuery) -> Page<Read
 data NewReading is Json { slice: PieceNumber, property: Property, value: Value }
 
 fn enter(technician: Technician, request: Request, id: Str, new: NewReading) -> Response {
-  database.write(request, technician.caller, (state, tx) => {
+  room.large_write(request, technician.caller, (state, tx) => {
     NewReading { slice, property, value } = new
     ingot = error.found(state.ingots.get(id))
     if ingot.layout.find(:test_slice, slice) is none {
@@ -63,7 +64,7 @@ fn correct(
   number: Int,
   form: Correction,
 ) -> Response {
-  database.write(request, technician.caller, (state, tx) => {
+  room.large_write(request, technician.caller, (state, tx) => {
     entered = sign(tx)
     withdrawal = Withdrawal { reason: form.reason, replaced_by: next_number(state, id), entered }
     Reading { slice, property, value, .. } = withdraw(edit state, id, number, withdrawal)
@@ -85,7 +86,7 @@ fn discard(
   number: Int,
   form: Discard,
 ) -> Response {
-  database.write(request, technician.caller, (state, tx) => {
+  room.large_write(request, technician.caller, (state, tx) => {
     withdrawal = Withdrawal { reason: form.reason, replaced_by: none, entered: sign(tx) }
     withdrawn = withdraw(edit state, id, number, withdrawal)
     discarded = ReadingView { number, reading: Flat(withdrawn) }

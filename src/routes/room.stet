@@ -2,7 +2,12 @@
 // bad reading in force. So new work is refused sooner, and the rest is kept for amendments.
 // Those can still fill it, so shipping is refused along with new work.
 import error
+import semaphore { Semaphore }
+import tasks
 import server/config
+import server/http { Request, Response }
+import server/saved_state
+import ../state { State, database }
 
 // It's enough to redraft, recall and amend every wafer of the largest ingot.
 const amendment_bytes = 32 << 20
@@ -19,4 +24,39 @@ pub fn Room.check_for_new_work(self) {
   if @has_enough { return }
   refusal = error.new(507, "memory is nearly full, so new work is refused", code: "memory")
   fail error.with_client_message(refusal, "the memory that's left is kept for amendments")
+}
+
+// A large write passes the gate and then holds one slot, so that many can share a sync to disk. A
+// shipment holds the gate and every slot.
+pub locked port Gate = Semaphore
+pub locked port Slots = Semaphore
+pub const slot_count = 32
+
+// Use this in place of `database.write` for a change that can store much.
+pub inline fn large_write(
+  request: Request,
+  by: http.SignedIn<Text>,
+  change: saved_state.Edit<State, Response>,
+) -> Response {
+  holding(Gate, () => {})
+  with_slots(1, () => database.write(request, by, change))
+}
+
+// Waits for the large writes that have begun, and holds back the rest until `write` returns. So
+// none can use up the room between its being measured and the change that relies on it.
+pub fn with_steady_room(write: fn(Room) -> Response fails error.Error) -> Response {
+  holding(Gate, () => with_slots(slot_count, () => write(measure())))
+}
+
+fn with_slots(count: Int, write: fn() -> Response fails error.Error) -> Response {
+  if count == 0 { return write() }
+
+  // allow(may-not-terminate): each call takes one slot, and there are only `slot_count`.
+  holding(Slots, () => with_slots(count - 1, write))
+}
+
+fn holding<R: Any>(lock: port Semaphore, work: fn() -> R fails error.Error) -> R {
+  semaphore.with_permit(lock, work) catch tasks.CancelReason(_) {
+    fail error.unavailable("the request ended while it waited for other writes")
+  }
 }

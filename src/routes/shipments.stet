@@ -16,8 +16,7 @@ pub fn add_routes(edit router: http.Router<Text>) {
 }
 
 fn ship(manager: Manager, request: Request, id: Str) -> Response {
-  left = room.measure()
-  database.write(request, manager.caller, (state, tx) => {
+  room.with_steady_room(left => database.write(request, manager.caller, (state, tx) => {
     state.close_lot(id, :shipped, sign(tx))
     if not state.is_fully_certified(id) {
       fail error.conflict(
@@ -29,7 +28,7 @@ fn ship(manager: Manager, request: Request, id: Str) -> Response {
     // Without room, a certificate may be current only because a withdrawal was refused.
     left.check_for_new_work()
     http.empty(204)
-  })
+  }))
 }
 
 data RecallView is Json {
