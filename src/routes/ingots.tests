@@ -1,5 +1,7 @@
-import server/scenarios
-import ../scene { add_customer, ingot_form, measured_plant, open_plant, sample_cuts, with_server }
+import server/scenarios { kill, start }
+import ../scene {
+  Plant, add_customer, ingot_form, measured_plant, open_plant, sample_cuts, with_server,
+}
 
 test "an ingot's length is accounted for, and each piece is located" with scenarios {
   with_server(() => {
@@ -118,5 +120,105 @@ test "pieces can change their kinds only until a reading or a lot names one" wit
     }
 
     expect plant.technician.put(path, ingot_form("CZ-1")).text_at("error") == "pieces_in_use"
+  })
+}
+
+// Each letter is a piece. S is a test slice and W a wafer, which take 1,000 µm with their saw
+// losses, and R is a remainder of 5,000 µm that's entered as scrap.
+fn lettered_form(letters: Str) -> Text {
+  cuts = letters.bytes.map(letter => match letter {
+    'S' => `{"kind":"test_slice","thickness_um":800,"saw_loss_um":200}`
+    'W' => `{"kind":"wafer","thickness_um":800,"saw_loss_um":200}`
+    else => `{"kind":"scrap","thickness_um":5000,"saw_loss_um":0}`
+  })
+
+  length_um = letters.bytes.sum(letter => if letter == 'R' { 5_000 } else { 1_000 })
+  ingot_form("CZ-2", length_um, "[{cuts.join(",")}]")
+}
+
+fn plant_with_cuts(letters: Str) -> Plant {
+  plant = open_plant()
+  Plant { ..plant, ingot: plant.technician.post("/ingots", lettered_form(letters)).text_at("id") }
+}
+
+fn recut(plant: Plant, letters: Str) -> scenarios.Reply {
+  plant.technician.put("/ingots/{plant.ingot}", lettered_form(letters))
+}
+
+fn expect_held(refused: scenarios.Reply, piece: Int) {
+  expect refused.status() == 409 and refused.text_at("error") == "pieces_in_use"
+  expect refused.text_at("message").contains("piece {piece} ")
+}
+
+// The resistivities of the wafers from `first` on.
+fn expect_estimates(plant: Plant, first: Int, values: [Int]) {
+  page = plant.technician.get("/ingots/{plant.ingot}/pieces?from={first}")
+  for at, value in values {
+    expect page.json_at("items.{at}.estimates.resistivity_ohm_cm.value") == "{value}.000000"
+  }
+}
+
+test "a miscount can be corrected after the first reading" with scenarios {
+  with_server(() => {
+    plant = plant_with_cuts("SWWSWWWWS")
+    expect plant.measure(1, "10").status() == 201
+    expect recut(plant, "SWWWSWWWS").status() == 200
+    expect plant.measure(5, "14").status() == 201
+    expect_estimates(plant, 2, [11, 12, 13])
+  })
+}
+
+test "a later reading holds the pieces before it, until it's withdrawn" with scenarios {
+  with_server(() => {
+    plant = plant_with_cuts("SWWSWWWWS")
+    for slice in [1, 4, 9] { expect plant.measure(slice, "10").status() == 201 }
+    expect_held(recut(plant, "SWWWSWWWS"), 9)
+    _ = plant.discard(2)
+    expect_held(recut(plant, "SWWWSWWWS"), 9)
+    _ = plant.discard(3)
+    expect recut(plant, "SWWWSWWWS").status() == 200
+
+    expect plant.technician.get("/ingots/{plant.ingot}/readings").int_at("items.1.slice") == 4
+    refused = plant.measure(4, "10")
+    expect refused.status() == 400 and refused.text_at("error") == "not_a_test_slice"
+  })
+}
+
+test "a remainder can be cut later, and a lot holds its wafers until it's canceled" with scenarios {
+  with_server(() => {
+    plant = plant_with_cuts("SWWWSR")
+    for (slice, value) in [(1, "10"), (5, "14")] { _ = plant.measure(slice, value) }
+    acme = add_customer(plant.manager, "Acme")
+    at_least_ten = `[{"property":"resistivity_ohm_cm","min":10}]`
+    shipped = plant.certify(acme, [2, 3, 4], at_least_ten)
+    expect plant.ship(shipped).status() == 204
+
+    cut = recut(plant, "SWWWSWWWWS")
+    expect cut.status() == 200
+    expect cut.json_at("drafted_lots") == "[]" and cut.json_at("recalls") == "[]"
+    expect plant.manager.get("/certificates/{shipped}/1").text_at("status") == "current"
+    unread = plant.technician.get("/ingots/{plant.ingot}/pieces?from=6")
+    for at in 0..4 { expect unread.json_at("items.{at}.estimates") == `{}` }
+    expect plant.measure(10, "19").status() == 201
+    expect_estimates(plant, 6, [15, 16, 17, 18])
+
+    lot = plant.certify(acme, [8, 9], at_least_ten)
+    expect plant.discard(3).status() == 200
+    expect_held(recut(plant, "SWWWSR"), 9)
+    expect plant.cancel(lot).status() == 204
+    expect recut(plant, "SWWWSR").status() == 200
+
+    for is_restarted in [false, true] {
+      if is_restarted {
+        kill()
+        start([])
+      }
+
+      expect plant.manager.get("/lots/{lot}").json_at("wafers") == "[8,9]"
+      issued = plant.manager.get("/certificates/{lot}/1")
+      expect issued.text_at("status") == "void"
+      expect issued.json_at("wafers.0.checks.0.estimate.value") == "17.000000"
+      expect issued.json_at("wafers.1.checks.0.estimate.value") == "18.000000"
+    }
   })
 }
