@@ -2,7 +2,7 @@
 // server's code, and compares every draft, certificate and recall after each step.
 import json { Json }
 import server/scenarios { Reply, TestClient, kill, start }
-import ./model_ingot { Body, Ingot, Piece, Valid, Wafer, properties }
+import ./model_ingot { Body, Ingot, Kind, Piece, Valid, Wafer, properties }
 import ./scene { Plant, add_customer, add_person, open_plant, with_server }
 
 const uneven: List<Piece> = [
@@ -35,7 +35,7 @@ const scrappy: List<Piece> = [
 ]
 
 type IngotIndex = Int where 0 <= it <= 1
-type PieceIndex = Int where 0 <= it <= 9
+type PieceIndex = Int where 0 <= it <= 9  // It wraps around the pieces that there are.
 type Slice = Int where 0 <= it <= 3
 type Property = Int where 0 <= it <= 1
 type LotIndex = Int where 0 <= it <= 9  // It wraps around the lots that there are.
@@ -44,10 +44,14 @@ type Level = Int where 0 <= it <= 9     // Every lot allows 3 to 6.
 // Making the same correction twice undoes it, so that drafts also go away.
 type Correction = thickness(PieceIndex) | saw_loss(PieceIndex) | serial
 
+// These count from the tail end, where a piece is likeliest to be free.
+type Recut = add(PieceIndex, Kind) | remove(PieceIndex) | change(PieceIndex, Kind)
+
 type Step =
   | set(IngotIndex, Slice, Property, Level)
   | discard(IngotIndex, Slice, Property)
   | correct(IngotIndex, Correction)
+  | recut(IngotIndex, Recut)
   | release(LotIndex)
   | release_all
   | ship(LotIndex)
@@ -85,6 +89,7 @@ fn Model.play(edit self, step: Step) {
     :set(ingot, slice, property, level) => @set(ingot, slice, property, level)
     :discard(ingot, slice, property) => @discard(ingot, slice, property)
     :correct(ingot, correction) => @correct(ingot, correction)
+    :recut(ingot, recut) => @recut(ingot, recut)
     :release(at) => @release(at % @lots.size)
     :release_all => for at in 0..@lots.size { @release(at) }
     :ship(at) => @ship(at % @lots.size)
@@ -102,7 +107,7 @@ fn Model.play(edit self, step: Step) {
 
 fn Model.set(edit self, at: Int, slice: Slice, property: Property, level: Level) {
   before = copy self
-  key = (@ingots[at].slice(slice), property)
+  key = (@ingots[at].slice(slice) else return, property)
   reply = match @ingots[at].valid.get(key) {
     some(present) => @at_ingot(at).correct(present.number, "{level}")
     none => @at_ingot(at).measure(key.0, "{level}", properties[property])
@@ -111,14 +116,14 @@ fn Model.set(edit self, at: Int, slice: Slice, property: Property, level: Level)
   is_new = @ingots[at].valid.get(key)?.level != level
   expect reply.status() == if is_new { 201 } else { 409 }
   if not is_new { return }
-  @ingots[at].entered += 1
-  @ingots[at].valid[key] = Valid { number: @ingots[at].entered, level }
+  @ingots[at].entered.push(key.0)
+  @ingots[at].valid[key] = Valid { number: @ingots[at].entered.size, level }
   @compare_impact(reply, at, before)
 }
 
 fn Model.discard(edit self, at: Int, slice: Slice, property: Property) {
   before = copy self
-  key = (@ingots[at].slice(slice), property)
+  key = (@ingots[at].slice(slice) else return, property)
   present = @ingots[at].valid.swap_remove(key) else return
   reply = @at_ingot(at).discard(present.number)
   expect reply.status() == 200
@@ -129,8 +134,8 @@ fn Model.correct(edit self, at: Int, correction: Correction) {
   before = copy self
   edit ingot = @ingots[at]
   match correction {
-    :thickness(piece) => ingot.pieces[piece].1 ^= 77
-    :saw_loss(piece) => ingot.pieces[piece].2 ^= 77
+    :thickness(piece) => ingot.pieces[piece % ingot.pieces.size].1 ^= 77
+    :saw_loss(piece) => ingot.pieces[piece % ingot.pieces.size].2 ^= 77
     :serial => ingot.serial = ingot.serial.strip_suffix("-b") else "{ingot.serial}-b"
   }
 
@@ -139,19 +144,52 @@ fn Model.correct(edit self, at: Int, correction: Correction) {
   @compare_impact(reply, at, before)
 }
 
+// The pieces that have a valid reading, or are in a lot that isn't canceled.
+fn Model.held(self, at: Int) -> List<Int> {
+  live = @lots.filter(lot => lot.ingot == at and lot.stage is not :canceled)
+  @ingots[at].valid.keys().map(key => key.0) + live.flat_map(lot => lot.wafers)
+}
+
+fn Model.recut(edit self, at: Int, recut: Recut) {
+  before = copy self
+  var ingot = copy @ingots[at]
+  size = ingot.pieces.size
+  match recut {
+    :add(piece, kind) => ingot.pieces.insert(size - piece % (size + 1), (kind, 600, 100))
+    :remove(piece) => if size > 1 { _ = ingot.pieces.remove(size - 1 - piece % size) }
+    :change(piece, kind) => ingot.pieces[size - 1 - piece % size].0 = kind
+  }
+
+  reply = @plant.technician.put("/ingots/{ingot.id}", ingot.form())
+  last_held = @held(at).max() else 0
+  for piece in 1..=last_held {
+    if ingot.kind(piece) != @ingots[at].kind(piece) {
+      expect reply.status() == 409 and reply.text_at("message").contains("piece {last_held} ")
+      return
+    }
+  }
+
+  expect reply.status() == 200
+  @ingots[at] = ingot
+  @compare_impact(reply, at, before)
+  @compare_numbers(at)
+}
+
 fn Model.sell(edit self, lot: Lot) {
   limits = lot.properties.map(
     at => json.object().put("property", properties[at]).put("min", 3).put("max", 6).finish()
   )
-  is_taken = @lots.any(other => {
-    other.stage is not :canceled
-      and other.ingot == lot.ingot
-      and other.wafers.any(wafer => lot.wafers.has(wafer))
+
+  // The first piece that can't be sold decides the refusal.
+  held = @held(lot.ingot)
+  refusals = lot.wafers.filter_map(piece => {
+    if @ingots[lot.ingot].kind(piece) != :wafer { return some(400) }
+    if held.has(piece) { some(409) } else { none }
   })
 
   made = @at_ingot(lot.ingot).sell(@buyers[lot.buyer].id, lot.wafers, "[{limits.join(",")}]")
-  expect made.status() == if is_taken { 409 } else { 201 }
-  if not is_taken { @lots.push(Lot { ..lot, id: made.text_at("id") }) }
+  expect made.status() == (refusals.first() else 201)
+  if refusals.is_empty() { @lots.push(Lot { ..lot, id: made.text_at("id") }) }
 }
 
 fn Model.release(edit self, at: Int) {
@@ -241,6 +279,17 @@ fn changes_from(was: Body, now: Body) -> Changes {
 data Page<T> { items: List<T> }
 Page<T: Json> is Json
 
+data Entered is Json { slice: Int }
+
+// Readings and lots keep the piece numbers that they were entered with.
+fn Model.compare_numbers(self, at: Int) {
+  readings = @plant.technician.get("/ingots/{@ingots[at].id}/readings?limit=200")
+  expect sent<Page<Entered>>(readings).items.map(row => row.slice) == @ingots[at].entered
+  for lot in @lots.filter(lot => lot.ingot == at) {
+    expect @plant.manager.get("/lots/{lot.id}").json_at("wafers") == json.encode(lot.wafers)
+  }
+}
+
 data Mark is Json {
   lot: Text,
   revision: Int,
@@ -290,8 +339,9 @@ fn Model.compare_lot(self, lot: Lot) {
 data Recall is Json { lot: Text, customer: Text, is_amendment_released: Bool, wafers: List<Wafer> }
 
 fn Model.recall(self, lot: Lot) -> Recall? {
+  if lot.stage is not :shipped { return none }
   wafers = @body(lot).failing()
-  if lot.stage is not :shipped or wafers.is_empty() { return none }
+  if wafers.is_empty() { return none }
   Recall {
     lot: lot.id,
     customer: @buyers[lot.buyer].id,
@@ -331,7 +381,7 @@ const first_lots: List<Lot> = [
 ]
 
 // Each ingot starts with one lot shipped, one certified and one in draft.
-const opening: List<Step> = [
+const usual_opening: List<Step> = [
   :set(0, 0, 0, 3),
   :set(0, 2, 0, 4),
   :set(0, 3, 0, 6),
@@ -347,7 +397,22 @@ const opening: List<Step> = [
   :release(4),
 ]
 
-fn play_history(steps: [Step]) {
+// This leaves the first ingot held only through piece 5. A withdrawn reading and two canceled lots,
+// one of them with a certificate, name the pieces after that.
+const loose_opening: List<Step> = [
+  :set(0, 0, 0, 3),
+  :set(0, 3, 0, 6),
+  :set(0, 0, 1, 5),
+  :set(0, 3, 1, 4),
+  :release(0),
+  :release(1),
+  :discard(0, 3, 0),
+  :discard(0, 3, 1),
+  :cancel(0),
+  :cancel(2),
+]
+
+fn play_history(steps: [Step], opening: [Step] = usual_opening) {
   with_server(() => {
     plant = open_plant()
     var model = Model {
@@ -368,6 +433,14 @@ fn play_history(steps: [Step]) {
 test "the server agrees with a plain model" (steps: List<Step>) with scenarios {
   set_time_limit(10m)
   play_history(steps)
+}
+
+type RecuttingStep = Step
+  where it is :recut(0, _) | :set(0, _, 0, _) | :discard(0, _, 0) | :cancel(_) | :resell(_)
+
+test "it agrees on which pieces can be recut" (steps: List<RecuttingStep>) with scenarios {
+  set_time_limit(10m)
+  play_history(steps, loose_opening)
 }
 
 // Generated histories seldom take the steps that these need in the right order.

@@ -18,7 +18,7 @@ pub data Ingot {
   serial: Text,
   pieces: List<Piece>,
   valid: Map<(Int, Int), Valid> = Map(),  // By piece and property.
-  entered: Int = 0,
+  entered: List<Int> = [],                // The slice of every reading, valid or not.
 }
 
 pub type Value = Decimal(6)
@@ -59,12 +59,13 @@ pub fn Ingot.form(self) -> Text {
   ingot_form(@serial, @start(@pieces.size + 1), "[{cuts.join(",")}]")
 }
 
-// The piece number of a test slice, counting those from 0.
-pub fn Ingot.slice(self, nth: Int) -> Int {
-  List
-    .filled_by(@pieces.size, at => at + 1)
-    .filter(piece => @pieces[piece - 1].0 is :test_slice)[nth]
+// The piece number of a test slice, counting those from 0. It wraps around the ones there are.
+pub fn Ingot.slice(self, nth: Int) -> Int? {
+  slices = List.filled_by(@pieces.size, at => at + 1).filter(piece => @kind(piece) == :test_slice)
+  if slices.is_empty() { none } else { slices[nth % slices.size] }
 }
+
+pub fn Ingot.kind(self, piece: Int) -> Kind? { (try @pieces.get(piece - 1)).0 }
 
 fn Ingot.start(self, piece: Int) -> Int {
   @pieces[..piece - 1].sum(((_, thickness, loss)) => thickness + loss)
