@@ -7,17 +7,11 @@
 - **What does a certificate mean between a withdrawal and its amendment?** Only a manager releases
   an amendment, so the old certificate can't be superseded yet, and it can't be called current
   either. The customer sees it as `under_review` at once, and doesn't see the draft.
-- **Can an ingot be partly cut?** Its parts have to add up exactly, so all of its cuts are entered
-  together, before its readings.
 - **Can a lot mix ingots?** Here a lot comes from one ingot, and ships whole.
 - **Which properties are measured?** The spec names none. There are four: resistivity, oxygen,
   carbon and carrier lifetime.
 - **Can a customer be renamed?** Not today, since its released certificates show its present name.
   To allow it, first store the name on each certificate.
-- **What if pieces were miscounted, or a wafer breaks, after the first reading?** Today the number
-  and kinds of pieces can't change then, even if every reading is discarded. The only way round is
-  to enter the ingot again under another serial. The alternative is a correction that renumbers
-  readings and lots, and amends their certificates.
 - **Must a release have a second pair of eyes?** The spec gives readings to technicians and releases
   to a quality manager. Here a manager or an admin may do both. The alternative is to keep the roles
   apart.
@@ -37,8 +31,8 @@
    are numbered from 1 with no gaps, and each but the newest is clearly marked as superseded.
 6. Customers see only their own certificates.
 7. No wafer is sold twice.
-8. Readings are of test slices, and lots are of wafers. Once an ingot has a reading, or a lot that
-   isn't canceled, the number and the kinds of its pieces can't change.
+8. Every valid reading is of a test slice, and every lot that isn't canceled holds only wafers.
+   Correcting the cuts never changes which piece either of those refers to.
 9. An invitation works only while the admin who made it is still an admin.
 10. No lot ships while stored data has filled memory so far that a withdrawal would be refused.
 
@@ -56,6 +50,12 @@
 - A lot ships only with a current certificate on which every wafer qualifies. To drop a wafer or
   change a limit, cancel the lot and make another. A shipped lot can't be canceled or unshipped.
 - A shipped wafer is listed for as long as it doesn't qualify, even after its amendment is released.
+- A piece is *held* while it has a valid reading, or is in a lot that isn't canceled. Corrected cuts
+  keep the number and kind of every piece from the seed end through the last held one, or get 409
+  `pieces_in_use`, which names that piece. After it, pieces may be added, removed or changed in
+  kind, so an uncut remainder can be entered as scrap and cut later. Sizes may change anywhere.
+- A withdrawn reading keeps its slice number, and a canceled lot its wafer numbers, whatever those
+  pieces have become.
 - Only an ingot's latest cuts are kept. Serials are unique, ignoring ASCII case and surrounding
   spaces.
 - Customers see the readings that their certificates use, but not why one was withdrawn.

@@ -85,6 +85,9 @@ it may. A `?` marks an optional field.
 - An amendment's `changes` compare it with the revision just before it: `dropped_readings`,
   `added_readings`, `moved_readings` whose slices' cuts were corrected, `changed_wafers`, and a
   `previous_serial?`.
+- `PUT /ingots/:id` may change sizes anywhere. It may add or remove pieces, or change their kinds,
+  only after the last one that has a valid reading or is in a lot that isn't canceled. Otherwise it
+  gets 409 `pieces_in_use`, which names that piece.
 - A change to readings or cuts responds with its `drafted_lots`, and all of the ingot's `recalls`.
 - A list is `{"items", "next"}`. Pass `next` as `?from=`, and `?limit=` for up to 200 items. A page
   of large items may be shorter, so go on until `next` is null.
@@ -96,9 +99,9 @@ it may. A `?` marks an optional field.
 **Proved of the saved data, whatever route changes it:**
 - An ingot's wafers, test slices, scrap and saw losses add up exactly to its length. Its pieces lie
   in the order of their numbers, with no gap or overlap.
-- Every reading is of a test slice. A lot that isn't canceled holds only wafers, and shares none
-  with another such lot. An ingot that has a reading or such a lot keeps the number and kinds of its
-  pieces.
+- Every valid reading is of a test slice. A lot that isn't canceled holds only wafers, and shares
+  none with another such lot. An ingot keeps the number and kind of every piece through the last one
+  that has a valid reading or is in such a lot.
 - Unless a lot is canceled, its draft, or its latest certificate if it has no draft, agrees with the
   stored readings. So does every certificate when it's released. That means:
   - Each estimate names the nearest valid reading before the wafer and the nearest after it, by
@@ -140,7 +143,7 @@ an empty store on, and rows that an older build saved aren't checked against the
 **Only tested:**
 - Against a separate model, on two ingots and two customers: a certificate's serial, positions,
   verdicts, `readings` and `changes`; the `drafted_lots` and `recalls` in replies; that lists leave
-  nothing out; and that valid requests are accepted.
+  nothing out; and that valid requests are accepted, including cuts that keep the held pieces.
 - That no route, id or page cursor tells one customer of another's release, review, amendment,
   recall or cancellation. Customers whose wafers use the same reading do each see it withdrawn.
 - Against a second model: that a code lets someone in, with its role and customer, only until it's

@@ -19,7 +19,7 @@ pub fn sample_of(number: Int, measured: Reading, located: Layout) -> Sample? {
 
   Reading { slice, property, value, withdrawal, .. } = measured
   if withdrawal is not none { return none }
-  piece = located.find(:test_slice, slice) else panic("a reading is always of a test slice")
+  piece = located.find(:test_slice, slice) else panic("a valid reading is of a test slice")
   Sample {
     reading: number,
     property,

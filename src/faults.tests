@@ -113,6 +113,23 @@ test "a reading that races with a change to its slice's kind never lands on a wa
   })
 }
 
+test "a lot that races with a change to its wafer's kind never holds scrap" with scenarios {
+  with_server(() => {
+    plant = open_plant()
+    _ = plant.measure(1, "10")
+    acme = add_customer(plant.manager, "Acme")
+    no_wafers = ingot_form("CZ-1", cuts: sample_cuts.replace("wafer", "scrap"))
+    (sold, recut) = simulate(only: [], () => {
+      tasks.all(
+        () => plant.sell(acme, [2]),
+        () => plant.technician.put("/ingots/{plant.ingot}", no_wafers),
+      )
+    })
+
+    expect (sold.status(), recut.status()) is (201, 409) | (400, 200)
+  })
+}
+
 test "a lot that's shipped and canceled at once frees its wafers only if it stays" with scenarios {
   with_server(() => {
     plant = measured_plant()

@@ -33,10 +33,30 @@ spec fn State.has_piece(self, ingot: Str, number: Int, kind: layout.Kind) -> Boo
     and found.layout.pieces[number - 1].kind == kind
 }
 
+pub spec fn State.is_held(self, ingot: Str, piece: Int) -> Bool {
+  @has_valid_reading(ingot, piece) or @is_in_live_lot(ingot, piece)
+}
+
+spec fn State.has_valid_reading(self, ingot: Str, piece: Int) -> Bool {
+  any number: Int {
+    @readings.row((ingot, number)) is some(row) and row.withdrawal is none and row.slice == piece
+  }
+}
+
+spec fn State.is_in_live_lot(self, ingot: Str, piece: Int) -> Bool {
+  any id: Text {
+    @is_live_lot_of(ingot, id)
+      and @lots.row(id) is some(lot)
+      and any number in lot.wafers { number == piece }
+  }
+}
+
 spec fn State.reads_only_test_slices(self) -> Bool {
   every ingot: Text {
     every number: Int {
-      if @readings.row((ingot, number)) is some(row) { @has_piece(ingot, row.slice, :test_slice) }
+      if @readings.row((ingot, number)) is some(row) and row.withdrawal is none {
+        @has_piece(ingot, row.slice, :test_slice)
+      }
     }
   }
 }

@@ -116,10 +116,15 @@ pub fn Layout.find(self, kind: Kind, number: PieceNumber) -> Piece? {
   if piece.kind == kind { piece } else { none }
 }
 
-pub fn Layout.kinds(self) -> List<Kind> {
-  claim result.size == @pieces.size and every i in 0..result.size { result[i] == @pieces[i].kind }
+// Whether the two have the same kinds of piece, from the seed end through this number.
+pub fn Layout.has_same_kinds(self, other: Layout, through: Int) -> Bool {
+  claim result == every i in 0..through { @pieces.get(i)?.kind == other.pieces.get(i)?.kind }
 
-  @pieces.map(piece => piece.kind)
+  for i in 0..through {
+    if @pieces.get(i)?.kind != other.pieces.get(i)?.kind { return false }
+  }
+
+  true
 }
 
 pub data Totals is Json { wafers_um: Int, test_slices_um: Int, scrap_um: Int, saw_losses_um: Int }

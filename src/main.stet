@@ -11,7 +11,8 @@
 //   and `State.rules`.
 // - A customer reads another's certificate. See the claims in access.stet and routes/privacy.stet.
 // - A wafer is sold twice. See `State.sells_each_wafer_once`, and the unique key in `LotIndexes`.
-// - A corrected cut changes what a reading or a lot refers to. See `State.rules`.
+// - A corrected cut changes what a valid reading, or a lot that isn't canceled, refers to. See
+//   `State.last_held` and `State.rules`.
 // - A removed admin's invitation lets someone in. See `access.check_inviter`.
 // - New work takes the memory that a withdrawal needs, or a lot ships when there's none left for
 //   one. See routes/room.stet.

@@ -66,19 +66,26 @@ pub State is store.Tables
 
 pub const database = saved_state.Database<State>.new()
 
+fn State.valid_readings(self, ingot: Str) -> List<((Text, Int), Reading)> {
+  claim every (key, row) in result {
+    key.0 == ingot and @readings.row(key) == row and row.withdrawal is none
+  }
+
+  claim every number: Int {
+    if @readings.row((ingot, number)) is some(row) and row.withdrawal is none {
+      any (key, _) in result { key.1 == number }
+    }
+  }
+
+  @readings.all_by(it => it.valid).under(ingot).to_list()
+}
+
 // The ingot's valid readings, in order from the seed end.
 pub fn State.samples(self, ingot: Str, located: Layout) -> List<Sample> {
   claim evidence.are_samples_of(result, @readings, ingot, located)
 
-  valid = @readings.all_by(it => it.valid).under(ingot).to_list()
-  prove every (key, row) in valid { key.0 == ingot and @readings.row(key) == row }
-  prove every number: Int {
-    if @readings.row((ingot, number)) is some(row) and row.withdrawal is none {
-      any (key, _) in valid { key.1 == number }
-    }
-  }
-
-  valid.filter_map((((_, number), row)) => estimate.sample_of(number, row, located))
+  @valid_readings(ingot)
+    .filter_map((((_, number), row)) => estimate.sample_of(number, row, located))
 }
 
 pub fn State.survey(self, ingot: Str) -> Survey {
@@ -100,12 +107,48 @@ pub fn State.lots_from(self, ingot: Str) -> List<Text> {
   @lots.all_with_key(it => it.ingot, ingot).keys()
 }
 
-// Whether a reading or a lot refers to one of the ingot's pieces by its number.
-pub fn State.is_in_use(self, ingot: Str) -> Bool {
-  claim result or every number: Int { @readings.row((ingot, number)) is none }
-  claim result or every id: Text { not @is_live_lot_of(ingot, id) }
+// The number of the ingot's last held piece, or 0 if none is held. Corrected cuts have to keep the
+// kinds of the pieces through that one.
+pub fn State.last_held(self, ingot: Str) -> Int {
+  claim result == 0 or @is_held(ingot, result)
+  claim every piece: Int {
+    if @is_held(ingot, piece) { piece <= result }
+  }
 
-  @readings.count_under(ingot) > 0 or @lots.count_by(it => it.ingot, ingot) > 0
+  max(@last_read_slice(ingot), @last_sold_wafer(ingot))
+}
+
+fn State.last_read_slice(self, ingot: Str) -> Int {
+  claim result == 0 or @has_valid_reading(ingot, result)
+  claim every number: Int {
+    if @readings.row((ingot, number)) is some(row) and row.withdrawal is none {
+      row.slice <= result
+    }
+  }
+
+  @valid_readings(ingot).map(((_, row)) => row.slice).max() else 0
+}
+
+fn State.last_sold_wafer(self, ingot: Str) -> Int {
+  claim result == 0 or @is_in_live_lot(ingot, result)
+  claim every id: Text {
+    if @is_live_lot_of(ingot, id) and @lots.row(id) is some(lot) {
+      every number in lot.wafers { number <= result }
+    }
+  }
+
+  ids = @lots_from(ingot)
+  var last = 0
+  for at, id in ids {
+    invariant last == 0 or @is_in_live_lot(ingot, last)
+    invariant every i in 0..at {
+      @lots.row(ids[i]) is some(lot) and every number in lot.wafers { number <= last }
+    }
+
+    last = max(last, @lot(id).wafers.max() else panic("a lot has wafers"))
+  }
+
+  last
 }
 
 // This is 0 until the lot's first certificate is released.
@@ -173,10 +216,10 @@ pub State is saved_state.Stored {
     same_pieces = ingots.all_changes(before.ingots, (id, was, now) => {
       earlier = was else return true
       later = now else return false
-      not before.is_in_use(id) or later.layout.kinds() == earlier.layout.kinds()
+      later.layout.has_same_kinds(earlier.layout, through: before.last_held(id))
     })
 
-    kept_pieces = tx.keeps_rule("an ingot stays, and keeps its pieces while in use", same_pieces)
+    kept_pieces = tx.keeps_rule("an ingot stays, and keeps its held pieces", same_pieces)
     proved require kept_pieces
 
     only_withdrawn = readings.all_changes(before.readings, (_, was, now) => {

@@ -121,7 +121,7 @@ fn recut(edit state: State, kinds: [layout.Kind]) {
   _ = state.ingots.update("i", row => row.layout = located)
 }
 
-const keeps_pieces = "an ingot stays, and keeps its pieces while in use"
+const keeps_pieces = "an ingot stays, and keeps its held pieces"
 
 test "an ingot that nothing refers to can be cut in any way, but not removed" {
   var unused = measured()
@@ -130,7 +130,7 @@ test "an ingot that nothing refers to can be cut in any way, but not removed" {
   expect broken_rule(unused, :admin, state => state.ingots.remove("i")) == keeps_pieces
 }
 
-test "a reading or a lot fixes the number and kinds of an ingot's pieces, but not their sizes" {
+test "a valid reading or a lot fixes the kinds of pieces through its own, but not their sizes" {
   var unmeasured = drafted()
   unmeasured.readings.clear()
   expect keeps_pieces == broken_rule(unmeasured, :admin, state => {
@@ -141,16 +141,27 @@ test "a reading or a lot fixes the number and kinds of an ingot's pieces, but no
     recut(edit state, [:test_slice, :scrap, :wafer, :test_slice])
   })
 
-  for in_use in [unmeasured, measured()] {
-    expect keeps_pieces == broken_rule(in_use, :admin, state => {
-      recut(edit state, [:test_slice, :wafer, :wafer, :test_slice, :scrap])
-    })
+  kinds: List<layout.Kind> = [:test_slice, :wafer, :wafer, :test_slice]
+  for tail in [List<layout.Kind>(), [:scrap]] {
+    expect keeps_pieces
+      == broken_rule(measured(), :admin, state => recut(edit state, kinds[..3] + tail))
 
-    expect none == broken_rule(in_use, :admin, state => {
-      recut(edit state, [:test_slice, :wafer, :wafer, :test_slice])
-      reassess(edit state)
-    })
+    for (before, last_held) in [(copy unmeasured, 3), (measured(), 4)] {
+      expect none == broken_rule(before, :admin, state => {
+        recut(edit state, kinds[..last_held] + tail)
+        reassess(edit state)
+      })
+    }
   }
+}
+
+test "a withdrawn reading or a canceled lot holds nothing" {
+  var freed = drafted()
+  discard(edit freed)
+  _ = freed.lots.update("l", row => row.stage = :canceled)
+  freed.drafts.remove("l")
+  expect broken_rule(freed, :admin, state => recut(edit state, [:test_slice])) is none
+  expect broken_rule(freed, :admin, state => recut(edit state, [:wafer])) == keeps_pieces
 }
 
 fn release(edit state: State) {

@@ -70,9 +70,10 @@ fn correct(technician: Technician, request: Request, id: Str, form: IngotForm) -
   room.large_write(request, technician.caller, (state, tx) => {
     earlier = error.found(state.ingots.get(id))
     ingot = form.to_ingot(tx)
-    if state.is_in_use(id) and ingot.layout.kinds() != earlier.layout.kinds() {
+    held = state.last_held(id)
+    if not ingot.layout.has_same_kinds(earlier.layout, through: held) {
       fail error.conflict(
-        "readings or lots refer to these pieces, so only their sizes can change",
+        "piece {held} has a valid reading or is in a lot, so up to there only sizes can change",
         code: "pieces_in_use",
       )
     }

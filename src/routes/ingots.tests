@@ -105,18 +105,19 @@ test "correcting a saw loss amends just the certificates whose pieces move" with
   })
 }
 
-test "pieces can change their kinds only until a reading or a lot names one" with scenarios {
+test "a piece can change its kind only until a reading or a lot names it" with scenarios {
   has_lot = each(true, false)
   with_server(() => {
     plant = open_plant()
     path = "/ingots/{plant.ingot}"
-    no_scrap = ingot_form("CZ-1", cuts: sample_cuts.replace("scrap", "wafer"))
+    last_kind = if has_lot { "wafer" } else { "test_slice" }
+    no_scrap = ingot_form("CZ-1", cuts: sample_cuts.replace("scrap", last_kind))
     expect plant.technician.put(path, no_scrap).status() == 200
 
     _ = if has_lot {
       plant.sell(add_customer(plant.manager, "Acme"), [10])
     } else {
-      plant.measure(1, "10")
+      plant.measure(10, "10")
     }
 
     expect plant.technician.put(path, ingot_form("CZ-1")).text_at("error") == "pieces_in_use"
