@@ -41,6 +41,44 @@ test "a serial that's pasted with any kind of space around it is still taken" wi
   })
 }
 
+test "a serial with a character that may not show is refused, and told which" with scenarios {
+  (serial, code_point) = each(
+    ("\u{feff}CZ-1", "U+FEFF"),
+    ("CZ-1\u{200b}", "U+200B"),
+    ("CZ-1\u{1d}", "U+001D"),
+    ("CZ\u{2013}1", "U+2013"),
+    ("\u{421}Z-1", "U+0421"),
+    ("\u{a0}CZ\u{a0}1", "U+00A0"),
+    ("CZ-1\u{7f}", "U+007F"),
+    ("CZ-1\u{e0031}", "U+E0031"),
+  )
+
+  with_server(() => {
+    technician = open_plant().technician
+    other = technician.post("/ingots", ingot_form("CZ-2")).text_at("id")
+    form = ingot_form(serial)
+    for refused in [technician.post("/ingots", form), technician.put("/ingots/{other}", form)] {
+      expect refused.status() == 400 and refused.text_at("error") == "bad_serial"
+      expect refused.text_at("message").contains(code_point)
+    }
+
+    expect technician.get("/ingots").int_at("items.size") == 2
+    expect technician.get("/ingots/{other}").text_at("serial") == "CZ-2"
+  })
+}
+
+test "a serial may have any printable ASCII, and any spaces around it" with scenarios {
+  with_server(() => {
+    technician = open_plant().technician
+    for serial in ["CZ 1/a", "!CZ~", "\u{a0}CZ-2\n"] {
+      expect technician.post("/ingots", ingot_form(serial)).text_at("serial") == serial
+    }
+
+    taken = technician.post("/ingots", ingot_form("cz-1\u{a0}"))
+    expect taken.status() == 409 and taken.text_at("error") == "serial_taken"
+  })
+}
+
 test "an ingot that's past any one limit is refused" with scenarios {
   (kind, thickness_um, count, reason) = each(
     ("wafer", 1, 20_001, "at most 20000 pieces"),
