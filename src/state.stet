@@ -222,6 +222,15 @@ pub State is saved_state.Stored {
     kept_pieces = tx.keeps_rule("an ingot stays, and keeps its held pieces", same_pieces)
     proved require kept_pieces
 
+    // This isn't a `where` on the serial's type, since older builds saved any text.
+    plain_serials = ingots.all_changes(before.ingots, (_, was, now) => {
+      serial = (now else return true).serial
+      was?.serial == serial or unicode.trim(serial).bytes.all(byte => 0x20 <= byte <= 0x7e)
+    })
+
+    kept_serials = tx.keeps_rule("a new or changed serial is printable ASCII", plain_serials)
+    proved require kept_serials
+
     only_withdrawn = readings.all_changes(before.readings, (_, was, now) => {
       earlier = was else return true
       later = now else return false

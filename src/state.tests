@@ -164,6 +164,19 @@ test "a withdrawn reading or a canceled lot holds nothing" {
   expect broken_rule(freed, :admin, state => recut(edit state, [:wafer])) == keeps_pieces
 }
 
+test "a serial that isn't printable ASCII can be kept, but not given to an ingot" {
+  rule = "a new or changed serial is printable ASCII"
+  serial: Name = each("CZ\u{1f}1", "CZ\u{7f}1", "CZ\u{2013}1")
+  var older = measured()
+  _ = older.ingots.update("i", row => row.serial = serial)
+  ingot = older.ingots.get("i") else panic("it was just edited")
+  expect broken_rule(measured(), :admin, state => state.ingots.put("i", ingot)) == rule
+  expect broken_rule(measured(), :admin, state => state.ingots.put("j", ingot)) == rule
+  expect none == broken_rule(older, :admin, state => {
+    recut(edit state, [:test_slice, :wafer, :wafer, :test_slice])
+  })
+}
+
 fn release(edit state: State) {
   draft = state.drafts.get("l") else panic("the lot has a draft")
   _ = drafting.release(edit state, "l", draft.id, none, signed) catch _ {
