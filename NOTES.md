@@ -58,6 +58,9 @@
   pieces have become.
 - Only an ingot's latest cuts are kept. Serials are unique, ignoring ASCII case and surrounding
   spaces.
+- Apart from its surrounding spaces, a new or changed serial holds only U+0020 to U+007E. Otherwise
+  it gets 400 `bad_serial`, with the code point of the first other character. A saved serial stays,
+  and corrected cuts may repeat it exactly as it was saved.
 - Customers see the readings that their certificates use, but not why one was withdrawn.
 - An ingot has at most 10 m, 20,000 pieces, 100 test slices and 2,000 lots, and a lot 5,000 wafers.
 - There's no quota, nothing is ever removed, and it's all in memory. The largest ingot takes 0.6 MB,

@@ -85,6 +85,10 @@ it may. A `?` marks an optional field.
 - An amendment's `changes` compare it with the revision just before it: `dropped_readings`,
   `added_readings`, `moved_readings` whose slices' cuts were corrected, `changed_wafers`, and a
   `previous_serial?`.
+- Apart from its surrounding spaces, a new or changed serial may hold only printable ASCII, U+0020
+  to U+007E. Any other character gets 400 `bad_serial`, which gives its code point. Serials are
+  unique, ignoring case and surrounding spaces, but `O` and `0` still differ. One that an older
+  build saved with other characters stays, and may still look like another.
 - `PUT /ingots/:id` may change sizes anywhere. It may add or remove pieces, or change their kinds,
   only after the last one that has a valid reading or is in a lot that isn't canceled. Otherwise it
   gets 409 `pieces_in_use`, which names that piece.
@@ -102,6 +106,7 @@ it may. A `?` marks an optional field.
 - Every valid reading is of a test slice. A lot that isn't canceled holds only wafers, and shares
   none with another such lot. An ingot keeps the number and kind of every piece through the last one
   that has a valid reading or is in such a lot.
+- A new or changed serial is printable ASCII, apart from its surrounding spaces.
 - Unless a lot is canceled, its draft, or its latest certificate if it has no draft, agrees with the
   stored readings. So does every certificate when it's released. That means:
   - Each estimate names the nearest valid reading before the wafer and the nearest after it, by
@@ -149,7 +154,7 @@ an empty store on, and rows that an older build saved aren't checked against the
 - Against a second model: that a code lets someone in, with its role and customer, only until it's
   used or replaced, or its invitee or its admin is removed.
 - The wording of notices, which way a half rounds, what each role may call, which serials clash,
-  that a lot lists no wafer twice, and the size limits.
+  that an old serial still opens, that a lot lists no wafer twice, and the size limits.
 - Crashes, disk faults, retries and races. On the built server, the largest ingot, that it can
   still be amended once new work has filled memory, and that shipping stops when new lots do, even
   in a race with the writes that fill it.

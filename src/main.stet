@@ -13,6 +13,8 @@
 // - A wafer is sold twice. See `State.sells_each_wafer_once`, and the unique key in `LotIndexes`.
 // - A corrected cut changes what a valid reading, or a lot that isn't canceled, refers to. See
 //   `State.last_held` and `State.rules`.
+// - A crystal is entered twice, under serials that differ only invisibly. See `State.rules`, and
+//   the unique key in `IngotIndexes`.
 // - A removed admin's invitation lets someone in. See `access.check_inviter`.
 // - New work takes the memory that a withdrawal needs, or a lot ships when there's none left for
 //   one. See routes/room.stet.
