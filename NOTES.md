@@ -1,23 +1,7 @@
 # Notes
 
 ## Open questions about the spec
-- **Is a straight line good enough?** The spec says "from neighboring slices". A wafer's value is
-  interpolated linearly between the nearest valid reading on each side, however far away those
-  are, and across scrap. There's no segregation model, and no guard band inside a customer's limits.
-- **What does a certificate mean between a withdrawal and its amendment?** Only a manager releases
-  an amendment, so the old certificate can't be superseded yet, and it can't be called current
-  either. The customer sees it as `under_review` at once, and doesn't see the draft.
-- **Can a lot mix ingots?** Here a lot comes from one ingot, and ships whole.
-- **Which properties are measured?** The spec names none. There are four: resistivity, oxygen,
-  carbon and carrier lifetime.
-- **Can a customer be renamed?** Not today, since its released certificates show its present name.
-  To allow it, first store the name on each certificate.
-- **Must a release have a second pair of eyes?** The spec gives readings to technicians and releases
-  to a quality manager. Here a manager or an admin may do both. The alternative is to keep the roles
-  apart.
-- **Should the people whom a removed admin let in be reviewed?** They stay, and one could be a
-  second account of that admin's. Nothing says who invited someone who has joined, so go through
-  `GET /people` when you remove an admin.
+There are none.
 
 ## What must always hold
 1. An ingot's wafers, test slices, saw losses and scrap add up exactly to its length.
@@ -37,6 +21,10 @@
 10. No lot ships while stored data has filled memory so far that a withdrawal would be refused.
 
 ## Other rules
+- There are four properties: resistivity, oxygen, carbon and carrier lifetime.
+- A wafer's value is on the straight line between the nearest valid reading on each side, however
+  far away those are, and across scrap. There's no segregation model, and no guard band inside a
+  customer's limits.
 - A cut's saw loss follows its piece. Distances for an estimate are between centers.
 - Values run from 0 to 100,000, with six decimal places. An estimate is rounded to six, a half going
   up, and is judged as it's printed. Limits are inclusive, and either end may be left out.
@@ -45,8 +33,12 @@
 - A certificate is amended if a reading that it names is withdrawn, even if no value moves. So is
   one that a new, nearer reading or a corrected cut or serial would change. A draft goes away if
   what it says comes back to what was released.
+- Between a withdrawal and the release of its amendment, the customer sees the certificate as
+  `under_review`, and doesn't see the draft.
+- A manager or an admin may both enter readings and release on them.
 - A first certificate needs every wafer to qualify. An amendment may list wafers that don't, and
   doesn't certify those.
+- A lot comes from one ingot, and ships whole.
 - A lot ships only with a current certificate on which every wafer qualifies. To drop a wafer or
   change a limit, cancel the lot and make another. A shipped lot can't be canceled or unshipped.
 - A shipped wafer is listed for as long as it doesn't qualify, even after its amendment is released.
@@ -61,6 +53,7 @@
 - Apart from its surrounding spaces, a new or changed serial holds only U+0020 to U+007E. Otherwise
   it gets 400 `bad_serial`, with the code point of the first other character. A saved serial stays,
   and corrected cuts may repeat it exactly as it was saved.
+- A customer can't be renamed, since its released certificates show its present name.
 - Customers see the readings that their certificates use, but not why one was withdrawn.
 - An ingot has at most 10 m, 20,000 pieces, 100 test slices and 2,000 lots, and a lot 5,000 wafers.
 - There's no quota, nothing is ever removed, and it's all in memory. The largest ingot takes 0.6 MB,
@@ -72,3 +65,6 @@
 - An invitation works once, within a week, for whoever holds its code. Inviting the same name again
   replaces it. Someone who forgets their password is removed and invited again. Admins can remove
   each other, but not themselves.
+- People whom a removed admin let in stay, and nothing says who invited them. So go through
+  `GET /people` when you remove an admin.
+- Rows that an older build saved aren't checked against the rules at startup.

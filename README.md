@@ -4,7 +4,7 @@ An HTTP service that issues wafer certificates from measurements along a silicon
 enter cuts and readings. Each wafer's properties are interpolated between the nearest valid reading
 on each side of it. A quality manager releases a certificate for each customer's lot. When a reading
 is corrected or discarded, the service drafts amendments to the certificates that used it, and lists
-the shipped wafers that no longer qualify. NOTES.md has the open questions and the finer rules.
+the shipped wafers that no longer qualify. NOTES.md has the finer rules.
 
 ## Running it
 
