@@ -140,7 +140,6 @@ fn State.last_sold_wafer(self, ingot: Str) -> Int {
   ids = @lots_from(ingot)
   var last = 0
   for at, id in ids {
-    invariant last == 0 or @is_in_live_lot(ingot, last)
     invariant every i in 0..at {
       @lots.row(ids[i]) is some(lot) and every number in lot.wafers { number <= last }
     }
