@@ -216,7 +216,7 @@ fn new_work_leaves_room_for_amendments() {
 }
 
 fn shipping_waits_for_a_larger_limit() {
-  var server = start("shipping")
+  var server = start("shipping", "128M")
   api = add_manager(log_in("root"))
   customer = api.post_json<Made>("/customers", `{"name":"Acme"}`).id
   ingot = add_measured_ingot(api, "CZ-1", 3)
@@ -224,9 +224,22 @@ fn shipping_waits_for_a_larger_limit() {
   waiting = certify(api, lot_form(customer, ingot, [3]))
   unreleased = api.post_json<Made>("/lots", lot_form(customer, ingot, [4])).id
   if ship(api, shipped, "first").status != 204 { panic("a lot didn't ship") }
-  fill(api, customer)
 
-  check_held_back(api, waiting, "second")
+  var large = List<Text>()
+  for at in 0..15 {
+    large.push(add_measured_ingot(api, "large-{at}", most_wafers))
+  }
+
+  _ = until_full(
+    at => send(api, "POST", "/lots", lot_form(customer, large[at / 4], quarter(at % 4)))
+  )
+
+  // The store frees a few megabytes of its own in the seconds after a write.
+  for _ in 0..20 {
+    check_held_back(api, waiting, "second")
+    _ = tasks.sleep(100ms)
+  }
+
   for (lot, refusal) in [(unreleased, "not_certified"), (shipped, "lot_closed")] {
     outcome = ship(api, lot)
     if outcome.status != 409 or outcome.error != refusal { panic("{refusal} got {outcome.status}") }
@@ -236,7 +249,7 @@ fn shipping_waits_for_a_larger_limit() {
   if ship(api, shipped, "first").status != 204 { panic("a retry didn't get its first reply") }
 
   stop(server)
-  server = start("shipping", "512M")
+  server = start("shipping", "256M")
   if ship(api, waiting, "second").status != 204 { panic("a larger limit didn't let a lot ship") }
   stop(server)
 }
