@@ -59,9 +59,9 @@ There are none.
 - There's no quota, nothing is ever removed, and it's all in memory. The largest ingot takes 0.6 MB,
   and each revision of the largest lot about 1 MB.
 - New ingots, added pieces, new lots and shipments get 507 from 32 MB short of 70% of the memory
-  limit. Other writes go on until 75%, so that readings can still be withdrawn and amendments
-  released. A lot that couldn't ship anyway gets its usual refusal, and a retry of a saved shipment
-  its first reply.
+  limit, and then until 8 MB more is free or the server restarts. Other writes go on until 75%, so
+  that readings can still be withdrawn and amendments released. A lot that couldn't ship anyway gets
+  its usual refusal, and a retry of a saved shipment its first reply.
 - An invitation works once, within a week, for whoever holds its code. Inviting the same name again
   replaces it. Someone who forgets their password is removed and invited again. Admins can remove
   each other, but not themselves.

@@ -72,6 +72,7 @@ pub fn main() {
   // Check the settings first, since opening the data may upgrade it, and that can't be undone.
   http_config.validate(host)
   with saved_state.Store = database.open(),
+      room.IsShort = room.Shortage {},
       room.Gate = Semaphore.new(1),
       room.Slots = Semaphore.new(room.slot_count) {
     members.add_admin_from_env("ADMIN_NAME", "ADMIN_PASSWORD", database, role: role.admin_rank)

@@ -12,11 +12,25 @@ import ../state { State, database }
 // It's enough to redraft, recall and amend every wafer of the largest ingot.
 const amendment_bytes = 32 << 20
 
+// Memory in use wavers by several megabytes, so a shortage ends only when this much more is free.
+const recovery_bytes = 8 << 20
+
+pub data Shortage { is_on: Bool = false }
+pub fn Shortage.get(self) -> Bool { @is_on }
+pub fn Shortage.set(edit self, is_on: Bool) { @is_on = is_on }
+pub locked port IsShort = Shortage { get, set }
+
 pub type Room { has_enough: Bool }
 
 // A change can't measure memory, so call this first.
 pub fn measure() -> Room {
-  Room { has_enough: config.has_memory_for_growth(amendment_bytes) }
+  if not config.has_memory_for_growth(amendment_bytes) {
+    IsShort.set(true)
+  } else if config.has_memory_for_growth(amendment_bytes + recovery_bytes) {
+    IsShort.set(false)
+  }
+
+  Room { has_enough: not IsShort.get() }
 }
 
 // Call this inside the change, so that a retry of work that was saved still gets its first reply.
