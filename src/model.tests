@@ -435,12 +435,27 @@ test "the server agrees with a plain model" (steps: List<Step>) with scenarios {
   play_history(steps)
 }
 
-type RecuttingStep = Step
-  where it is :recut(0, _) | :set(0, _, 0, _) | :discard(0, _, 0) | :cancel(_) | :resell(_)
+// Just the steps that hold, free and recut the first ingot's pieces.
+type RecuttingStep =
+  | recut(Recut)
+  | set(Slice, Level)
+  | discard(Slice)
+  | cancel(LotIndex)
+  | resell(LotIndex)
+
+fn RecuttingStep.step(self) -> Step {
+  match self {
+    :recut(recut) => :recut(0, recut)
+    :set(slice, level) => :set(0, slice, 0, level)
+    :discard(slice) => :discard(0, slice, 0)
+    :cancel(lot) => :cancel(lot)
+    :resell(lot) => :resell(lot)
+  }
+}
 
 test "it agrees on which pieces can be recut" (steps: List<RecuttingStep>) with scenarios {
   set_time_limit(10m)
-  play_history(steps, loose_opening)
+  play_history(steps.map(drawn => drawn.step()), loose_opening)
 }
 
 // Generated histories seldom take the steps that these need in the right order.
