@@ -43,9 +43,10 @@ api /certificates  # Revision 2 is current, and revision 1 is superseded.
 ```
 
 **When memory runs short,** new ingots, added pieces, new lots and shipments get 507 `memory`.
-Corrections, discards and releases go on for longer, until they get 507 too. A certificate can then
-be `current` on a reading that someone tried to withdraw. So restart with a larger `STET_MEMORY`,
-and repeat the refused withdrawals before you ship anything, since the service doesn't keep them.
+Corrections, discards and releases go on for longer, until they get 507 or 503 too. A certificate
+can then be `current` on a reading that someone tried to withdraw. So restart with a larger
+`STET_MEMORY`, and repeat the refused withdrawals before you ship anything, since the service
+doesn't keep them.
 
 ## Routes
 
