@@ -19,12 +19,16 @@ There are none.
    Correcting the cuts never changes which piece either of those refers to.
 9. An invitation works only while the admin who made it is still an admin.
 10. No lot ships while stored data has filled memory so far that a withdrawal would be refused.
+11. A fill takes only free wafers that qualify, never more than are needed, and passes over none
+    that it could take.
+12. No shipment takes an order's qualifying shipped wafers above its quantity.
+13. An order's counts always agree with its lots and the recalls.
 
 ## Other rules
 - There are four properties: resistivity, oxygen, carbon and carrier lifetime.
 - A wafer's value is on the straight line between the nearest valid reading on each side, however
-  far away those are, and across scrap. There's no segregation model, and no guard band inside a
-  customer's limits.
+  far away those are, and across scrap. There's no segregation model. The only guard band is a
+  fill's `within`, which decides what that fill picks and nothing else.
 - A cut's saw loss follows its piece. Distances for an estimate are between centers.
 - Values run from 0 to 100,000, with six decimal places. An estimate is rounded to six, a half going
   up, and is judged as it's printed. Limits are inclusive, and either end may be left out.
@@ -42,6 +46,13 @@ There are none.
 - A lot ships only with a current certificate on which every wafer qualifies. To drop a wafer or
   change a limit, cancel the lot and make another. A shipped lot can't be canceled or unshipped.
 - A shipped wafer is listed for as long as it doesn't qualify, even after its amendment is released.
+- An order changes only by being closed, which is final. Only a fill makes lots for it, and a fill
+  never adds to an earlier lot. An ingot's canceled lots don't count toward its 2,000.
+- A fill is refused for an unknown ingot even if it wouldn't have reached that one. Its refusals
+  come in the order 507, 404, `order_closed`, `unknown_ingot`, and it gets 507 even if nothing is
+  needed.
+- A correction is never refused for an order's sake, so one that undoes a recall may take `shipped`
+  above `quantity`. None of that order's lots ships while it's there.
 - A piece is *held* while it has a valid reading, or is in a lot that isn't canceled. Corrected cuts
   keep the number and kind of every piece from the seed end through the last held one, or get 409
   `pieces_in_use`, which names that piece. After it, pieces may be added, removed or changed in
@@ -58,10 +69,10 @@ There are none.
 - An ingot has at most 10 m, 20,000 pieces, 100 test slices and 2,000 lots, and a lot 5,000 wafers.
 - There's no quota, nothing is ever removed, and it's all in memory. The largest ingot takes 0.6 MB,
   and each revision of the largest lot about 1 MB.
-- New ingots, added pieces, new lots and shipments get 507 from 32 MB short of 70% of the memory
-  limit, and then until 8 MB more is free or the server restarts. Other writes go on until 75%, so
-  that readings can still be withdrawn and amendments released. A lot that couldn't ship anyway gets
-  its usual refusal, and a retry of a saved shipment its first reply.
+- New ingots, added pieces, new lots, new orders, fills and shipments get 507 from 32 MB short of
+  70% of the memory limit, and then until 8 MB more is free or the server restarts. Other writes go
+  on until 75%, so that readings can still be withdrawn, amendments released and orders closed. A
+  lot that couldn't ship anyway gets its usual refusal, and a retry of a saved write its first reply.
 - An invitation works once, within a week, for whoever holds its code. Inviting the same name again
   replaces it. Someone who forgets their password is removed and invited again. Admins can remove
   each other, but not themselves.
