@@ -4,6 +4,7 @@ import server/access_test { Customer }
 import server/request_search
 import server/scenarios { Reply, anonymous }
 import server/two_worlds
+import ./order_scene { order_form }
 import ./scene { Plant, add_customer, add_person, ingot_form, log_in, measured_plant, with_server }
 
 // Makes a customer who has an amended certificate, and a lot that's still in draft.
@@ -30,14 +31,19 @@ fn set_up_customer(name: Str) -> Customer {
   // A lot ships only once, so this one is left for the test to try.
   _ = plant.certify(id, [8])
 
+  _ = plant.manager.post("/orders", order_form(id, 2, 1, reference: "{name} contract"))
+
   Customer {
     people: [buyer],
     staff: [plant.admin, plant.manager, plant.technician],
-    staff_only: ["/people/*", "/customers", "/ingots/*", "/lots/*", "/drafts", "/recalls"],
+    staff_only: [
+      "/people/*", "/customers", "/ingots/*", "/orders/*", "/lots/*", "/drafts", "/recalls",
+    ],
     refused: [
       (plant.manager, "/people/*"),
       (plant.technician, "/people/*"),
       (plant.technician, "POST /lots/*"),
+      (plant.technician, "POST /orders/*"),
       (plant.technician, "POST /customers"),
     ],
     leavers: [(spare, spare.new_request("POST", "/logout", ""))],

@@ -35,6 +35,7 @@ import ./routes/people
 import ./routes/ingots
 import ./routes/readings
 import ./routes/lots
+import ./routes/orders
 import ./routes/drafts
 import ./routes/certificates
 import ./routes/shipments
@@ -48,6 +49,7 @@ fn add_routes(edit router: http.Router<Text>) {
   ingots.add_routes(edit router)
   readings.add_routes(edit router)
   lots.add_routes(edit router)
+  orders.add_routes(edit router)
   drafts.add_routes(edit router)
   certificates.add_routes(edit router)
   shipments.add_routes(edit router)

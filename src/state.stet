@@ -13,6 +13,7 @@ import ./findings { Findings, Survey, WaferFinding }
 import ./freshness
 import ./layout { Layout }
 import ./lot { Lot, LotIndexes, Stage }
+import ./order { Order }
 import ./reading { Reading }
 import ./role
 import ./signature { Signature }
@@ -53,6 +54,7 @@ pub type State {
   pub ingots: store.Table<Text, Ingot, store.InMemory, IngotIndexes> = store.Table(),
   // By ingot and number.
   pub readings: store.Table<(Text, Int), Reading, store.InMemory, ReadingIndexes> = store.Table(),
+  pub orders: store.Table<Text, Order> = store.Table(),
   pub lots: store.Table<Text, Lot, store.InMemory, LotIndexes> = store.Table(),
   // These two are by lot.
   pub drafts: store.Table<Text, Draft> = store.Table(),
@@ -194,6 +196,7 @@ pub State is saved_state.Stored {
       inviters,
       ingots,
       readings,
+      orders,
       lots,
       drafts: _,
       recalls: _,
@@ -238,6 +241,14 @@ pub State is saved_state.Stored {
 
     kept_readings = tx.keeps_rule("a reading changes only by being withdrawn", only_withdrawn)
     proved require kept_readings
+
+    only_closed = orders.all_changes(before.orders, (_, was, now) => {
+      earlier = was else return true
+      now == earlier or now == Order { ..earlier, stage: :closed }
+    })
+
+    kept_orders = tx.keeps_rule("an order changes only by being closed", only_closed)
+    proved require kept_orders
 
     same_terms = lots.all_changes(before.lots, (_, was, now) => {
       earlier = was else return true

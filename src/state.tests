@@ -258,3 +258,28 @@ test "a recall can't be hidden by dropping it, or by reopening its lot" {
     reassess(edit state)
   })
 }
+
+// Order "o" is for two wafers, on the terms of lot "l".
+const two_wafers = Order {
+  customer: "acme",
+  reference: "PO-1",
+  limits: [findings.Limit { property: :oxygen_ppma, min: none, max: none }],
+  quantity: 2,
+  lot_size: 2,
+  entered: signed,
+}
+
+fn ordered(order: Order = two_wafers) -> State {
+  var state = measured()
+  state.orders.insert("o", order)
+  state
+}
+
+test "an order can be closed, but not edited, reopened or removed" {
+  rule = "an order changes only by being closed"
+  (closed, larger) = (Order { ..two_wafers, stage: :closed }, Order { ..two_wafers, quantity: 3 })
+  expect broken_rule(ordered(), :admin, state => state.orders.put("o", closed)) is none
+  expect broken_rule(ordered(), :admin, state => state.orders.put("o", larger)) == rule
+  expect broken_rule(ordered(), :admin, state => state.orders.remove("o")) == rule
+  expect broken_rule(ordered(closed), :admin, state => state.orders.put("o", two_wafers)) == rule
+}

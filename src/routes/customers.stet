@@ -1,9 +1,10 @@
 // The companies that buy wafers.
+import error
 import json { Json }
 import server/http { Created, Reply, Request, Response }
 import server/verbs { Verbs }
 import ../access { Manager, Technician }
-import ../state { Customer, database }
+import ../state { Customer, State, database }
 import ../words { Name }
 import ./paging { Page, PageQuery, page_of }
 
@@ -28,4 +29,8 @@ fn list(_: Technician, request: Request, query: PageQuery) -> Page<CustomerView>
     rows = state.customers.all()
     page_of(rows.page(query.from, query.limit, (id, row) => CustomerView { id, name: row.name }))
   })
+}
+
+pub fn check_customer(state: State, id: Str) {
+  error.check(state.customers.has(id), "no such customer", code: "unknown_customer")
 }

@@ -10,6 +10,7 @@ import ../lot { Lot, Stage, WaferNumbers, max_per_ingot }
 import ../signature { Signature, sign }
 import ../state { State, database }
 import ../words { Name }
+import ./customers { check_customer }
 import ./paging { Page, PageQuery, page_of }
 import ./room
 
@@ -86,7 +87,7 @@ fn check_new_lot(state: State, new: NewLot) {
     }
   }
 
-  error.check(state.customers.has(new.customer), "no such customer", code: "unknown_customer")
+  check_customer(state, new.customer)
   ingot =
     state.ingots.get(new.ingot) else fail error.bad_request("no such ingot", code: "unknown_ingot")
   error.check(Set.of(new.wafers).size == new.wafers.size, "a wafer is listed twice")

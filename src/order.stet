@@ -1,0 +1,20 @@
+// How many wafers a customer wants, and on what terms.
+import ./findings { Limits }
+import ./lot { max_wafers }
+import ./signature { Signature }
+import ./words { Name }
+
+pub type Quantity = Int where 1 <= it <= 5_000
+pub type LotSize = Int where 1 <= it <= max_wafers
+
+pub type Stage = open | closed
+
+pub data Order {
+  customer: Text,
+  reference: Name,
+  limits: Limits,
+  quantity: Quantity,
+  lot_size: LotSize,
+  entered: Signature,
+  stage: Stage = :open,
+}
