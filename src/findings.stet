@@ -64,6 +64,7 @@ fn Survey.judge(self, number: PieceNumber, limits: Limits) -> WaferFinding {
   claim @layout.pieces.get(number - 1) is some(piece)
     and every done in result.checks { done.estimate == estimate_at(@samples, done.property, piece) }
   claim result.qualifies == every i in 0..limits.size { meets(result.checks[i], limits[i]) }
+  claim result.qualifies == @is_within(number, limits)
   claim if result.qualifies { @is_supported(number, limits) }
   claim @gives(result, limits)
 
@@ -77,6 +78,22 @@ fn Survey.judge(self, number: PieceNumber, limits: Limits) -> WaferFinding {
     qualifies,
     checks,
   }
+}
+
+// The piece is a wafer, and has an estimate within each of these limits.
+pub spec fn Survey.is_within(self, number: Int, limits: [Limit]) -> Bool {
+  @layout.pieces.get(number - 1) is some(piece) and piece.kind is :wafer and every limit in limits {
+    estimate_at(@samples, limit.property, piece) is some(found)
+      and not (limit.min is some(low) and found.value < low)
+      and not (limit.max is some(high) and found.value > high)
+  }
+}
+
+pub fn Survey.qualifies(self, number: PieceNumber, limits: [Limit]) -> Bool {
+  claim result == @is_within(number, limits)
+
+  wafer = @layout.find(:wafer, number) else return false
+  limits.all(limit => check_limit(@samples, wafer, limit).verdict is :in_spec)
 }
 
 // The piece is a wafer, with a valid reading on each side of it for each of these properties.
