@@ -4,7 +4,7 @@ import server/access_test { Customer }
 import server/request_search
 import server/scenarios { Reply, anonymous }
 import server/two_worlds
-import ./order_scene { order_form }
+import ./order_scene { fill_form, order_form }
 import ./scene { Plant, add_customer, add_person, ingot_form, log_in, measured_plant, with_server }
 
 // Makes a customer who has an amended certificate, and a lot that's still in draft.
@@ -31,7 +31,13 @@ fn set_up_customer(name: Str) -> Customer {
   // A lot ships only once, so this one is left for the test to try.
   _ = plant.certify(id, [8])
 
-  _ = plant.manager.post("/orders", order_form(id, 2, 1, reference: "{name} contract"))
+  // The order gets wafers 3 and 4, and still needs another.
+  _ = plant.measure(1, "10")
+  form = order_form(id, 3, 1, reference: "{name} contract")
+  order = plant.manager.post("/orders", form).text_at("id")
+  band = `[{"property":"resistivity_ohm_cm","min":13},{"property":"oxygen_ppma","max":20}]`
+  _ = plant.manager.post("/orders/{order}/fill", fill_form([plant.ingot], band))
+  _ = plant.manager.post("/orders/{order}/fill", fill_form([plant.ingot]))
 
   Customer {
     people: [buyer],

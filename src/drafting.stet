@@ -7,6 +7,7 @@ import ./certificate { Certificate }
 import ./evidence
 import ./findings { Findings, Survey }
 import ./layout { PieceNumber }
+import ./lot { Lot }
 import ./signature { Signature }
 import ./state { Draft, Recall, State }
 import ./words { Remark }
@@ -55,12 +56,16 @@ fn reassess_lot(edit state: State, edit tx: Tx, id: Str, survey: Survey, edit im
   }
 }
 
-pub fn draft_new_lot(edit state: State, edit tx: Tx, id: Str) {
-  lot = state.lot(id)
-  survey = state.survey(lot.ingot)
+// Saves a new lot with its first draft, and returns its id.
+pub fn add_lot(edit state: State, edit tx: Tx, lot: Lot, survey: Survey) -> Text {
+  proved require state.has_survey(lot.ingot, survey)
+
+  id = tx.new_id()
+  state.lots.insert(id, lot)
   findings = survey.assess(lot.wafers, lot.limits)
   proof evidence.assessment_is_right(findings, lot, survey, state.readings)
   _ = redraft(edit state, edit tx, id, findings)
+  id
 }
 
 // Gives the lot a draft of these findings, unless they're what was last released. Returns whether

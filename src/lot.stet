@@ -22,13 +22,22 @@ pub data Lot {
   entered: Signature,
   stage: Stage = :open,
   closed: Signature? = none,
+  order: Text? = none,  // A lot that was made by hand has none.
 }
 
-// A canceled lot is in neither index, so it's no longer reassessed and its wafers are free.
-pub data LotIndexes { ingot: store.Index<Text>, wafer: store.Index<(Text, Int)> }
+// A canceled lot is found only by its order, so it's no longer reassessed and its wafers are free.
+pub data LotIndexes {
+  order: store.Index<Text>,
+  ingot: store.Index<Text>,
+  wafer: store.Index<(Text, Int)>,
+}
 
 pub LotIndexes is store.Indexes<Text, Lot> {
   fn add_keys(edit self, _id: Text, lot: Lot) {
+    claim every key: Text {
+      @order.has(key) == ((old @order).has(key) or lot.order == key)
+    }
+
     claim every key: Text {
       @ingot.has(key)
         == ((old @ingot).has(key) or (lot.stage is not :canceled and key == lot.ingot))
@@ -42,6 +51,7 @@ pub LotIndexes is store.Indexes<Text, Lot> {
             and any number in lot.wafers { number == key.1 }))
     }
 
+    if lot.order is some(id) { @order.add(id) }
     if lot.stage is :canceled { return }
     @ingot.add(lot.ingot)
 

@@ -7,15 +7,12 @@ import ./scene { Plant, add_customer, add_person, ingot_form, open_plant }
 // 10 have 11 to 19 ohm cm, and reading 1 is of piece 1.
 pub data Shop { a: Plant, b: Plant, manager: TestClient, customer: Text, buyer: TestClient }
 
-const nine_wafers = `
-  [{"kind":"test_slice","thickness_um":800,"saw_loss_um":200},
-  {"kind":"wafer","thickness_um":800,"saw_loss_um":200,"count":9},
-  {"kind":"test_slice","thickness_um":800,"saw_loss_um":200}]
-  `
-
-// The new ingot has no reading on piece 11 yet.
-pub fn add_half_measured(plant: Plant, serial: Str) -> Plant {
-  made = plant.technician.post("/ingots", ingot_form(serial, 11_000, nine_wafers))
+// The new ingot has a test slice at each end, and no reading on the second one yet.
+pub fn add_half_measured(plant: Plant, serial: Str, wafers: Int = 9) -> Plant {
+  slice = `{"kind":"test_slice","thickness_um":800,"saw_loss_um":200}`
+  run = "\{\"kind\":\"wafer\",\"thickness_um\":800,\"saw_loss_um\":200,\"count\":{wafers}}"
+  form = ingot_form(serial, (wafers + 2) * 1_000, "[{slice},{run},{slice}]")
+  made = plant.technician.post("/ingots", form)
   added = Plant { ..plant, ingot: made.text_at("id") }
   expect added.measure(1, "10").status() == 201
   added
@@ -59,6 +56,54 @@ pub fn Shop.order(self, quantity: Int, lot_size: Int? = none) -> Text {
 }
 
 pub fn Shop.show(self, order: Str) -> Reply { @manager.get("/orders/{order}") }
+
+pub data Counts {
+  shipped: Int = 0,
+  recalled: Int = 0,
+  reserved: Int = 0,
+  needed: Int = 0,
+  surplus: Int = 0,
+  blocked_lots: List<Text> = [],
+}
+
+pub fn Shop.counts(self, order: Str) -> Counts { counts_in(@show(order)) }
+
+pub fn counts_in(order: Reply) -> Counts {
+  Counts {
+    shipped: order.int_at("shipped"),
+    recalled: order.int_at("recalled"),
+    reserved: order.int_at("reserved"),
+    needed: order.int_at("needed"),
+    surplus: order.int_at("surplus"),
+    blocked_lots: ids_at(order, "blocked_lots"),
+  }
+}
+
+fn ids_at(reply: Reply, field: Str) -> List<Text> {
+  json.try_decode<List<Text>>(reply.json_at(field)) else panic("it's a list of ids")
+}
+
+pub fn fill_form(ingots: List<Text>, within: Str? = none) -> Text {
+  var form = json.object().put("ingots", ingots)
+  if within is some(limits) { form = form.put("within", raw(limits)) }
+  form.finish()
+}
+
+pub fn Shop.fill(self, order: Str, ingots: [Plant], within: Str? = none) -> Reply {
+  @manager.post("/orders/{order}/fill", fill_form(ingots.map(plant => plant.ingot), within))
+}
+
+pub fn new_lots(filled: Reply) -> List<Text> {
+  expect filled.status() == 200
+  ids_at(filled, "new_lots")
+}
+
+// The serial and wafers of each lot that a fill made, as in "A[3,4]".
+pub fn Shop.picks(self, filled: Reply) -> List<Text> {
+  new_lots(filled).map(lot => {
+    @a.draft(lot).text_at("ingot_serial") + @manager.get("/lots/{lot}").json_at("wafers")
+  })
+}
 
 pub fn Shop.close(self, order: Str) -> Reply { @manager.post("/orders/{order}/close", "") }
 

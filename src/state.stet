@@ -109,6 +109,26 @@ pub fn State.lots_from(self, ingot: Str) -> List<Text> {
   @lots.all_with_key(it => it.ingot, ingot).keys()
 }
 
+// Like `lot`, this is for an id that's known to be good.
+pub fn State.order(self, id: Str) -> Order {
+  @orders.get(id) else panic("an order is never removed")
+}
+
+// The order's lots, including canceled ones, in the order made.
+pub fn State.lots_for(self, order: Str) -> List<Text> {
+  @lots.all_with_key(it => it.order, order).keys()
+}
+
+// The ingot's wafers that are in a lot that isn't canceled.
+pub fn State.sold_wafers(self, ingot: Str) -> Set<Int> {
+  var sold = Set<Int>()
+  for id in @lots_from(ingot) {
+    for number in @lot(id).wafers { sold.add(number) }
+  }
+
+  sold
+}
+
 // The number of the ingot's last held piece, or 0 if none is held. Corrected cuts have to keep the
 // kinds of the pieces through that one.
 pub fn State.last_held(self, ingot: Str) -> Int {

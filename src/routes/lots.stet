@@ -18,6 +18,7 @@ pub fn add_routes(edit router: http.Router<Text>) {
   router.write("POST /lots", create)
   router.read("GET /lots", list)
   router.read("GET /lots/:id", show)
+  router.read("GET /orders/:id/lots", list_for_order)
   router.write("POST /lots/:id/cancel", cancel)
 }
 
@@ -31,12 +32,13 @@ data LotView is Json {
   entered: Signature,
   stage: Stage,
   closed: Signature?,
+  order: Text?,
   latest_revision: Int,
   draft: Text?,
 }
 
 fn view(state: State, id: Str, lot: Lot) -> LotView {
-  Lot { customer, ingot, reference, wafers, limits, entered, stage, closed } = lot
+  Lot { customer, ingot, reference, wafers, limits, entered, stage, closed, order } = lot
   latest_revision = state.latest_revision(id)
   draft = state.drafts.read(id, waiting => copy waiting.id)
   LotView {
@@ -49,6 +51,7 @@ fn view(state: State, id: Str, lot: Lot) -> LotView {
     entered,
     stage,
     closed,
+    order,
     latest_revision,
     draft,
   }
@@ -69,9 +72,7 @@ fn create(manager: Manager, request: Request, new: NewLot) -> Response {
     check_new_lot(state, new)
     NewLot { customer, ingot, reference, wafers, limits } = new
     lot = Lot { customer, ingot, reference, wafers: wafers.sorted(), limits, entered: sign(tx) }
-    id = tx.new_id()
-    state.lots.insert(id, lot)
-    drafting.draft_new_lot(edit state, edit tx, id)
+    id = drafting.add_lot(edit state, edit tx, lot, state.survey(ingot))
     Created(view(state, id, lot)).respond()
   })
 }
@@ -109,6 +110,14 @@ fn check_new_lot(state: State, new: NewLot) {
 fn list(_: Technician, request: Request, query: PageQuery) -> Page<LotView> {
   database.read(request, state => {
     page_of(state.lots.all().page(query.from, query.limit, (id, lot) => view(state, id, lot)))
+  })
+}
+
+fn list_for_order(_: Technician, request: Request, id: Str, query: PageQuery) -> Page<LotView> {
+  database.read(request, state => {
+    if not state.orders.has(id) { fail error.not_found() }
+    rows = state.lots.all_with_key(it => it.order, id)
+    page_of(rows.page(query.from, query.limit, (lot_id, lot) => view(state, lot_id, lot)))
   })
 }
 

@@ -1,11 +1,14 @@
-// Customers' orders.
+// Customers' orders, and filling them.
 import error
+import format { Flat }
 import json { Json }
 import server/http { Created, Reply, Request, Response }
 import server/verbs { Verbs }
 import ../access { Manager, Technician }
-import ../findings { Limits }
+import ../filling
+import ../findings { Limit, Limits }
 import ../order { LotSize, Order, Quantity, Stage }
+import ../progress { Counts }
 import ../signature { Signature, sign }
 import ../state { State, database }
 import ../words { Name }
@@ -18,6 +21,10 @@ pub fn add_routes(edit router: http.Router<Text>) {
   router.read("GET /orders", list)
   router.read("GET /orders/:id", show)
   router.write("POST /orders/:id/close", close)
+
+  // A fill may judge every wafer of ten of the largest ingots, which mustn't fail on a slow
+  // machine.
+  router.with(http.Options { cpu: 20s }, group => group.write("POST /orders/:id/fill", fill))
 }
 
 data OrderView is Json {
@@ -29,11 +36,24 @@ data OrderView is Json {
   lot_size: Int,
   entered: Signature,
   stage: Stage,
+  counts: Flat<Counts>,
+  blocked_lots: List<Text>,
 }
 
-fn view(id: Str, order: Order) -> OrderView {
+fn view(state: State, id: Str, order: Order) -> OrderView {
   Order { customer, reference, limits, quantity, lot_size, entered, stage } = order
-  OrderView { id, customer, reference, limits, quantity, lot_size, entered, stage }
+  OrderView {
+    id,
+    customer,
+    reference,
+    limits,
+    quantity,
+    lot_size,
+    entered,
+    stage,
+    counts: Flat(progress.counts(state, id)),
+    blocked_lots: progress.blocked_lots(state, id),
+  }
 }
 
 data NewOrder is Json {
@@ -53,18 +73,37 @@ fn create(manager: Manager, request: Request, new: NewOrder) -> Response {
     order = Order { customer, reference, limits, quantity, lot_size, entered: sign(tx) }
     id = tx.new_id()
     state.orders.insert(id, order)
-    Created(view(id, order)).respond()
+    Created(view(state, id, order)).respond()
   })
 }
 
 fn list(_: Technician, request: Request, query: PageQuery) -> Page<OrderView> {
   database.read(request, state => {
-    page_of(state.orders.all().page(query.from, query.limit, (id, row) => view(id, row)))
+    page_of(state.orders.all().page(query.from, query.limit, (id, row) => view(state, id, row)))
   })
 }
 
 fn show(_: Technician, request: Request, id: Str) -> OrderView {
-  database.read(request, state => view(id, error.found(state.orders.get(id))))
+  database.read(request, state => view(state, id, error.found(state.orders.get(id))))
+}
+
+type IngotIds = List<Text>
+  where 1 <= it.size <= 10 and Set.of(it).size == it.size, "must be 1 to 10 different ids"
+
+data Fill is Json { ingots: IngotIds, within: Limits? }
+data Filled is Json { order: Flat<OrderView>, new_lots: List<Text> }
+
+// A short request can store megabytes here, so each fill measures what the one before it left.
+fn fill(manager: Manager, request: Request, id: Str, form: Fill) -> Response {
+  room.with_steady_room(left => database.write(request, manager.caller, (state, tx) => {
+    left.check_for_new_work()
+    order = find_open(state, id)
+    are_known = form.ingots.all(ingot => state.ingots.has(ingot))
+    error.check(are_known, "no such ingot", code: "unknown_ingot")
+    band: [Limit] = if form.within is some(limits) { limits } else { [] }
+    new_lots = filling.fill(edit state, edit tx, id, form.ingots, band)
+    http.json_of(200, Filled { order: Flat(view(state, id, order)), new_lots })
+  }))
 }
 
 fn close(manager: Manager, request: Request, id: Str) -> Response {
