@@ -4,7 +4,7 @@ import server/access_test { Customer }
 import server/request_search
 import server/scenarios { Reply, anonymous }
 import server/two_worlds
-import ./order_scene { fill_form, order_form }
+import ./order_scene { fill_form, new_lots, order_form }
 import ./scene { Plant, add_customer, add_person, ingot_form, log_in, measured_plant, with_server }
 
 // Makes a customer who has an amended certificate, and a lot that's still in draft.
@@ -37,7 +37,9 @@ fn set_up_customer(name: Str) -> Customer {
   order = plant.manager.post("/orders", form).text_at("id")
   band = `[{"property":"resistivity_ohm_cm","min":13},{"property":"oxygen_ppma","max":20}]`
   _ = plant.manager.post("/orders/{order}/fill", fill_form([plant.ingot], band))
-  _ = plant.manager.post("/orders/{order}/fill", fill_form([plant.ingot]))
+  filled = plant.manager.post("/orders/{order}/fill", fill_form([plant.ingot]))
+  drafts = new_lots(filled).map(made => plant.draft(made).text_at("id"))
+  _ = plant.manager.post("/orders/{order}/release", json.object().put("drafts", drafts).finish())
 
   Customer {
     people: [buyer],

@@ -104,12 +104,11 @@ pub fn release(
   draft = state.drafts.get(lot) else fail stale_draft()
   if draft.id != draft_id { fail stale_draft() }
 
-  // An amendment may have wafers that don't qualify, since that's how their customer is told.
-  revision = state.latest_revision(lot) + 1
-  if revision == 1 and draft.findings.unqualified().first() is some(number) {
+  if barring_wafer(state, lot) is some(number) {
     fail error.conflict("wafer {number} doesn't qualify", code: "unqualified_wafers")
   }
 
+  revision = state.latest_revision(lot) + 1
   state.certificates.insert((lot, revision), Certificate {
     customer,
     findings: draft.findings,
@@ -119,6 +118,13 @@ pub fn release(
 
   state.drafts.remove(lot)
   revision
+}
+
+// The first wafer that keeps the lot's draft from being released. An amendment may have wafers that
+// don't qualify, since that's how their customer is told.
+pub fn barring_wafer(state: State, lot: Str) -> PieceNumber? {
+  if state.latest_revision(lot) > 0 { return none }
+  (try state.drafts.read(lot, draft => draft.findings.unqualified())).first()
 }
 
 fn stale_draft() -> error.Error {

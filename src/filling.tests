@@ -41,7 +41,8 @@ test "short stock leaves wafers needed until the order closes, and its lots go o
 
     expect shop.close(order).status() == 204 and shop.counts(order) == Counts { reserved: 4 }
     expect refusal(shop.fill(order, [shop.a])) == "409 order_closed"
-    expect c.release(lots[1]).status() == 201 and c.ship(lots[1]).status() == 204
+    expect shop.release(order, shop.drafts(lots[1..])).status() == 201
+    expect c.ship(lots[1]).status() == 204
     expect shop.counts(order) == Counts { shipped: 4 }
 
     _ = shop.fill(shop.order(1), [shop.b])

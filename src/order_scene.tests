@@ -105,6 +105,16 @@ pub fn Shop.picks(self, filled: Reply) -> List<Text> {
   })
 }
 
+pub fn Shop.drafts(self, lots: [Text]) -> List<Text> {
+  lots.map(lot => @a.draft(lot).text_at("id"))
+}
+
+pub fn Shop.release(self, order: Str, drafts: List<Text>, note: Str? = none) -> Reply {
+  var form = json.object().put("drafts", drafts)
+  if note is some(text) { form = form.put("note", text) }
+  @manager.post("/orders/{order}/release", form.finish())
+}
+
 pub fn Shop.close(self, order: Str) -> Reply { @manager.post("/orders/{order}/close", "") }
 
 pub fn refusal(reply: Reply) -> Text { "{reply.status()} {reply.text_at("error")}" }

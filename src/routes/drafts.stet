@@ -13,11 +13,17 @@ import ../signature { sign }
 import ../state { Draft, State, database }
 import ../words { Remark }
 import ./paging { Page, PageQuery, page_of }
+import ./room
 
 pub fn add_routes(edit router: http.Router<Text>) {
   router.read("GET /drafts", list)
   router.read("GET /lots/:id/draft", show)
   router.write("POST /lots/:id/release", release)
+
+  // This may release many of the largest lots, which mustn't fail on a slow machine.
+  router.with(http.Options { cpu: 20s }, group => {
+    group.write("POST /orders/:id/release", release_together)
+  })
 }
 
 data DraftSummary is Json {
@@ -65,4 +71,54 @@ fn release(manager: Manager, request: Request, id: Str, form: Release) -> Respon
     revision = drafting.release(edit state, id, form.draft, form.note, sign(tx))
     Created(Released { lot: id, revision }).respond()
   })
+}
+
+type DraftIds = List<Text>
+  where 1 <= it.size <= 200 and Set.of(it).size == it.size, "must be 1 to 200 different ids"
+
+data ReleaseTogether is Json { drafts: DraftIds, note: Remark? }
+data ReleasedTogether is Json { released: List<Released> }
+
+fn release_together(
+  manager: Manager,
+  request: Request,
+  id: Str,
+  form: ReleaseTogether,
+) -> Response {
+  room.large_write(request, manager.caller, (state, tx) => {
+    if not state.orders.has(id) { fail error.not_found() }
+    lots = find_lots(state, id, form.drafts)
+    if lots.find_where(lot => drafting.barring_wafer(state, lot) is not none) is some(at) {
+      fail error.conflict(
+        "draft {at + 1} in the list has a wafer that doesn't qualify",
+        code: "unqualified_wafers",
+      )
+    }
+
+    var released = List<Released>()
+    for at, lot in lots {
+      revision = drafting.release(edit state, lot, form.drafts[at], form.note, sign(tx))
+      released.push(Released { lot, revision })
+    }
+
+    Created(ReleasedTogether { released }).respond()
+  })
+}
+
+// The order's lot that each of these is the present draft of.
+fn find_lots(state: State, order: Str, drafts: [Text]) -> List<Text> {
+  var by_draft = Map<Text, Text>(), found = List<Text>()
+  for lot in state.lots_for(order) {
+    if state.drafts.read(lot, draft => copy draft.id) is some(id) { by_draft[id] = lot }
+  }
+
+  for at, id in drafts {
+    lot = by_draft.get(id) else fail error.conflict(
+      "draft {at + 1} in the list isn't the present draft of any of this order's lots",
+      code: "stale_draft",
+    )
+    found.push(lot)
+  }
+
+  found
 }

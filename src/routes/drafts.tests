@@ -1,4 +1,5 @@
 import server/scenarios
+import ../order_scene { Counts, Shop, new_lots, open_shop, refusal }
 import ../scene { Plant, add_customer, measured_plant, open_plant, with_server }
 
 test "a first certificate waits until every wafer qualifies" with scenarios {
@@ -76,5 +77,65 @@ test "a draft can't be released by a technician, twice, or after it has been rep
     expect by_technician.release_draft(lot, newer).status() == 403
     expect plant.release_draft(lot, newer).status() == 201
     expect plant.release_draft(lot, newer).text_at("error") == "stale_draft"
+  })
+}
+
+test "an order's drafts are released all together, or not at all" with scenarios {
+  with_server(() => {
+    shop = open_shop()
+    order = shop.order(9, 6)
+    filled = shop.fill(order, [shop.a, shop.b])
+    expect shop.picks(filled) == ["A[3,4,5,6,7,8]", "B[3,4,5]"]
+    lots = new_lots(filled)
+    earlier = shop.drafts(lots)
+    _ = shop.b.correct(1, "9")
+    expect shop.counts(order) == Counts { reserved: 9, blocked_lots: [lots[1]] }
+
+    // A stale draft is reported first, wherever it is in the list.
+    later = shop.drafts(lots)
+    tries: List<(List<Text>, Text)> = [
+      (earlier, "409 stale_draft"),
+      (later, "409 unqualified_wafers"),
+      ([later[1], earlier[1], "unknown"], "409 stale_draft"),
+    ]
+
+    for (drafts, expected) in tries {
+      refused = shop.release(order, drafts)
+      expect refusal(refused) == expected and refused.text_at("message").starts_with("draft 2 ")
+    }
+
+    expect shop.manager.get("/certificates").int_at("items.size") == 0
+
+    _ = shop.b.cancel(lots[1])
+    refilled = shop.fill(order, [shop.b])
+    expect shop.picks(refilled) == ["B[4,5,6]"]
+    both = new_lots(refilled) + lots[..1]
+    released = shop.release(order, shop.drafts(both), "Thank you")
+    expect released.status() == 201 and shop.buyer.get("/certificates").int_at("items.size") == 2
+    expect released.json_at("released")
+      == json.encode(both.map(lot => Released { lot, revision: 1 }))
+    for lot in both {
+      expect shop.buyer.get("/certificates/{lot}/1").text_at("note") == "Thank you"
+    }
+  })
+}
+
+test "a manager releases 1 to 200 different drafts, all of the order's own" with scenarios {
+  with_server(() => {
+    shop = open_shop()
+    (order, other) = (shop.order(1), shop.order(1))
+    drafts = shop.drafts(new_lots(shop.fill(order, [shop.a])))
+    by_hand = shop.b.sell(shop.customer, [3]).text_at("draft")
+    expect refusal(shop.release(other, drafts)) == "409 stale_draft"
+    expect refusal(shop.release(order, [by_hand])) == "409 stale_draft"
+    expect refusal(shop.release(order, List.filled_by(200, at => "{at}"))) == "409 stale_draft"
+    for bad in [List<Text>(), drafts + drafts, List.filled_by(201, at => "{at}")] {
+      expect shop.release(order, bad).status() == 400
+    }
+
+    expect shop.release("unknown", drafts).status() == 404
+    expect Shop { ..shop, manager: shop.a.technician }.release(order, drafts).status() == 403
+    expect shop.release(order, drafts).status() == 201
+    expect refusal(shop.release(order, drafts)) == "409 stale_draft"
   })
 }
