@@ -26,6 +26,10 @@ pub fn counts(state: State, id: Str) -> Counts {
   Counts { shipped, recalled, reserved, needed, surplus: max(-shortfall, 0) }
 }
 
+pub fn is_overshipped(state: State, id: Str) -> Bool {
+  counts(state, id).shipped > state.order(id).quantity
+}
+
 // The order's open lots that hold a wafer that doesn't qualify.
 pub fn blocked_lots(state: State, id: Str) -> List<Text> {
   state.lots_for(id).filter(lot => state.lot(lot).stage is :open and not all_qualify(state, lot))

@@ -14,6 +14,7 @@ import ./freshness
 import ./layout { Layout }
 import ./lot { Lot, LotIndexes, Stage }
 import ./order { Order }
+import ./progress
 import ./reading { Reading }
 import ./role
 import ./signature { Signature }
@@ -287,6 +288,15 @@ pub State is saved_state.Stored {
 
     kept_shipping = tx.keeps_rule("a lot is certified when it ships", ships_certified)
     proved require kept_shipping
+
+    ships_ordered = lots.all_changes(before.lots, (_, _, now) => {
+      later = now else return true
+      later.stage is not :shipped
+        or not progress.is_overshipped(after, later.order else return true)
+    })
+
+    kept_quantity = tx.keeps_rule("no shipment takes an order above its quantity", ships_ordered)
+    proved require kept_quantity
 
     unchanged = certificates.all_old_rows(before.certificates, _ => false)
     kept_certificates = tx.keeps_rule("a released certificate never changes", unchanged)

@@ -283,3 +283,12 @@ test "an order can be closed, but not edited, reopened or removed" {
   expect broken_rule(ordered(), :admin, state => state.orders.remove("o")) == rule
   expect broken_rule(ordered(closed), :admin, state => state.orders.put("o", two_wafers)) == rule
 }
+
+test "a lot can't ship more than its order's quantity" {
+  var before = certified()
+  before.orders.put("o", two_wafers)
+  _ = before.lots.update("l", row => row.order = "o")
+  expect broken_rule(before, :admin, ship) is none
+  before.orders.put("o", Order { ..two_wafers, quantity: 1 })
+  expect broken_rule(before, :admin, ship) == "no shipment takes an order above its quantity"
+}

@@ -5,6 +5,7 @@ import server/http { Request, Response }
 import server/verbs { Verbs }
 import ../access { Manager, Technician }
 import ../findings { WaferFinding }
+import ../progress
 import ../signature { sign }
 import ../state { Recall, State, database }
 import ./paging { Page, PageQuery, page_of }
@@ -23,6 +24,10 @@ fn ship(manager: Manager, request: Request, id: Str) -> Response {
         "a lot ships only with a current certificate on which every wafer qualifies",
         code: "not_certified",
       )
+    }
+
+    if state.lot(id).order is some(order) and progress.is_overshipped(state, order) {
+      fail error.conflict("that would ship more wafers than were ordered", code: "over_quantity")
     }
 
     // Without room, a certificate may be current only because a withdrawal was refused.
