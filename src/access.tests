@@ -33,11 +33,11 @@ fn set_up_customer(name: Str) -> Customer {
 
   // The order gets wafers 3 and 4, and still needs another.
   _ = plant.measure(1, "10")
+  for slice in [1, 5] { _ = plant.measure(slice, "15", "oxygen_ppma") }
   form = order_form(id, 3, 1, reference: "{name} contract")
   order = plant.manager.post("/orders", form).text_at("id")
-  band = `[{"property":"resistivity_ohm_cm","min":13},{"property":"oxygen_ppma","max":20}]`
-  _ = plant.manager.post("/orders/{order}/fill", fill_form([plant.ingot], band))
-  filled = plant.manager.post("/orders/{order}/fill", fill_form([plant.ingot]))
+  band = `[{"property":"resistivity_ohm_cm","min":12.1},{"property":"oxygen_ppma","max":20}]`
+  filled = plant.manager.post("/orders/{order}/fill", fill_form([plant.ingot], band))
   drafts = new_lots(filled).map(made => plant.draft(made).text_at("id"))
   _ = plant.manager.post("/orders/{order}/release", json.object().put("drafts", drafts).finish())
 

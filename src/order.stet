@@ -1,6 +1,6 @@
 // How many wafers a customer wants, and on what terms.
 import ./findings { Limits }
-import ./lot { max_wafers }
+import ./lot { Lot, max_wafers }
 import ./signature { Signature }
 import ./words { Name }
 
@@ -17,4 +17,13 @@ pub data Order {
   lot_size: LotSize,
   entered: Signature,
   stage: Stage = :open,
+}
+
+// Whether this may be a new lot of the order.
+pub fn Order.admits(self, lot: Lot) -> Bool {
+  @stage is :open
+    and lot.customer == @customer
+    and lot.reference == @reference
+    and lot.limits == @limits
+    and lot.wafers.size <= @lot_size
 }

@@ -205,6 +205,19 @@ pub fn State.close_lot(edit self, id: Str, stage: Stage, closed: Signature) {
   @lots.put(id, Lot { ..lot, stage, closed })
 }
 
+fn State.fills_only_needs_since(self, before: State) -> Bool {
+  var taken = Map<Text, Int>()
+  _ = @lots.all_changes(before.lots, (_, was, now) => {
+    if was is none and now is some(lot) and lot.order is some(id) {
+      taken.get_or_insert(id, 0) += lot.wafers.size
+    }
+
+    true
+  })
+
+  taken.all((id, wafers) => before.orders.has(id) and wafers <= progress.counts(before, id).needed)
+}
+
 pub State is saved_state.Stored {
   keeps_members = true
 
@@ -281,6 +294,18 @@ pub State is saved_state.Stored {
 
     kept_terms = tx.keeps_rule("a lot changes only by being closed", same_terms)
     proved require kept_terms
+
+    as_ordered = lots.all_changes(before.lots, (id, was, now) => {
+      if was is not none { return true }
+      lot = now else return true
+      terms = before.orders.get(lot.order else return true) else return false
+      terms.admits(lot)
+        and after.drafts.get(id) is some(draft)
+        and draft.findings.wafers.all(wafer => wafer.qualifies)
+    })
+
+    tx.guard_rule("a fill makes lots that qualify, on an open order's terms", as_ordered)
+    tx.guard_rule("a fill takes no more than is needed", after.fills_only_needs_since(before))
 
     ships_certified = lots.all_changes(before.lots, (id, _, now) => {
       now?.stage != :shipped or after.is_fully_certified(id)

@@ -292,3 +292,38 @@ test "a lot can't ship more than its order's quantity" {
   before.orders.put("o", Order { ..two_wafers, quantity: 1 })
   expect broken_rule(before, :admin, ship) == "no shipment takes an order above its quantity"
 }
+
+// Gives order "o" a new lot that's like lot "l".
+fn fill(edit state: State, wafers: lot.WaferNumbers = [2, 3]) {
+  like = (drafted() catch _ { panic("its cuts add up") }).lot("l")
+  state.lots.insert("{wafers}", Lot { ..like, wafers, order: "o" })
+  reassess(edit state)
+}
+
+test "an order's new lot has to qualify, and be on its terms while it's open" {
+  rule = "a fill makes lots that qualify, on an open order's terms"
+  expect broken_rule(ordered(), :admin, state => fill(edit state)) is none
+
+  var unbracketed = ordered()
+  discard(edit unbracketed)
+  for before in [
+    unbracketed,
+    measured(),
+    ordered(Order { ..two_wafers, stage: :closed }),
+    ordered(Order { ..two_wafers, customer: "bolt" }),
+    ordered(Order { ..two_wafers, reference: "PO-2" }),
+    ordered(Order { ..two_wafers, limits: [findings.Limit { ..two_wafers.limits[0], min: 1 }] }),
+    ordered(Order { ..two_wafers, lot_size: 1 }),
+  ] {
+    expect broken_rule(before, :admin, state => fill(edit state)) == rule
+  }
+}
+
+test "an order's new lots can't have more wafers between them than it needs" {
+  before = ordered(Order { ..two_wafers, quantity: 1 })
+  expect broken_rule(before, :admin, state => fill(edit state, [2])) is none
+  expect "a fill takes no more than is needed" == broken_rule(before, :admin, state => {
+    fill(edit state, [2])
+    fill(edit state, [3])
+  })
+}
