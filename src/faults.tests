@@ -2,6 +2,7 @@
 // with a different fault each time.
 import tasks
 import server/scenarios { power_loss, start }
+import ./order_scene { Counts, Shop, new_lots, open_shop, refusal }
 import ./scene {
   Plant, add_customer, ingot_form, measured_plant, open_plant, sample_cuts, with_server,
 }
@@ -141,5 +142,80 @@ test "a lot that's shipped and canceled at once frees its wafers only if it stay
     resold = plant.sell(acme, [2])
     expect (shipped.status(), canceled.status(), resold.status()) is (204, 409, 409)
       | (409, 204, 201)
+  })
+}
+
+test "whatever fails, a fill is saved whole or not at all, and its retry gets the same lots"
+    with scenarios {
+  set_time_limit(5m)
+  with_server(() => {
+    shop = open_shop()
+    order = shop.order(8, 3)
+    keyed = Shop { ..shop, manager: with_key(shop.a, "k").manager }
+    reply = simulate(() => keyed.fill(order, [shop.a, shop.b]))
+
+    saved = [shop.counts(order).reserved, shop.manager.get("/drafts").int_at("items.size")]
+    expect saved == [0, 0] or saved == [8, 3]
+    retried = keyed.fill(order, [shop.a, shop.b])
+    if reply.end is :status(200) { expect saved == [8, 3] and retried.body == reply.body }
+
+    power_loss()
+    start([])
+    expect shop.picks(retried) == ["A[3,4,5]", "A[6,7,8]", "B[3,4]"]
+    expect shop.counts(order) == Counts { reserved: 8 }
+  })
+}
+
+test "fills that race share no wafer, and take no more than is needed" with scenarios {
+  with_server(() => {
+    shop = open_shop()
+    orders = [shop.order(4), shop.order(4), shop.order(4)]
+    (apart, _) = simulate(
+      only: [],
+      () => tasks.all(
+        () => tasks.map_index(2, at => shop.fill(orders[at], [shop.a])),
+        () => tasks.map_index(2, _ => new_lots(shop.fill(orders[2], [shop.b]))),
+      ),
+    )
+
+    expect apart.flat_map(filled => shop.picks(filled)).sorted() == ["A[3,4,5,6]", "A[7,8]"]
+    expect shop.counts(orders[2]) == Counts { reserved: 4 }
+  })
+}
+
+test "a fill that races with a lot by hand and a closing comes wholly before or after each"
+    with scenarios {
+  with_server(() => {
+    shop = open_shop()
+    order = shop.order(2)
+    (filled, sold, _) = simulate(
+      only: [],
+      () => tasks.all(
+        () => shop.fill(order, [shop.a]),
+        () => shop.a.sell(shop.customer, [3]),
+        () => shop.close(order),
+      ),
+    )
+
+    outcome = if filled.status() == 200 { shop.picks(filled).join(" ") } else { refusal(filled) }
+    expect (outcome, sold.status()) is ("A[3,4]", 409) | ("A[4,5]", 201) | ("409 order_closed", 201)
+  })
+}
+
+test "of two lots that ship at once, only one gets the last of the quantity" with scenarios {
+  with_server(() => {
+    shop = open_shop()
+    order = shop.order(2, 1)
+    first = new_lots(shop.fill(order, [shop.a]))
+    _ = shop.release(order, shop.drafts(first))
+    for lot in first { _ = shop.a.ship(lot) }
+    _ = shop.a.correct(1, "8")
+    spares = new_lots(shop.fill(order, [shop.b]))
+    _ = shop.release(order, shop.drafts(spares))
+    _ = shop.a.correct(3, "9")  // Wafer 4 qualifies again, and 3 still doesn't.
+
+    statuses = simulate(only: [], () => tasks.map(spares, lot => shop.b.ship(lot).status()))
+    expect statuses.sorted() == [204, 409]
+    expect shop.counts(order) == Counts { shipped: 2, recalled: 1, reserved: 1, surplus: 1 }
   })
 }
