@@ -9,6 +9,7 @@ import web
 data Session is Json { token: Text }
 data Invitation is Json { code: Text }
 data Made is Json { id: Text, draft: Text = "" }
+data Filled is Json { new_lots: List<Text> }
 data Marked is Json { status: Text }
 data Signed { at: Moment }
 data Staged is Json { stage: Text, closed: Signed? }
@@ -16,7 +17,7 @@ data Withdrawal { entered: Signed }
 data Reading { withdrawal: Withdrawal? }
 data Readings is Json { items: List<Reading> }
 data Refusal is Json { error: Text }
-data Outcome { status: Int, id: Text?, error: Text? }
+data Outcome { status: Int, reply: Text, id: Text?, error: Text? }
 
 const password = "a long password"
 const most_wafers = 19_998
@@ -71,6 +72,7 @@ fn send(api: web.Client, method: Str, path: Url, body: Str, key: Str? = none) ->
     status: Int(response.status),
     id: json.try_decode<Made>(reply)?.id,
     error: json.try_decode<Refusal>(reply)?.error,
+    reply,
   }
 }
 
@@ -111,6 +113,22 @@ fn lot_form(customer: Str, ingot: Str, wafers: List<Int>) -> Text {
 
 fn next_lot(customer: Str, ingot: Str, edit unsold: List<Int>) -> Text {
   lot_form(customer, ingot, [unsold.pop() else panic("there's a wafer for every try")])
+}
+
+fn order_form(customer: Str, quantity: Int) -> Text {
+  json.object()
+    .put("customer", customer)
+    .put("reference", "PO-1")
+    .put("limits", properties.map(property => Map.of_pairs([("property", copy property)])))
+    .put("quantity", quantity)
+    .put("lot_size", 3)
+    .finish()
+}
+
+fn fill_form(ingot: Str) -> Text { "\{\"ingots\":[\"{ingot}\"]}" }
+
+fn fill_order(api: web.Client, order: Str, ingot: Str, key: Str? = none) -> Outcome {
+  send(api, "POST", "/orders/{order}/fill", fill_form(ingot), key)
 }
 
 // The wafers of one of the four lots that share the largest ingot.
@@ -164,7 +182,12 @@ fn until_full(add: fn(Int) -> Outcome) -> List<Text> {
 
 // Uses each route by which a short request can take much memory, until it's refused.
 fn fill(api: web.Client, customer: Str) {
-  var small = List<Text>()
+  var small = List<Text>(), orders = List<Text>(), stock = List<Text>()
+  for at in 0..12 {
+    orders.push(api.post_json<Made>("/orders", order_form(customer, largest_lot)).id)
+    stock.push(add_measured_ingot(api, "stock-{at}", largest_lot))
+  }
+
   for at in 0..200 {
     small.push(api.post_json<Made>("/ingots", ingot_form("small-{at}", 1)).id)
   }
@@ -173,6 +196,7 @@ fn fill(api: web.Client, customer: Str) {
   if large.size < 150 { panic("there was room for only {large.size} ingots") }
   _ = until_full(at => send(api, "PUT", "/ingots/{small[at]}", ingot_form("{at}", most_wafers)))
   _ = until_full(at => send(api, "POST", "/lots", lot_form(customer, large[at], quarter(0))))
+  _ = until_full(at => fill_order(api, orders[at], stock[at]))
 }
 
 // Corrects a reading under the largest lot, and releases its amendment. Returns false if there
@@ -350,9 +374,63 @@ fn shipments_race_with_the_discards_that_fill_memory() {
   stop(server)
 }
 
+// Fills the order with one lot, and releases its certificate. Returns the lot's id.
+fn certify_for(api: web.Client, order: Str, ingot: Str) -> Text {
+  lot = api.post_json<Filled>("/orders/{order}/fill", fill_form(ingot)).new_lots[0]
+  release(api, lot)
+  lot
+}
+
+// There's room when these fills arrive, but not for all of them.
+fn a_burst_of_fills_leaves_room_for_amendments() {
+  server = start("fills", "128M")
+  api = add_manager(log_in("root"))
+  customer = api.post_json<Made>("/customers", `{"name":"Acme"}`).id
+  (first, second) = (add_measured_ingot(api, "A", 1), add_measured_ingot(api, "B", 3))
+  order = api.post_json<Made>("/orders", order_form(customer, 1)).id
+  post(api, "/lots/{certify_for(api, order, first)}/ship", "", 204)
+  _ = discard(api, first)
+  spare = certify_for(api, order, second)
+  post(
+    api,
+    "/ingots/{first}/readings",
+    `{"slice":1,"property":"resistivity_ohm_cm","value":10}`,
+    201,
+  )
+  keyed = api.post_json<Made>("/orders", order_form(customer, 1)).id
+  saved = fill_order(api, keyed, second, "first")
+
+  var orders = List<Text>(), stock = List<Text>()
+  for at in 0..60 {
+    orders.push(api.post_json<Made>("/orders", order_form(customer, largest_lot)).id)
+    stock.push(add_measured_ingot(api, "stock-{at}", largest_lot))
+  }
+
+  fills = tasks.map_index(orders.size, at => fill_order(api, orders[at], stock[at]).status)
+  if Set.of(fills) != Set.of([200, 507]) { panic("the fills got {fills}") }
+  for refused in [
+    send(api, "POST", "/lots", lot_form(customer, second, [4])),
+    send(api, "POST", "/orders", order_form(customer, 1)),
+    fill_order(api, keyed, second, "second"),
+  ] {
+    if refused.status != 507 or refused.error != "memory" { panic("new work got {refused.status}") }
+  }
+
+  if saved.status != 200 or fill_order(api, keyed, second, "first") != saved {
+    panic("a retry didn't get its first reply")
+  }
+
+  if ship(api, spare).error != "over_quantity" { panic("over_quantity didn't come before 507") }
+  filled = stock[fills.find(200) else panic("some fills were saved")]
+  if discard(api, filled) != 200 { panic("the fills left no room for a discard") }
+  post(api, "/orders/{order}/close", "", 204)
+  stop(server)
+}
+
 fn main() {
   new_work_leaves_room_for_amendments()
   amendments_alone_stop_shipping()
   shipping_waits_for_a_larger_limit()
   shipments_race_with_the_discards_that_fill_memory()
+  a_burst_of_fills_leaves_room_for_amendments()
 }

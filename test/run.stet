@@ -1,5 +1,5 @@
 // Checks the built server, for what a simulation can't show: real sockets and files, and the
-// largest ingot that the limits allow.
+// largest ingot and order that the limits allow.
 //
 // This runs in an empty folder, with the program's path in PROGRAM, a free port in PORT, and its
 // address in URL.
@@ -14,6 +14,8 @@ data Recall { wafers: List<Int> }
 data Impact is Json { drafted_lots: List<Text>, recalls: List<Recall> }
 data Wafer { qualifies: Bool }
 data Findings is Json { wafers: List<Wafer> }
+data Filled is Json { new_lots: List<Text>, reserved: Int }
+data Released is Json { released: List<json.RawJson> }
 data Page is Json { items: List<json.RawJson>, next: Text? }
 
 const piece_count = 20_000
@@ -103,6 +105,60 @@ fn count_items(api: web.Client, list: Str) -> Int {
   }
 }
 
+// Only the last of the four properties can fail, so a fill has to estimate them all.
+fn add_stock(api: web.Client, serial: Str, lifetime: Int) -> Text {
+  ingot = send<Made>(api, "POST", "/ingots", largest_ingot(serial)).id
+  for slice in 1..=piece_count {
+    if not is_slice(slice) { continue }
+    for property in properties {
+      value = if property == "lifetime_us" { lifetime } else { 10 }
+      form = json.object().put("slice", slice).put("property", property).put("value", value)
+      _ = api.post_json<Impact>("/ingots/{ingot}/readings", form.finish())
+    }
+  }
+
+  ingot
+}
+
+fn post_promptly<T: Json + Owned>(api: web.Client, path: Url, body: Str) -> T {
+  began = Clock.monotonic()
+  reply = send<T>(api, "POST", path, body)
+  took = Clock.monotonic() - began
+  if took > 10s { panic("{path} took {took}") }
+  reply
+}
+
+data Limit is Json { property: Text, min: Int }
+
+// Only the last ingot's wafers qualify.
+fn fill_largest_orders(api: web.Client) {
+  customer = api.post_json<Made>("/customers", `{"name":"Bolt"}`).id
+  var ingots = List<Text>()
+  for nth in 1..=10 { ingots.push(add_stock(api, "stock-{nth}", lifetime: nth)) }
+
+  // The second order gets the last 1,800 lots that the ingot has room for.
+  for (lot_size, lots) in [(25, 200), (1, 1_800)] {
+    form = json.object()
+      .put("customer", customer)
+      .put("reference", "PO-1")
+      .put("limits", properties.map(property => Limit { property, min: 10 }))
+      .put("quantity", 5_000)
+      .put("lot_size", lot_size)
+    order = api.post_json<Made>("/orders", form.finish()).id
+    from_all = json.object().put("ingots", ingots).finish()
+    filled = post_promptly<Filled>(api, "/orders/{order}/fill", from_all)
+    if filled.new_lots.size != lots or filled.reserved != lots * lot_size {
+      panic("a fill is wrong")
+    }
+
+    var drafts = List<Text>()
+    for lot in filled.new_lots[..200] { drafts.push(api.get_json<Made>("/lots/{lot}").draft) }
+    together = json.object().put("drafts", drafts).put("note", "n".repeat(2_000)).finish()
+    released = post_promptly<Released>(api, "/orders/{order}/release", together).released
+    if released.size != 200 { panic("a draft wasn't released") }
+  }
+}
+
 fn main() {
   url = settings.url("URL") else panic("URL isn't set")
   var api = web.Client { site: web.site(url) }, server = start()
@@ -134,5 +190,6 @@ fn main() {
   if before.count(wafer => wafer.qualifies) != largest_lot { panic("the certificate changed") }
   if after.count(wafer => not wafer.qualifies) != largest_lot { panic("the draft is wrong") }
 
+  fill_largest_orders(api)
   if exec.stop(server, :term, 10s) is not :exited(0) { panic("the server didn't stop cleanly") }
 }
