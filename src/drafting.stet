@@ -59,6 +59,19 @@ fn reassess_lot(edit state: State, edit tx: Tx, id: Str, survey: Survey, edit im
 // Saves a new lot with its first draft, and returns its id.
 pub fn add_lot(edit state: State, edit tx: Tx, lot: Lot, survey: Survey) -> Text {
   proved require state.has_survey(lot.ingot, survey)
+  claim (old state).lots.row(result) is none and state.lots.row(result) == lot
+  claim state.lots.differs_only_at((old state).lots, result)
+  claim if (old state).sells_each_wafer_once()
+      and every number in lot.wafers { not (old state).is_in_live_lot(lot.ingot, number) } {
+    state.sells_each_wafer_once()
+  }
+
+  claim if lot.stage is :open {
+    every number: PieceNumber {
+      state.is_in_live_lot(lot.ingot, number)
+        == ((old state).is_in_live_lot(lot.ingot, number) or lot.wafers.has(number))
+    }
+  }
 
   id = tx.new_id()
   state.lots.insert(id, lot)
@@ -99,6 +112,9 @@ pub fn release(
       and named.id == draft_id
       and state.certificates.row((lot, result))?.findings == named.findings
   }
+
+  claim if (old state).has_numbered_revisions() { state.has_numbered_revisions() }
+  claim if (old state).follows_readings() { state.follows_readings() }
 
   customer = error.found(state.lots.get(lot)).customer
   draft = state.drafts.get(lot) else fail stale_draft()

@@ -43,7 +43,7 @@ spec fn State.has_valid_reading(self, ingot: Str, piece: Int) -> Bool {
   }
 }
 
-spec fn State.is_in_live_lot(self, ingot: Str, piece: Int) -> Bool {
+pub spec fn State.is_in_live_lot(self, ingot: Str, piece: Int) -> Bool {
   any id: Text {
     @is_live_lot_of(ingot, id)
       and @lots.row(id) is some(lot)
@@ -69,7 +69,7 @@ spec fn State.sells_only_wafers(self) -> Bool {
   }
 }
 
-spec fn State.sells_each_wafer_once(self) -> Bool {
+pub spec fn State.sells_each_wafer_once(self) -> Bool {
   every id: Text {
     every other_id: Text {
       if id != other_id and @lots.row(id) is some(one) and @lots.row(other_id) is some(other) {
@@ -105,6 +105,23 @@ spec fn State.backs_releases_since(self, before: State) -> Bool {
       @backs(key.0, issued.findings)
     }
   }
+}
+
+// This holds partway through a change that releases several drafts. A release uses up its draft, so
+// no lot gets two certificates.
+pub spec fn State.only_releases_since(self, before: State) -> Bool {
+  (every lot: Text {
+    if @drafts.row(lot) is not none {
+      identical(@drafts.row(lot), before.drafts.row(lot))
+        and @certificates.count_in(:under(lot)) == before.certificates.count_in(:under(lot))
+    }
+  })
+    and every key: (Text, Int) {
+      if before.certificates.row(key) is none and @certificates.row(key) is some(issued) {
+        key.1 == before.certificates.count_in(:under(key.0)) + 1
+          and before.drafts.row(key.0)?.findings == issued.findings
+      }
+    }
 }
 
 pub spec fn State.follows_readings(self) -> Bool {

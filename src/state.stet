@@ -11,7 +11,7 @@ import ./estimate { Sample }
 import ./evidence
 import ./findings { Findings, Survey, WaferFinding }
 import ./freshness
-import ./layout { Layout }
+import ./layout { Layout, PieceNumber }
 import ./lot { Lot, LotIndexes, Stage }
 import ./order { Order }
 import ./progress
@@ -117,13 +117,33 @@ pub fn State.order(self, id: Str) -> Order {
 
 // The order's lots, including canceled ones, in the order made.
 pub fn State.lots_for(self, order: Str) -> List<Text> {
+  claim every id in result { @lots.row(id) is some(lot) and lot.order == order }
+  claim every id: Text {
+    if @lots.row(id) is some(lot) and lot.order == order { result.has(id) }
+  }
+
+  claim every j in 0..result.size {
+    every i in 0..j { result[i] != result[j] }
+  }
+
   @lots.all_with_key(it => it.order, order).keys()
 }
 
 // The ingot's wafers that are in a lot that isn't canceled.
 pub fn State.sold_wafers(self, ingot: Str) -> Set<Int> {
+  claim every number: PieceNumber { result.has(number) == @is_in_live_lot(ingot, number) }
+
+  ids = @lots_from(ingot)
   var sold = Set<Int>()
-  for id in @lots_from(ingot) {
+  for at, id in ids {
+    invariant every number: PieceNumber {
+      if sold.has(number) { @is_in_live_lot(ingot, number) }
+    }
+
+    invariant every i in 0..at {
+      @lots.row(ids[i]) is some(lot) and every number in lot.wafers { sold.has(number) }
+    }
+
     for number in @lot(id).wafers { sold.add(number) }
   }
 
@@ -316,8 +336,8 @@ pub State is saved_state.Stored {
 
     ships_ordered = lots.all_changes(before.lots, (_, _, now) => {
       later = now else return true
-      later.stage is not :shipped
-        or not progress.is_overshipped(after, later.order else return true)
+      id = later.order else return true
+      later.stage is not :shipped or progress.counts(after, id).shipped <= after.order(id).quantity
     })
 
     kept_quantity = tx.keeps_rule("no shipment takes an order above its quantity", ships_ordered)

@@ -9,7 +9,7 @@ import ../certificate { Changes, changes_between }
 import ../drafting
 import ../findings { Findings }
 import ../layout { PieceNumber }
-import ../signature { sign }
+import ../signature { Signature, sign }
 import ../state { Draft, State, database }
 import ../words { Remark }
 import ./paging { Page, PageQuery, page_of }
@@ -95,14 +95,30 @@ fn release_together(
       )
     }
 
-    var released = List<Released>()
-    for at, lot in lots {
-      revision = drafting.release(edit state, lot, form.drafts[at], form.note, sign(tx))
-      released.push(Released { lot, revision })
-    }
-
+    released = release_each(edit state, lots, form, sign(tx))
     Created(ReleasedTogether { released }).respond()
   })
+}
+
+fn release_each(
+  edit state: State,
+  lots: [Text],
+  form: ReleaseTogether,
+  signed: Signature,
+) -> List<Released> {
+  claim if succeeds { state.only_releases_since(old state) }
+
+  var released = List<Released>()
+  for at, lot in lots {
+    invariant state.only_releases_since(old state)
+    invariant if (old state).has_numbered_revisions() { state.has_numbered_revisions() }
+    invariant if (old state).follows_readings() { state.follows_readings() }
+
+    revision = drafting.release(edit state, lot, form.drafts[at], form.note, signed)
+    released.push(Released { lot, revision })
+  }
+
+  released
 }
 
 // The order's lot that each of these is the present draft of.
