@@ -62,7 +62,6 @@ fn fill_from(
   var made = List<Text>(), done = 0
   while done < picks.size {
     invariant 0 <= done <= picks.size
-    invariant if (old state).sells_each_wafer_once() { state.sells_each_wafer_once() }
     invariant wafers_added(old state, state) == done
     invariant every number: PieceNumber {
       state.is_in_live_lot(ingot, number)

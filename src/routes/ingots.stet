@@ -85,6 +85,8 @@ fn correct(technician: Technician, request: Request, id: Str, form: IngotForm) -
     check_serial(state, id, ingot)
     spec before = state
     state.ingots.put(id, ingot)
+
+    // Only this ingot's lots can be out of date now.
     proof other_ingots_are_unaffected(before, state, id)
     impact = drafting.reassess_ingot(edit state, edit tx, id)
     http.json_of(200, Corrected { ingot: Flat(view(id, ingot)), impact: Flat(impact) })
