@@ -72,7 +72,8 @@ There are none.
 - New ingots, added pieces, new lots, new orders, fills and shipments get 507 from 32 MB short of
   70% of the memory limit, and then until 8 MB more is free or the server restarts. Other writes go
   on until 75%, so that readings can still be withdrawn, amendments released and orders closed. A
-  lot that couldn't ship anyway gets its usual refusal, and a retry of a saved write its first reply.
+  lot that couldn't ship anyway gets its usual refusal, and a retry of a saved write its first
+  reply.
 - An invitation works once, within a week, for whoever holds its code. Inviting the same name again
   replaces it. Someone who forgets their password is removed and invited again. Admins can remove
   each other, but not themselves.

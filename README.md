@@ -4,7 +4,8 @@ An HTTP service that issues wafer certificates from measurements along a silicon
 enter cuts and readings. Each wafer's properties are interpolated between the nearest valid reading
 on each side of it. A quality manager releases a certificate for each customer's lot. When a reading
 is corrected or discarded, the service drafts amendments to the certificates that used it, and lists
-the shipped wafers that no longer qualify. NOTES.md has the finer rules.
+the shipped wafers that no longer qualify. It also keeps customers' orders, picks their wafers, and
+counts recalled ones as needed again. NOTES.md has the finer rules.
 
 ## Running it
 
@@ -42,10 +43,10 @@ api /lots/$lot/release --json '{"draft":"'$(api /lots/$lot/draft | field id)'"}'
 api /certificates  # Revision 2 is current, and revision 1 is superseded.
 ```
 
-**When memory runs short,** new ingots, added pieces, new lots and shipments get 507 `memory`.
-Corrections, discards and releases go on for longer, until they get 507 or 503 too. A certificate
-can then be `current` on a reading that someone tried to withdraw. So restart with a larger
-`STET_MEMORY`, and repeat the refused withdrawals before you ship anything, since the service
+**When memory runs short,** new ingots, added pieces, new lots, new orders, fills and shipments get
+507 `memory`. Corrections, discards and releases go on for longer, until they get 507 or 503 too. A
+certificate can then be `current` on a reading that someone tried to withdraw. So restart with a
+larger `STET_MEMORY`, and repeat the refused withdrawals before you ship anything, since the service
 doesn't keep them.
 
 ## Routes
@@ -68,12 +69,18 @@ it may. A `?` marks an optional field.
 | | `POST /ingots/:id/readings/:number/discard` | `reason` |
 | | `GET /ingots/:id/readings` | Every reading, including withdrawn ones |
 | | `GET /customers`, `/lots`, `/lots/:id` | |
+| | `GET /orders`, `/orders/:id` | Each order, with its counts |
+| | `GET /orders/:id/lots` | Its lots in the order made, including canceled ones |
 | | `GET /drafts`, `/lots/:id/draft` | What's waiting for release, and what it changes |
 | | `GET /recalls` | Shipped wafers that no longer qualify, and why |
 | Quality manager | `POST /customers` | `name` |
 | | `POST /lots` | `customer`, `ingot`, `reference`, `wafers`, `limits` |
 | | `POST /lots/:id/release` | `draft`, and a `note?` for the customer |
 | | `POST /lots/:id/ship`, `/lots/:id/cancel` | |
+| | `POST /orders` | `customer`, `reference`, `limits`, `quantity`, `lot_size?` (25) |
+| | `POST /orders/:id/fill` | 1 to 10 `ingots`, and `within?`. Gives the order, with `new_lots` |
+| | `POST /orders/:id/release` | 1 to 200 `drafts`, and a `note?`. Gives what was `released` |
+| | `POST /orders/:id/close` | |
 | Admin | `POST /people` | `name`, `role`, `customer?`. Gives a `code` to hand over |
 | | `GET /people`, `DELETE /people/:id` | |
 
@@ -99,6 +106,29 @@ it may. A `?` marks an optional field.
 - An error is `{"error", "message"}`. To retry a write safely, send an `Idempotency-Key` header.
   An invitation's code isn't sent twice, so if a retry gets `already_done`, invite the person again.
 
+## Orders
+
+An order's `quantity` and `lot_size` run from 1 to 5,000. Its counts go by the present readings and
+cuts, whether or not an amendment is released:
+
+| Field | Meaning |
+|-|-|
+| `shipped`, `recalled` | Its shipped wafers that qualify, and those that don't |
+| `reserved` | All wafers in its open lots |
+| `needed`, `surplus` | How far `shipped` plus `reserved` is below `quantity`, or above it |
+| `blocked_lots` | Its open lots that hold a wafer that doesn't qualify. Cancel one and fill again |
+
+- **A fill** goes through the ingots as listed, each from the seed end, and takes every free wafer
+  that qualifies until nothing is needed. It gets 200 even if it finds none. Each ingot's picks
+  become ordinary lots of `lot_size` or fewer, which show their `order`, until the ingot has 2,000.
+  `within` is in the form of `limits`, and narrows only that fill's picks.
+- **A release** is all or nothing. It gets 409 `stale_draft`, or else `unqualified_wafers`, with the
+  first such draft's place in the list. The store saves at most 64 MiB at once, so split a list that
+  gets 413. That takes over 100 drafts of the largest lots.
+- **A shipment** that would take `shipped` above `quantity` gets 409 `over_quantity`.
+- **A closed order** needs nothing, and filling or closing it gets 409 `order_closed`. Its lots go
+  on as before.
+
 ## How we know it's right
 
 **Proved of the saved data, whatever route changes it:**
@@ -121,6 +151,8 @@ it may. A `?` marks an optional field.
 - No certificate, customer, ingot, reading or lot is removed. A certificate and its customer's name
   never change, a reading changes only by being withdrawn, and a lot only by being shipped or
   canceled, once.
+- No shipment leaves its order's `shipped` above its quantity. An order is never removed, and
+  changes only by being closed.
 
 **Proved of the functions that the handlers call:**
 - Cuts that add up and keep to the size limits are accepted, and each piece gets the kind and size
@@ -132,6 +164,12 @@ it may. A `?` marks an optional field.
 - Asking for a revision gives its findings as they were released, its lot's limits and its own
   status. Each item of a list has its own status too.
 - An amendment's `changes` are empty only if its serial, readings and wafers are all the same.
+- An order's counts and `blocked_lots` are as the table above says, by its lots and by which of
+  their wafers qualify now.
+- From one ingot, a fill takes only wafers that are within the order's limits and the guard band,
+  and no more than it's asked for. It leaves such a wafer free only if it already has that many from
+  nearer the seed end, or as many as the ingot has lots for. Going through the ingots in turn,
+  asking each for what's still needed, and how the picks are split into lots are only tested.
 - A customer's list has only their own certificates. When they ask for one, the answer or refusal
   doesn't depend on any other customer's rows, or on what a draft says.
 
@@ -143,6 +181,8 @@ an empty store on, and rows that an older build saved aren't checked against the
 **Checked on every change,** which is refused if one fails:
 - Each lot that it touches has a draft exactly when the server's own assessment differs from its
   latest certificate. So no certificate is amended needlessly, and a corrected serial is drafted.
+- An order gets new lots only while it's open. They have its customer, reference and limits, are
+  within its lot size, and hold only wafers that qualify, and no more in all than it needed.
 - Only a manager or an admin releases, and only an admin says who acts for a customer.
 - An invitation is recorded under whoever made it.
 
@@ -154,8 +194,11 @@ an empty store on, and rows that an older build saved aren't checked against the
   recall or cancellation. Customers whose wafers use the same reading do each see it withdrawn.
 - Against a second model: that a code lets someone in, with its role and customer, only until it's
   used or replaced, or its invitee or its admin is removed.
+- Against a third, on two orders: the lots that each fill makes, and which releases and shipments
+  are accepted, with their refusals.
 - The wording of notices, which way a half rounds, what each role may call, which serials clash,
   that an old serial still opens, that a lot lists no wafer twice, and the size limits.
 - Crashes, disk faults, retries and races. On the built server, the largest ingot, that it can
   still be amended once new work has filled memory, and that shipping stops when new lots do, even
-  in a race with the writes that fill it.
+  in a race with the writes that fill it. Also there, that the largest fill and its release each
+  take under 10 seconds, and that a burst of fills leaves room for a withdrawal.

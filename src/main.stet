@@ -15,6 +15,10 @@
 //   `State.last_held` and `State.rules`.
 // - A crystal is entered twice, under serials that differ only invisibly. See `State.rules`, and
 //   the unique key in `IngotIndexes`.
+// - A fill takes a wafer that it shouldn't, or passes one over. See the claims in filling.stet, and
+//   `State.rules`.
+// - A shipment takes an order above its quantity. See `State.rules`.
+// - An order's counts disagree with its lots or the recalls. See progress.stet, which stores none.
 // - A removed admin's invitation lets someone in. See `access.check_inviter`.
 // - New work takes the memory that a withdrawal needs, or a lot ships when there's none left for
 //   one. See routes/room.stet.

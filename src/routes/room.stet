@@ -41,7 +41,7 @@ pub fn Room.check_for_new_work(self) {
 }
 
 // A large write passes the gate and then holds one slot, so that many can share a sync to disk. A
-// shipment holds the gate and every slot.
+// shipment or a fill holds the gate and every slot.
 pub locked port Gate = Semaphore
 pub locked port Slots = Semaphore
 pub const slot_count = 32
