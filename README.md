@@ -124,7 +124,7 @@ cuts, whether or not an amendment is released:
   `within` is in the form of `limits`, and narrows only that fill's picks.
 - **A release** is all or nothing. It gets 409 `stale_draft`, or else `unqualified_wafers`, with the
   first such draft's place in the list. The store saves at most 64 MiB at once, so split a list that
-  gets 413. That takes over 100 drafts of the largest lots.
+  gets 413. That takes about 100 or more drafts of 5,000 wafers each.
 - **A shipment** that would take `shipped` above `quantity` gets 409 `over_quantity`.
 - **A closed order** needs nothing, and filling or closing it gets 409 `order_closed`. Its lots go
   on as before.
