@@ -1,7 +1,10 @@
 # Notes
 
 ## Open questions about the spec
-There are none.
+- Should correcting an order's reference draft amendments to its released certificates, as a
+  corrected serial does? The ticket doesn't ask for that, so it doesn't, and by rule 5 they keep the
+  old reference. So a lot that was released before the correction can ship with a `current`
+  certificate that shows the old one. To avoid that, cancel the lot and fill again.
 
 ## What must always hold
 1. An ingot's wafers, test slices, saw losses and scrap add up exactly to its length.
@@ -11,8 +14,9 @@ There are none.
    amendment, no other does, and every shipped wafer that no longer qualifies is listed.
 4. Nothing reaches a customer until a quality manager has released it, and what's released is the
    draft that they named.
-5. A released certificate never changes or disappears, nor does the customer's name on it. Revisions
-   are numbered from 1 with no gaps, and each but the newest is clearly marked as superseded.
+5. A released certificate never changes or disappears, nor does the customer's name or the reference
+   on it. Revisions are numbered from 1 with no gaps, and each but the newest is clearly marked as
+   superseded.
 6. Customers see only their own certificates.
 7. No wafer is sold twice.
 8. Every valid reading is of a test slice, and every lot that isn't canceled holds only wafers.
@@ -23,6 +27,8 @@ There are none.
     that it could take.
 12. No shipment takes an order's qualifying shipped wafers above its quantity.
 13. An order's counts always agree with its lots and the recalls.
+14. An order and all of its lots always show the same reference.
+15. Correcting a reference changes no order's or lot's customer, wafers, limits, stage or counts.
 
 ## Other rules
 - There are four properties: resistivity, oxygen, carbon and carrier lifetime.
@@ -46,13 +52,17 @@ There are none.
 - A lot ships only with a current certificate on which every wafer qualifies. To drop a wafer or
   change a limit, cancel the lot and make another. A shipped lot can't be canceled or unshipped.
 - A shipped wafer is listed for as long as it doesn't qualify, even after its amendment is released.
-- An order changes only by being closed, which is final. Only a fill makes lots for it, and a fill
-  never adds to an earlier lot. An ingot's canceled lots don't count toward its 2,000.
+- An order changes only by being closed, which is final, or by a correction to its reference. Only a
+  fill makes lots for it, and a fill never adds to an earlier lot. An ingot's canceled lots don't
+  count toward its 2,000.
+- A certificate is issued under the reference that its lot has at the release, even if its draft is
+  older than that. An amendment's `changes` don't mention a new reference.
+- Nothing records who corrected a reference, or when. A lot that was made by hand keeps its own.
 - A fill is refused for an unknown ingot even if it wouldn't have reached that one. Its refusals
   come in the order 507, 404, `order_closed`, `unknown_ingot`, and it gets 507 even if nothing is
   needed.
-- A correction is never refused for an order's sake, so one that undoes a recall may take `shipped`
-  above `quantity`. None of that order's lots ships while it's there.
+- A correction to readings or cuts is never refused for an order's sake, so one that undoes a recall
+  may take `shipped` above `quantity`. None of that order's lots ships while it's there.
 - A piece is *held* while it has a valid reading, or is in a lot that isn't canceled. Corrected cuts
   keep the number and kind of every piece from the seed end through the last held one, or get 409
   `pieces_in_use`, which names that piece. After it, pieces may be added, removed or changed in
@@ -71,9 +81,9 @@ There are none.
   and each revision of the largest lot about 1 MB.
 - New ingots, added pieces, new lots, new orders, fills and shipments get 507 from 32 MB short of
   70% of the memory limit, and then until 8 MB more is free or the server restarts. Other writes go
-  on until 75%, so that readings can still be withdrawn, amendments released and orders closed. A
-  lot that couldn't ship anyway gets its usual refusal, and a retry of a saved write its first
-  reply.
+  on until 75%, so that readings can still be withdrawn, amendments released and orders corrected or
+  closed. A lot that couldn't ship anyway gets its usual refusal, and a retry of a saved write its
+  first reply.
 - An invitation works once, within a week, for whoever holds its code. Inviting the same name again
   replaces it. Someone who forgets their password is removed and invited again. Admins can remove
   each other, but not themselves.
