@@ -4,9 +4,18 @@ import server/store
 import ./findings { Findings }
 import ./layout { PieceNumber }
 import ./signature { Signature }
-import ./words { Remark }
+import ./words { Name, Remark }
 
-pub data Certificate { customer: Text, findings: Findings, note: Remark?, released: Signature }
+pub data Certificate {
+  customer: Text,
+  findings: Findings,
+  note: Remark?,
+  released: Signature,
+  // What its lot showed at the release. Older builds saved none, and couldn't correct a reference,
+  // so theirs were issued under the one that the lot was made with.
+  reference: Name? = none,
+}
+
 pub data CertificateIndexes { customer: store.Index<Text> }
 
 pub CertificateIndexes is store.Indexes<(Text, Int), Certificate> {

@@ -130,6 +130,7 @@ pub fn release(
     findings: draft.findings,
     note,
     released,
+    reference: state.lot(lot).reference,
   })
 
   state.drafts.remove(lot)

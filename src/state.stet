@@ -365,6 +365,14 @@ pub State is saved_state.Stored {
     kept_draft = tx.keeps_rule("a lot's draft is released to its customer", from_draft)
     proved require kept_draft
 
+    as_referenced = certificates.all_changes(before.certificates, ((lot, _), _, now) => {
+      now is some(issued) and issued.reference == after.lot(lot).reference
+    })
+
+    kept_reference =
+      tx.keeps_rule("a certificate is issued under its lot's reference", as_referenced)
+    proved require kept_reference
+
     starts_whole = certificates.all_changes(before.certificates, ((_, revision), _, now) => {
       revision > 1 or (now else return true).findings.wafers.all(wafer => wafer.qualifies)
     })

@@ -205,6 +205,15 @@ test "only a manager releases, and only the draft, to the lot's customer" {
   })
 }
 
+test "a new certificate has to record its lot's reference" {
+  reference: Name? = each(none, some("PO-2"))
+  expect "a certificate is issued under its lot's reference"
+    == broken_rule(drafted(), :admin, state => {
+      release(edit state)
+      _ = state.certificates.update(("l", 1), row => row.reference = reference)
+    })
+}
+
 test "a certificate can't be removed, or outlive its reading without an amendment" {
   expect broken_rule(certified(), :admin, state => state.certificates.remove(("l", 1)))
     == "a released certificate never changes"
@@ -216,7 +225,14 @@ test "a first certificate can't have a wafer that doesn't qualify, though an ame
   discard(edit first)
   reassess(edit first)
   draft = first.drafts.get("l") else panic("the lot has a draft")
-  issued = Certificate { customer: "acme", findings: draft.findings, note: none, released: signed }
+  issued = Certificate {
+    customer: "acme",
+    findings: draft.findings,
+    note: none,
+    released: signed,
+    reference: "PO-1",
+  }
+
   expect "every wafer on a first certificate qualifies" == broken_rule(first, :admin, state => {
     state.certificates.insert(("l", 1), issued)
     state.drafts.remove("l")
