@@ -130,7 +130,7 @@ pub fn release(
     findings: draft.findings,
     note,
     released,
-    reference: state.lot(lot).reference,
+    reference: state.reference_of(state.lot(lot)),
   })
 
   state.drafts.remove(lot)

@@ -73,7 +73,7 @@ fn fill_from(
     lot = Lot {
       customer,
       ingot,
-      reference,
+      first_reference: reference,
       wafers,
       limits: copy limits,
       entered: sign(tx),

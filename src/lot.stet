@@ -16,7 +16,7 @@ pub type Stage = open | shipped | canceled
 pub data Lot {
   customer: Text,
   ingot: Text,
-  reference: Name,
+  first_reference: Name,  // What it was made with. `State.reference_of` gives the one to show.
   wafers: WaferNumbers,
   limits: Limits,
   entered: Signature,
@@ -24,6 +24,8 @@ pub data Lot {
   closed: Signature? = none,
   order: Text? = none,  // A lot that was made by hand has none.
 }
+
+pub Lot is store.Row { first_reference as "reference" }
 
 // A canceled lot is found only by its order, so it's no longer reassessed and its wafers are free.
 pub data LotIndexes {

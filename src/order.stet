@@ -23,7 +23,7 @@ pub data Order {
 pub fn Order.admits(self, lot: Lot) -> Bool {
   @stage is :open
     and lot.customer == @customer
-    and lot.reference == @reference
+    and lot.first_reference == @reference
     and lot.limits == @limits
     and lot.wafers.size <= @lot_size
 }

@@ -115,6 +115,11 @@ pub fn State.order(self, id: Str) -> Order {
   @orders.get(id) else panic("an order is never removed")
 }
 
+// An order's lots take their reference from it when they're read, so they can't fall out of step.
+pub fn State.reference_of(self, lot: Lot) -> Name {
+  if lot.order is some(id) { @order(id).reference } else { lot.first_reference }
+}
+
 // The order's lots, including canceled ones, in the order made.
 pub fn State.lots_for(self, order: Str) -> List<Text> {
   claim every id in result { @lots.row(id) is some(lot) and lot.order == order }
@@ -366,7 +371,7 @@ pub State is saved_state.Stored {
     proved require kept_draft
 
     as_referenced = certificates.all_changes(before.certificates, ((lot, _), _, now) => {
-      now is some(issued) and issued.reference == after.lot(lot).reference
+      now is some(issued) and issued.reference == after.reference_of(after.lot(lot))
     })
 
     kept_reference =

@@ -75,7 +75,7 @@ fn drafted() -> State {
   state.lots.insert("l", Lot {
     customer: "acme",
     ingot: "i",
-    reference: "PO-1",
+    first_reference: "PO-1",
     wafers: [2, 3],
     limits: [limit],
     entered: signed,
@@ -342,4 +342,16 @@ test "an order's new lots can't have more wafers between them than it needs" {
     fill(edit state, [2])
     fill(edit state, [3])
   })
+}
+
+test "an order's lot is released under the order's present reference" {
+  var before = drafted()
+  before.orders.put("o", Order { ..two_wafers, reference: "PO-2" })
+  _ = before.lots.update("l", row => row.order = "o")
+  expect broken_rule(before, :admin, release) is none
+  expect "a certificate is issued under its lot's reference"
+    == broken_rule(before, :admin, state => {
+      release(edit state)
+      _ = state.certificates.update(("l", 1), row => row.reference = "PO-1")
+    })
 }

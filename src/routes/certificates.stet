@@ -74,7 +74,7 @@ fn summarize(state: State, lot: Str, revision: Int, issued: Certificate) -> Summ
     notice: status.notice,
     superseded_by: if status is :superseded { state.latest_revision(lot) } else { none },
     customer_name: customer.name,
-    reference: issued.reference else state.lot(lot).reference,
+    reference: issued.reference else state.lot(lot).first_reference,
     released: issued.released,
     unqualified_wafers: issued.findings.unqualified(),
   }

@@ -38,7 +38,8 @@ data LotView is Json {
 }
 
 fn view(state: State, id: Str, lot: Lot) -> LotView {
-  Lot { customer, ingot, reference, wafers, limits, entered, stage, closed, order } = lot
+  Lot { customer, ingot, first_reference: _, wafers, limits, entered, stage, closed, order } = lot
+  reference = state.reference_of(lot)
   latest_revision = state.latest_revision(id)
   draft = state.drafts.read(id, waiting => copy waiting.id)
   LotView {
@@ -71,7 +72,15 @@ fn create(manager: Manager, request: Request, new: NewLot) -> Response {
     left.check_for_new_work()
     check_new_lot(state, new)
     NewLot { customer, ingot, reference, wafers, limits } = new
-    lot = Lot { customer, ingot, reference, wafers: wafers.sorted(), limits, entered: sign(tx) }
+    lot = Lot {
+      customer,
+      ingot,
+      first_reference: reference,
+      wafers: wafers.sorted(),
+      limits,
+      entered: sign(tx),
+    }
+
     id = drafting.add_lot(edit state, edit tx, lot, state.survey(ingot))
     Created(view(state, id, lot)).respond()
   })

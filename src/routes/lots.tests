@@ -72,7 +72,7 @@ test "an ingot has room for 2,000 lots that aren't canceled" {
   cut = Cut { kind: :wafer, thickness_um: 1, saw_loss_um: 0, count: 2_001 }
   limits: Limits = [findings.Limit { property: :oxygen_ppma, min: none, max: none }]
   last = NewLot { customer: "acme", ingot: "i", reference: "PO-1", wafers: [2_001], limits }
-  sold = Lot { customer: "acme", ingot: "i", reference: "PO-1", wafers: [1], limits, entered }
+  sold = Lot { customer: "acme", ingot: "i", first_reference: "PO-1", wafers: [1], limits, entered }
 
   var stored = State {}
   stored.customers.insert("acme", Customer { name: "Acme" })

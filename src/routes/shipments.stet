@@ -51,7 +51,7 @@ fn view(state: State, id: Str, recall: Recall) -> RecallView {
     lot: id,
     customer: lot.customer,
     ingot: lot.ingot,
-    reference: lot.reference,
+    reference: state.reference_of(lot),
     is_amendment_released: not state.drafts.has(id),
     wafers: recall.wafers,
   }
