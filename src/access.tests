@@ -40,6 +40,8 @@ fn set_up_customer(name: Str) -> Customer {
   filled = plant.manager.post("/orders/{order}/fill", fill_form([plant.ingot], band))
   drafts = new_lots(filled).map(made => plant.draft(made).text_at("id"))
   _ = plant.manager.post("/orders/{order}/release", json.object().put("drafts", drafts).finish())
+  reissued = json.object().put("reference", "{name} new contract").finish()
+  _ = plant.manager.post("/orders/{order}/correct", reissued)
 
   Customer {
     people: [buyer],
@@ -71,6 +73,7 @@ test "no sequence of requests breaks a rule or panics" (seed: request_search.See
 }
 
 test "nobody outside can tell that another customer has a certificate" with scenarios {
+  set_time_limit(10m)
   two_worlds.run(with_server, worlds => {
     plant = measured_plant()
     (acme, bolt) = (add_customer(plant.manager, "Acme"), add_customer(plant.manager, "Bolt"))

@@ -51,8 +51,9 @@ fn raw(limits: Str) -> json.RawJson {
 }
 
 // Returns the new order's id.
-pub fn Shop.order(self, quantity: Int, lot_size: Int? = none) -> Text {
-  @manager.post("/orders", order_form(@customer, quantity, lot_size)).text_at("id")
+pub fn Shop.order(self, quantity: Int, lot_size: Int? = none, reference: Str = "PO-7") -> Text {
+  @manager.post("/orders", order_form(@customer, quantity, lot_size, reference: reference))
+    .text_at("id")
 }
 
 pub fn Shop.show(self, order: Str) -> Reply { @manager.get("/orders/{order}") }
@@ -116,5 +117,15 @@ pub fn Shop.release(self, order: Str, drafts: List<Text>, note: Str? = none) -> 
 }
 
 pub fn Shop.close(self, order: Str) -> Reply { @manager.post("/orders/{order}/close", "") }
+
+pub fn Shop.correct(self, order: Str, reference: Str) -> Reply {
+  @manager.post("/orders/{order}/correct", json.object().put("reference", reference).finish())
+}
+
+// The reference on each item of a list.
+pub fn Shop.references(self, path: Str) -> List<Text> {
+  page = @manager.get(path)
+  List.filled_by(page.int_at("items.size"), at => page.text_at("items.{at}.reference"))
+}
 
 pub fn refusal(reply: Reply) -> Text { "{reply.status()} {reply.text_at("error")}" }

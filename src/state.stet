@@ -301,12 +301,14 @@ pub State is saved_state.Stored {
     kept_readings = tx.keeps_rule("a reading changes only by being withdrawn", only_withdrawn)
     proved require kept_readings
 
-    only_closed = orders.all_changes(before.orders, (_, was, now) => {
+    same_orders = orders.all_changes(before.orders, (_, was, now) => {
       earlier = was else return true
-      now == earlier or now == Order { ..earlier, stage: :closed }
+      later = now else return false
+      later == Order { ..earlier, stage: :closed }
+        or later == Order { ..earlier, reference: later.reference }
     })
 
-    kept_orders = tx.keeps_rule("an order changes only by being closed", only_closed)
+    kept_orders = tx.keeps_rule("an order is only closed, or given a new reference", same_orders)
     proved require kept_orders
 
     same_terms = lots.all_changes(before.lots, (_, was, now) => {

@@ -292,12 +292,26 @@ fn ordered(order: Order = two_wafers) -> State {
 }
 
 test "an order can be closed, but not edited, reopened or removed" {
-  rule = "an order changes only by being closed"
+  rule = "an order is only closed, or given a new reference"
   (closed, larger) = (Order { ..two_wafers, stage: :closed }, Order { ..two_wafers, quantity: 3 })
   expect broken_rule(ordered(), :admin, state => state.orders.put("o", closed)) is none
   expect broken_rule(ordered(), :admin, state => state.orders.put("o", larger)) == rule
   expect broken_rule(ordered(), :admin, state => state.orders.remove("o")) == rule
   expect broken_rule(ordered(closed), :admin, state => state.orders.put("o", two_wafers)) == rule
+}
+
+test "an order's reference can be corrected, but nothing else along with it" {
+  rule = "an order is only closed, or given a new reference"
+  corrected = Order { ..two_wafers, reference: "PO-2" }
+  expect broken_rule(ordered(), :admin, state => state.orders.put("o", corrected)) is none
+  for order in [
+    Order { ..corrected, stage: :closed },
+    Order { ..corrected, customer: "bolt" },
+    Order { ..corrected, quantity: 3 },
+    Order { ..corrected, limits: [findings.Limit { ..two_wafers.limits[0], min: 1 }] },
+  ] {
+    expect broken_rule(ordered(), :admin, state => state.orders.put("o", order)) == rule
+  }
 }
 
 test "a lot can't ship more than its order's quantity" {

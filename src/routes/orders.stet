@@ -1,4 +1,4 @@
-// Customers' orders, and filling them.
+// Customers' orders, and filling and correcting them.
 import error
 import format { Flat }
 import json { Json }
@@ -20,6 +20,7 @@ pub fn add_routes(edit router: http.Router<Text>) {
   router.write("POST /orders", create)
   router.read("GET /orders", list)
   router.read("GET /orders/:id", show)
+  router.write("POST /orders/:id/correct", correct)
   router.write("POST /orders/:id/close", close)
 
   // A fill may judge every wafer of ten of the largest ingots, which mustn't fail on a slow
@@ -104,6 +105,20 @@ fn fill(manager: Manager, request: Request, id: Str, form: Fill) -> Response {
     new_lots = filling.fill(edit state, edit tx, id, form.ingots, band)
     http.json_of(200, Filled { order: Flat(view(state, id, order)), new_lots })
   }))
+}
+
+data Correction is Json { reference: Name }
+
+fn correct(manager: Manager, request: Request, id: Str, form: Correction) -> Response {
+  database.write(request, manager.caller, (state, _) => {
+    correct_reference(edit state, id, form.reference)
+    http.json_of(200, view(state, id, state.order(id)))
+  })
+}
+
+fn correct_reference(edit state: State, id: Str, reference: Name) {
+  order = error.found(state.orders.get(id))
+  state.orders.put(id, Order { ..order, reference })
 }
 
 fn close(manager: Manager, request: Request, id: Str) -> Response {
