@@ -219,3 +219,40 @@ test "of two lots that ship at once, only one gets the last of the quantity" wit
     expect shop.counts(order) == Counts { shipped: 2, recalled: 1, reserved: 1, surplus: 1 }
   })
 }
+
+test "whatever fails, an order and its lots are corrected together or not at all" with scenarios {
+  set_time_limit(5m)
+  with_server(() => {
+    shop = open_shop()
+    order = shop.order(2, 1)
+    _ = shop.fill(order, [shop.a])
+    keyed = Shop { ..shop, manager: with_key(shop.a, "k").manager }
+    reply = simulate(() => keyed.correct(order, "PO-8"))
+
+    saved = shop.references("/orders") + shop.references("/lots")
+    expect saved == ["PO-7", "PO-7", "PO-7"] or saved == ["PO-8", "PO-8", "PO-8"]
+    if reply.end is :status(200) { expect saved[0] == "PO-8" }
+
+    // A late retry doesn't undo a newer correction.
+    expect keyed.correct(order, "PO-8").status() == 200
+    expect shop.correct(order, "PO-9").status() == 200
+    expect keyed.correct(order, "PO-8").text_at("reference") == "PO-8"
+    power_loss()
+    start([])
+    expect shop.references("/orders") + shop.references("/lots") == ["PO-9", "PO-9", "PO-9"]
+  })
+}
+
+test "a fill that races with a correction leaves every lot with the new reference" with scenarios {
+  with_server(() => {
+    shop = open_shop()
+    order = shop.order(6, 1, "PO-4417")
+    _ = simulate(
+      only: [],
+      () => tasks.all(() => shop.fill(order, [shop.a]), () => shop.correct(order, "PO-4471")),
+    )
+
+    expect shop.references("/orders") == ["PO-4471"]
+    expect shop.references("/lots") == List<Text>.filled(6, "PO-4471")
+  })
+}

@@ -1,5 +1,5 @@
 // Runs generated histories of two orders against the server and against a plain model, which calls
-// none of the server's code, and compares their counts after each step.
+// none of the server's code, and compares their counts and references after each step.
 import json
 import server/scenarios { Reply }
 import ./order_scene { Counts, Shop, new_lots, open_shop, refusal }
@@ -8,6 +8,7 @@ import ./scene { Plant, with_server }
 type Which = Int where 0 <= it <= 1      // One of the two ingots, or of the two orders.
 type LotIndex = Int where 0 <= it <= 11  // It wraps around the lots that there are.
 type Level = Int where 2 <= it <= 18     // In ohm cm.
+type PurchaseOrder = Int where 7 <= it <= 9
 
 type Step =
   | correct(Which, Level)
@@ -17,6 +18,7 @@ type Step =
   | deliver(Which)
   | cancel(LotIndex)
   | close(Which)
+  | rename(Which, PurchaseOrder)
 
 // `level` is what piece 1 reads, and `reading` is that reading's number.
 data Ingot { plant: Plant, serial: Text, level: Int = 10, reading: Int = 1 }
@@ -25,7 +27,13 @@ fn Ingot.tenths(self, wafer: Int) -> Int { @level * (11 - wafer) + 20 * (wafer -
 
 fn Ingot.qualifies(self, wafer: Int) -> Bool { 120 <= @tenths(wafer) <= 170 }
 
-data Order { id: Text, quantity: Int, lot_size: Int, is_closed: Bool = false }
+data Order {
+  id: Text,
+  quantity: Int,
+  lot_size: Int,
+  reference: Text = "PO-7",
+  is_closed: Bool = false,
+}
 
 type Stage = open | shipped | canceled
 
@@ -38,7 +46,13 @@ data Lot {
   certified_on: Int? = none,  // The reading that its latest certificate uses.
 }
 
-data Model { shop: Shop, ingots: List<Ingot>, orders: List<Order>, lots: List<Lot> = [] }
+data Model {
+  shop: Shop,
+  ingots: List<Ingot>,
+  orders: List<Order>,
+  lots: List<Lot> = [],
+  issued_under: Map<Text, Text> = Map(),  // Each certificate's reference, by its path.
+}
 
 fn Model.failing(self, lot: Lot) -> Int {
   lot.wafers.count(wafer => not @ingots[lot.ingot].qualifies(wafer))
@@ -96,6 +110,10 @@ fn Model.play(edit self, step: Step) {
       expect @shop.close(@orders[at].id).status() == if @orders[at].is_closed { 409 } else { 204 }
       @orders[at].is_closed = true
     }
+    :rename(at, number) => {
+      @orders[at].reference = "PO-{number}"
+      expect @shop.correct(@orders[at].id, "PO-{number}").status() == 200
+    }
   }
 }
 
@@ -142,6 +160,11 @@ fn Model.release(edit self, order: Int) {
   }
 
   expect reply.status() == 201
+  for at, lot in waiting {
+    revision = reply.int_at("released.{at}.revision")
+    @issued_under["/certificates/{lot.id}/{revision}"] = @orders[order].reference
+  }
+
   for edit lot in @lots {
     if waiting.has(lot) { lot.certified_on = @ingots[lot.ingot].reading }
   }
@@ -158,6 +181,13 @@ fn Model.shipping_outcome(self, lot: Lot) -> Text {
   if @has_draft(lot) or @failing(lot) > 0 { return "409 not_certified" }
   total = @counts(lot.order).shipped + lot.wafers.size
   if total > @orders[lot.order].quantity { "409 over_quantity" } else { "204" }
+}
+
+fn Model.check_references(self) {
+  expect @shop.references("/orders") == @orders.map(order => order.reference)
+  expect @shop.references("/lots?limit=200") == @lots.map(lot => @orders[lot.order].reference)
+  recalled = @lots.filter(lot => lot.stage is :shipped and @failing(lot) > 0)
+  expect @shop.references("/recalls") == recalled.map(lot => @orders[lot.order].reference)
 }
 
 // The first order has shipped, and has replacements waiting for three recalled wafers.
@@ -184,6 +214,11 @@ test "the server agrees with a plain model of orders" (steps: List<Step>) with s
     for step in opening + steps {
       model.play(step)
       for at, order in model.orders { expect shop.counts(order.id) == model.counts(at) }
+      model.check_references()
+    }
+
+    for path, reference in model.issued_under {
+      expect shop.buyer.get(path).text_at("reference") == reference
     }
   })
 }

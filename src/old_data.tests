@@ -3,13 +3,27 @@ import server/rules
 import server/saved_state
 import server/scenarios
 import server/store
+import ./findings { Findings, Limit, Limits }
 import ./layout { Cut }
+import ./lot { Lot }
 import ./main
+import ./order { Order }
 import ./scene { ingot_form, log_in }
 import ./signature { Signature }
-import ./state { Ingot }
+import ./state { Customer, Ingot }
+import ./words { Remark }
 
-type WithoutRules { ingots: store.Table<Text, Ingot> = store.Table() }
+// It has no reference of its own.
+data OldCertificate { customer: Text, findings: Findings, note: Remark?, released: Signature }
+
+type WithoutRules {
+  customers: store.Table<Text, Customer> = store.Table(),
+  ingots: store.Table<Text, Ingot> = store.Table(),
+  orders: store.Table<Text, Order> = store.Table(),
+  lots: store.Table<Text, Lot> = store.Table(),
+  certificates: store.Table<(Text, Int), OldCertificate> = store.Table(),
+}
+
 WithoutRules is store.Tables
 
 WithoutRules is saved_state.Stored {
@@ -17,13 +31,31 @@ WithoutRules is saved_state.Stored {
   fn rules(_before: WithoutRules, _after: WithoutRules, edit _tx: saved_state.Tx) {}
 }
 
-fn save_old_serial() {
+// Lot "l" of order "o" had a certificate, and was canceled.
+fn save_old_rows() {
   located = layout.lay_out(800, [Cut { kind: :wafer, thickness_um: 800, saw_loss_um: 0 }])
   entered = Signature { by: "ann", at: Moment.epoch() }
+  limits: Limits = [Limit { property: :oxygen_ppma, min: none, max: none }]
+  order = Order { customer: "acme", reference: "PO-1", limits, quantity: 1, lot_size: 1, entered }
+  lot = Lot {
+    customer: "acme",
+    ingot: "old",
+    first_reference: "PO-1",
+    wafers: [1],
+    limits,
+    entered,
+  }
+
+  found = Findings { ingot_serial: "Ü-7", readings: [], wafers: [] }
+  issued = OldCertificate { customer: "acme", findings: found, note: none, released: entered }
   database = saved_state.Database<WithoutRules>.new()
   with saved_state.Store = database.open() {
     database.change(rules.no_caller(), (state, _) => {
+      state.customers.insert("acme", Customer { name: "Acme" })
       state.ingots.insert("old", Ingot { serial: "Ü-7", layout: located, entered })
+      state.orders.insert("o", order)
+      state.lots.insert("l", Lot { ..lot, stage: :canceled, closed: entered, order: "o" })
+      state.certificates.insert(("l", 1), issued)
     })
 
     database.close()
@@ -31,7 +63,7 @@ fn save_old_serial() {
 }
 
 fn upgrade() -> u8 {
-  save_old_serial() catch _ { return 1 }
+  save_old_rows() catch _ { return 1 }
   main.main()
 }
 
@@ -50,5 +82,17 @@ test "an old serial opens and may be kept, but not changed to another like it" w
     expect root.post("/ingots", ingot_form("Ü-7")).text_at("error") == "bad_serial"
     expect root.put("/ingots/old", ingot_form("U-7", 800, thinner)).status() == 200
     expect root.put("/ingots/old", ingot_form("Ü-7", 800, thinner)).status() == 400
+  })
+}
+
+test "an old certificate keeps its reference when its order's is corrected" with scenarios {
+  scenarios.run(upgrade, settings: ["ADMIN_NAME=root", "ADMIN_PASSWORD=root password"], () => {
+    root = log_in("root")
+    before = root.get("/certificates/l/1")
+    expect before.text_at("reference") == "PO-1"
+
+    expect root.post("/orders/o/correct", `{"reference":"PO-2"}`).status() == 200
+    expect root.get("/lots/l").text_at("reference") == "PO-2"
+    expect root.get("/certificates/l/1").body == before.body
   })
 }
