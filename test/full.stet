@@ -423,6 +423,7 @@ fn a_burst_of_fills_leaves_room_for_amendments() {
   if ship(api, spare).error != "over_quantity" { panic("over_quantity didn't come before 507") }
   filled = stock[fills.find(200) else panic("some fills were saved")]
   if discard(api, filled) != 200 { panic("the fills left no room for a discard") }
+  post(api, "/orders/{order}/correct", `{"reference":"PO-2"}`, 200)
   post(api, "/orders/{order}/close", "", 204)
   stop(server)
 }

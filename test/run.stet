@@ -17,6 +17,7 @@ data Findings is Json { wafers: List<Wafer> }
 data Filled is Json { new_lots: List<Text>, reserved: Int }
 data Released is Json { released: List<json.RawJson> }
 data Page is Json { items: List<json.RawJson>, next: Text? }
+data Referenced is Json { reference: Text }
 
 const piece_count = 20_000
 const lot_count = 2_000
@@ -96,12 +97,12 @@ fn ship_all(api: web.Client, ingot: Str) {
   }
 }
 
-fn count_items(api: web.Client, list: Str) -> Int {
-  var count = 0, from = ""
+fn all_items(api: web.Client, list: Url) -> List<json.RawJson> {
+  var items = List<json.RawJson>(), from = ""
   loop {
-    page = api.get_json<Page>("/{list}?limit=200&from={from}")
-    count += page.items.size
-    from = page.next else return count
+    page = api.get_json<Page>("{list}?limit=200&from={from}")
+    items.extend(page.items)
+    from = page.next else return items
   }
 }
 
@@ -130,6 +131,16 @@ fn post_promptly<T: Json + Owned>(api: web.Client, path: Url, body: Str) -> T {
 
 data Limit is Json { property: Text, min: Int }
 
+fn order_form(customer: Str, lot_size: Int) -> Text {
+  json.object()
+    .put("customer", customer)
+    .put("reference", "PO-1")
+    .put("limits", properties.map(property => Limit { property, min: 10 }))
+    .put("quantity", 5_000)
+    .put("lot_size", lot_size)
+    .finish()
+}
+
 // Only the last ingot's wafers qualify.
 fn fill_largest_orders(api: web.Client) {
   customer = api.post_json<Made>("/customers", `{"name":"Bolt"}`).id
@@ -138,13 +149,7 @@ fn fill_largest_orders(api: web.Client) {
 
   // The second order gets the last 1,800 lots that the ingot has room for.
   for (lot_size, lots) in [(25, 200), (1, 1_800)] {
-    form = json.object()
-      .put("customer", customer)
-      .put("reference", "PO-1")
-      .put("limits", properties.map(property => Limit { property, min: 10 }))
-      .put("quantity", 5_000)
-      .put("lot_size", lot_size)
-    order = api.post_json<Made>("/orders", form.finish()).id
+    order = api.post_json<Made>("/orders", order_form(customer, lot_size)).id
     from_all = json.object().put("ingots", ingots).finish()
     filled = post_promptly<Filled>(api, "/orders/{order}/fill", from_all)
     if filled.new_lots.size != lots or filled.reserved != lots * lot_size {
@@ -156,6 +161,27 @@ fn fill_largest_orders(api: web.Client) {
     together = json.object().put("drafts", drafts).put("note", "n".repeat(2_000)).finish()
     released = post_promptly<Released>(api, "/orders/{order}/release", together).released
     if released.size != 200 { panic("a draft wasn't released") }
+  }
+}
+
+// Each of the three ingots has room for 2,000 of the order's lots.
+fn correct_largest_order(api: web.Client) {
+  customer = api.post_json<Made>("/customers", `{"name":"Crux"}`).id
+  var ingots = List<Text>()
+  for nth in 1..=3 { ingots.push(add_stock(api, "spare-{nth}", lifetime: 10)) }
+
+  order = api.post_json<Made>("/orders", order_form(customer, lot_size: 1)).id
+  _ = post_promptly<Filled>(
+    api,
+    "/orders/{order}/fill",
+    json.object().put("ingots", ingots).finish(),
+  )
+  corrected = Referenced { reference: "r".repeat(200) }
+  _ = post_promptly<Referenced>(api, "/orders/{order}/correct", json.encode(corrected))
+
+  lots = all_items(api, "/orders/{order}/lots")
+  if lots.count(lot => lot.decode<Referenced>() == corrected) != 5_000 {
+    panic("a lot doesn't have the new reference")
   }
 }
 
@@ -181,7 +207,7 @@ fn main() {
   _ = exec.stop(server, :kill, 0s)
   server = start()
   for list in ["lots", "drafts", "recalls", "certificates"] {
-    if count_items(api, list) != lot_count { panic("rows were lost") }
+    if all_items(api, "/{list}").size != lot_count { panic("rows were lost") }
   }
 
   largest = impact.drafted_lots[0]
@@ -191,5 +217,6 @@ fn main() {
   if after.count(wafer => not wafer.qualifies) != largest_lot { panic("the draft is wrong") }
 
   fill_largest_orders(api)
+  correct_largest_order(api)
   if exec.stop(server, :term, 10s) is not :exited(0) { panic("the server didn't stop cleanly") }
 }
