@@ -27,6 +27,14 @@ pub spec fn State.issues_to_buyers(self) -> Bool {
   }
 }
 
+// An order's lot shows the order's present reference, and one that was made by hand shows its own.
+pub spec fn State.is_reference_of(self, lot: Lot, shown: Text) -> Bool {
+  match lot.order {
+    some(id) => @orders.row(id) is some(order) and shown == order.reference
+    none => shown == lot.first_reference
+  }
+}
+
 spec fn State.has_piece(self, ingot: Str, number: Int, kind: layout.Kind) -> Bool {
   @ingots.row(ingot) is some(found)
     and 1 <= number <= found.layout.pieces.size

@@ -117,6 +117,8 @@ pub fn State.order(self, id: Str) -> Order {
 
 // An order's lots take their reference from it when they're read, so they can't fall out of step.
 pub fn State.reference_of(self, lot: Lot) -> Name {
+  claim @is_reference_of(lot, result)
+
   if lot.order is some(id) { @order(id).reference } else { lot.first_reference }
 }
 

@@ -38,6 +38,8 @@ data LotView is Json {
 }
 
 fn view(state: State, id: Str, lot: Lot) -> LotView {
+  claim state.is_reference_of(lot, result.reference)
+
   Lot { customer, ingot, first_reference: _, wafers, limits, entered, stage, closed, order } = lot
   reference = state.reference_of(lot)
   latest_revision = state.latest_revision(id)

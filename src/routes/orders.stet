@@ -42,6 +42,8 @@ data OrderView is Json {
 }
 
 fn view(state: State, id: Str, order: Order) -> OrderView {
+  claim result.reference == order.reference
+
   Order { customer, reference, limits, quantity, lot_size, entered, stage } = order
   OrderView {
     id,
@@ -117,6 +119,12 @@ fn correct(manager: Manager, request: Request, id: Str, form: Correction) -> Res
 }
 
 fn correct_reference(edit state: State, id: Str, reference: Name) {
+  claim if succeeds { state.orders.row(id)?.reference == reference }
+
+  // No other order changes, and no lot, draft, recall or certificate, so no count does either.
+  claim state.orders.differs_only_at((old state).orders, id)
+  claim identical(state, State { ..old state, orders: state.orders })
+
   order = error.found(state.orders.get(id))
   state.orders.put(id, Order { ..order, reference })
 }

@@ -46,6 +46,8 @@ data RecallView is Json {
 }
 
 fn view(state: State, id: Str, recall: Recall) -> RecallView {
+  claim state.lots.row(id) is some(row) and state.is_reference_of(row, result.reference)
+
   lot = state.lot(id)
   RecallView {
     lot: id,
