@@ -80,6 +80,7 @@ it may. A `?` marks an optional field.
 | | `POST /orders` | `customer`, `reference`, `limits`, `quantity`, `lot_size?` (25) |
 | | `POST /orders/:id/fill` | 1 to 10 `ingots`, and `within?`. Gives the order, with `new_lots` |
 | | `POST /orders/:id/release` | 1 to 200 `drafts`, and a `note?`. Gives what was `released` |
+| | `POST /orders/:id/correct` | `reference`. Gives the order |
 | | `POST /orders/:id/close` | |
 | Admin | `POST /people` | `name`, `role`, `customer?`. Gives a `code` to hand over |
 | | `GET /people`, `DELETE /people/:id` | |
@@ -126,6 +127,9 @@ cuts, whether or not an amendment is released:
   first such draft's place in the list. The store saves at most 64 MiB at once, so split a list that
   gets 413. That takes about 100 or more drafts of 5,000 wafers each.
 - **A shipment** that would take `shipped` above `quantity` gets 409 `over_quantity`.
+- **A corrected reference** shows on the order, on all of its lots and in their recalls, even if the
+  order is closed. Certificates that are released afterward have it too, including amendments. Those
+  that were already released keep the old one, and their status, so correct it before you release.
 - **A closed order** needs nothing, and filling or closing it gets 409 `order_closed`. Its lots go
   on as before.
 
@@ -145,14 +149,15 @@ cuts, whether or not an amendment is released:
     only if one side has no valid reading.
   - A wafer qualifies exactly when it has an estimate within each of its lot's limits.
 - The recalls hold exactly the shipped wafers that don't qualify now.
-- A certificate is its lot's draft, is issued to the lot's customer, and takes the next revision
-  number, from 1 with no gaps. Every wafer on a first certificate qualifies. A lot ships only if it
-  has no draft, and every wafer on its latest certificate qualifies.
+- A certificate is its lot's draft, is issued to the lot's customer under the lot's reference at the
+  time, and takes the next revision number, from 1 with no gaps. Every wafer on a first certificate
+  qualifies. A lot ships only if it has no draft, and every wafer on its latest certificate
+  qualifies.
 - No certificate, customer, ingot, reading or lot is removed. A certificate and its customer's name
   never change, a reading changes only by being withdrawn, and a lot only by being shipped or
   canceled, once.
 - No shipment leaves its order's `shipped` above its quantity. An order is never removed, and
-  changes only by being closed.
+  changes only by being closed or by getting a new reference, never both at once.
 
 **Proved of the functions that the handlers call:**
 - Cuts that add up and keep to the size limits are accepted, and each piece gets the kind and size
@@ -166,6 +171,11 @@ cuts, whether or not an amendment is released:
 - An amendment's `changes` are empty only if its serial, readings and wafers are all the same.
 - An order's counts and `blocked_lots` are as the table above says, by its lots and by which of
   their wafers qualify now.
+- An order's lots, and their recalls, show its present reference, and a lot that was made by hand
+  shows its own. A certificate shows the one that it was issued under, or if an older build issued
+  it, the one that its lot was made with.
+- A correction that's accepted gives the order the reference that was sent. It changes no other
+  order, and no lot, draft, recall or certificate.
 - From one ingot, a fill takes only wafers that are within the order's limits and the guard band,
   and no more than it's asked for. It leaves such a wafer free only if it already has that many from
   nearer the seed end, or as many as the ingot has lots for. Going through the ingots in turn,
@@ -194,11 +204,12 @@ an empty store on, and rows that an older build saved aren't checked against the
   recall or cancellation. Customers whose wafers use the same reading do each see it withdrawn.
 - Against a second model: that a code lets someone in, with its role and customer, only until it's
   used or replaced, or its invitee or its admin is removed.
-- Against a third, on two orders: the lots that each fill makes, and which releases and shipments
-  are accepted, with their refusals.
+- Against a third, on two orders: the lots that each fill makes, which releases and shipments are
+  accepted, with their refusals, and that a correction to a reference is accepted at any stage.
 - The wording of notices, which way a half rounds, what each role may call, which serials clash,
   that an old serial still opens, that a lot lists no wafer twice, and the size limits.
 - Crashes, disk faults, retries and races. On the built server, the largest ingot, that it can
   still be amended once new work has filled memory, and that shipping stops when new lots do, even
-  in a race with the writes that fill it. Also there, that the largest fill and its release each
-  take under 10 seconds, and that a burst of fills leaves room for a withdrawal.
+  in a race with the writes that fill it. Also there, that the largest fill, its release and a
+  correction to an order of 5,000 lots each take under 10 seconds, and that a burst of fills leaves
+  room for a withdrawal.

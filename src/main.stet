@@ -19,6 +19,9 @@
 //   `State.rules`.
 // - A shipment takes an order above its quantity. See `State.rules`.
 // - An order's counts disagree with its lots or the recalls. See progress.stet, which stores none.
+// - An order and its lots show different references. See `State.reference_of`.
+// - Correcting a reference changes anything else, such as a released certificate. See
+//   `correct_reference` in routes/orders.stet, `Certificate.reference` and `State.rules`.
 // - A removed admin's invitation lets someone in. See `access.check_inviter`.
 // - New work takes the memory that a withdrawal needs, or a lot ships when there's none left for
 //   one. See routes/room.stet.
