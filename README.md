@@ -149,20 +149,21 @@ cuts, whether or not an amendment is released:
     only if one side has no valid reading.
   - A wafer qualifies exactly when it has an estimate within each of its lot's limits.
 - The recalls hold exactly the shipped wafers that don't qualify now.
-- A certificate is its lot's draft, is issued to the lot's customer under the lot's reference at the
-  time, and takes the next revision number, from 1 with no gaps. Every wafer on a first certificate
-  qualifies. A lot ships only if it has no draft, and every wafer on its latest certificate
-  qualifies.
-- No certificate, customer, ingot, reading or lot is removed. A certificate and its customer's name
-  never change, a reading changes only by being withdrawn, and a lot only by being shipped or
-  canceled, once.
-- No shipment leaves its order's `shipped` above its quantity. An order is never removed, and
-  changes only by being closed or by getting a new reference, never both at once.
+- A new certificate says what its lot's draft said. It's issued to the lot's customer, under the
+  reference that the lot shows at the release. Revisions are numbered from 1, with no gaps.
+- Every wafer on a first certificate qualifies. A lot ships only if it has no draft, and every wafer
+  on its latest certificate qualifies.
+- No shipment leaves its order's `shipped` above its quantity.
+- No certificate, customer, ingot, reading, lot or order is removed.
+- A certificate and its customer's name never change, and a reading changes only by being withdrawn.
+- An order changes only by being closed or by getting a new reference, never both at once. Apart
+  from showing that reference, a lot changes only by being shipped or canceled, once.
 
 **Proved of the functions that the handlers call:**
-- Cuts that add up and keep to the size limits are accepted, and each piece gets the kind and size
-  that was entered.
-- A release saves the draft that was named.
+- Each piece of an ingot gets the kind and size that was entered for it. Cuts that add up and keep to
+  the size limits aren't refused for their sizes.
+- Releasing one lot saves the draft that was named. That releasing several together leaves none of
+  them out is only tested.
 - A certificate is marked `superseded` exactly when a later revision is stored, and then names the
   newest. Otherwise it's `void` if its lot is canceled, `under_review` if there's a draft, and else
   `current`. One that's `current` agrees with the stored readings.
@@ -171,22 +172,24 @@ cuts, whether or not an amendment is released:
 - An amendment's `changes` are empty only if its serial, readings and wafers are all the same.
 - An order's counts and `blocked_lots` are as the table above says, by its lots and by which of
   their wafers qualify now.
-- An order's lots, and their recalls, show its present reference, and a lot that was made by hand
-  shows its own. A certificate shows the one that it was issued under, or if an older build issued
-  it, the one that its lot was made with.
-- A correction that's accepted gives the order the reference that was sent. It changes no other
-  order, and no lot, draft, recall or certificate.
-- From one ingot, a fill takes only wafers that are within the order's limits and the guard band,
-  and no more than it's asked for. It leaves such a wafer free only if it already has that many from
-  nearer the seed end, or as many as the ingot has lots for. Going through the ingots in turn,
-  asking each for what's still needed, and how the picks are split into lots are only tested.
+- An order's lots, and their recalls, show its present reference. A lot that was made by hand shows
+  its own.
+- A certificate keeps showing the reference that it was issued under, even once its order's has been
+  corrected. One from an older build shows the reference that its lot was made with.
+- Correcting an order's reference saves the one that was sent. It changes no other order, nothing
+  else about a lot or a recall, and no draft or certificate.
+- Within one ingot, a fill takes the free wafers nearest the seed end that meet the order's limits
+  and `within`. It stops only when it has as many as it wants, or the ingot has no more such wafers
+  or no room for more lots. It never takes more than it wants. That it goes through the ingots in
+  turn, wants just what's still needed, and makes full lots first is only tested.
 - A customer's list has only their own certificates. When they ask for one, the answer or refusal
   doesn't depend on any other customer's rows, or on what a draft says.
 
-**Where the proofs stop.** They trust the store and the HTTP library, and that a handler passes on
-its real caller and inputs and sends what it's given. They say nothing of a request that panics,
-which saves nothing, or of how long a reply takes. The facts in src/invariants.stet are proved from
-an empty store on, and rows that an older build saved aren't checked against them.
+**Where the proofs stop.** They trust the store and the HTTP library. They also trust each route to
+pass on the real caller and inputs, and to send the answer unchanged. They say nothing of how long a
+reply takes, or of a request that panics, which saves nothing. Nor do they say that a withdrawal is
+accepted: one that's refused for memory leaves its reading valid. They hold for data that this build
+has kept from the start, and what an older build saved isn't checked against them.
 
 **Checked on every change,** which is refused if one fails:
 - Each lot that it touches has a draft exactly when the server's own assessment differs from its
@@ -208,8 +211,10 @@ an empty store on, and rows that an older build saved aren't checked against the
   accepted, with their refusals, and that a correction to a reference is accepted at any stage.
 - The wording of notices, which way a half rounds, what each role may call, which serials clash,
   that an old serial still opens, that a lot lists no wafer twice, and the size limits.
-- Crashes, disk faults, retries and races. On the built server, the largest ingot, that it can
-  still be amended once new work has filled memory, and that shipping stops when new lots do, even
-  in a race with the writes that fill it. Also there, that the largest fill, its release and a
-  correction to an order of 5,000 lots each take under 10 seconds, and that a burst of fills leaves
-  room for a withdrawal.
+- Crashes, disk faults, retries and races.
+- On the built server: the largest ingot, and that the largest fill, its release and a correction to
+  an order of 5,000 lots each take under 10 seconds.
+- Also there, on full memory: that shipping stops when new lots do, even in a race with the writes
+  that fill it. And that there's still room to withdraw a reading after a burst of fills, or after
+  other new work that's sent one request at a time. A burst of new ingots can take that room, as
+  REVIEWS.md shows.
