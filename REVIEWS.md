@@ -60,3 +60,68 @@ README.md or NOTES.md names each of these gaps. I tried them, and they could hur
   wafers (1.3 s). Releasing 200 of those got 413, and saved none.
 - Data from the build before references could be corrected, which reads the same. A journal that's
   cut in half, and a second server on the same data, are both refused at startup.
+
+## 2027-01-08, of 45e0e68
+
+The code hasn't changed since the review above, so its bug and questions are still open. This one
+looked at the disk, upgrades from the earliest builds, slow clients and overload.
+
+### Bug 1: on a full disk, lots ship on a reading that can't be withdrawn
+
+**Input.** Start on empty data, with plenty of memory.
+1. Enter an ingot of a slice, 1,000 wafers and a slice, and read 10 on piece 1 and 20 on piece 1002.
+   Order 1,000 wafers with a minimum of 10, fill the order, and release its 40 lots. Restart.
+2. Leave the server little room to write, by `prlimit --pid PID --fsize=94000:`. That's 20 KB more
+   than data/state.0 holds.
+3. Discard reading 1, as a technician.
+4. Ship each lot, as a manager.
+
+**The right answer.** Either the discard is saved and the lots get 409 `not_certified`, or shipping
+is refused along with the discard. The owner asked for that when memory is full, in the ticket of
+62398d8: "A lot ships on a reading that couldn't be withdrawn". Rule 10 names only memory, but the
+harm is the same, and neither README.md nor NOTES.md warns of it for the disk.
+
+**What it did.** The discard got 507 `full`, and so did an admin's. All 40 shipments then got 204,
+and the discard got 507 again. The certificate stayed `current`, the recalls stayed empty, and after
+a restart the order showed `shipped` 1,000. That was so in three runs of three.
+
+I didn't fill a real disk, but a simulated one did the same. In a scene with 40 such lots made by
+hand, replace step 2 by `main_host().edit_disk(disk => { disk.free_bytes = 0 })`. For over a minute,
+all five tries of the discard got 507, and all 12 shipments between them got 204. So they did with
+5,000 bytes free. With 10,000, the discard was saved.
+
+### Bug 2: data that the first build saved may not open
+
+**Input.** On the build of deb8093, enter one ingot with the serial `CZ-1`, and another with `CZ-1`
+followed by a no-break space, U+00A0. Both get 201. Stop it, and start this build on the same data.
+
+**The right answer.** It starts, and both ingots stay. NOTES.md says that "a saved serial stays",
+and README.md that one which an older build saved "stays, and may still look like another". The
+ticket of 62398d8 says "Saved serials stay and their data still opens".
+
+**What it did.** It exited with 2, since "2 rows of ingots share keys in its unique index serial".
+Nothing was lost, and the log names both ingots. It started once I had changed one serial on the old
+build. The message of 57783bc foresees this, but README.md and NOTES.md don't. It matters only for
+data from before that commit.
+
+### For the owner to decide
+- **Under overload, a shipment can overtake a discard that was sent before it.** Send 40 slow fills
+  at once, each of which searches ten of the largest ingots for 3 seconds. Then discard a reading of
+  a small ingot, and 12 seconds later ship a lot that relies on it. The lot got 204, and the
+  discard got 200 only afterward, having waited 29.5 seconds. With 4 fills it waited 13.5 seconds,
+  and the shipment was refused. No rule orders calls that overlap, so I don't count this as a bug.
+  Should a withdrawal go ahead of waiting fills and shipments?
+
+### Also tried, on the built server, with no bug found
+- Data from the builds of deb8093 and 7221ca8, with shipped, canceled and amended lots, and a retry
+  across the upgrade. It reads the same, apart from the new `moved_readings`. An unused invitation
+  from the first of those gets `bad_code`, and asks for a new one.
+- 30 kills and shutdowns during about 1,000 corrections to the largest ingot, with the data behind a
+  link. No saved correction was lost, and the recalls had the number of wafers that exact fractions
+  give. Replacing the folder while it's in use gets 503, and a flipped bit is refused at startup.
+- Filling memory with lots that had no readings yet, and then entering all of those, at 256M, 1G
+  and 3G. Also the largest ingot on full memory at 64M, 80M and 128M. A discard worked each time.
+- 300 connections of a customer who doesn't read the largest certificate, 900 unfinished logins,
+  200 unfinished 4 MB bodies, and 100 callers who hang up while their writes wait. Shipping went on.
+- Every page of the lists, with 50 of the largest ingots, 200 orders and 20,100 certificates.
+- People's names that differ by case or spaces, 40 KB ids, and repeated or misspelled fields.
