@@ -1,0 +1,114 @@
+// Corrections and discards that haven't been saved, and the shipments that they hold back.
+import server/scenarios { kill, main_host, start, wait }
+import ./order_scene { Shop, add_half_measured, new_lots, open_shop, order_form, refusal }
+import ./scene { Plant, with_server }
+
+data Stock { plant: Plant, order: Text, lots: List<Text> }
+
+// An ingot of 1,000 wafers, all in the 40 released lots of an order.
+fn add_stock(shop: Shop) -> Stock {
+  plant = add_half_measured(shop.a, "large", 1_000)
+  expect plant.measure(1_002, "20").status() == 201
+  form = order_form(shop.customer, 1_000, limits: `[{"property":"resistivity_ohm_cm","min":10}]`)
+  order = shop.manager.post("/orders", form).text_at("id")
+  stock = Stock { plant, order, lots: new_lots(shop.fill(order, [plant])) }
+  expect stock.lots.size == 40
+  stock.release_all(shop)
+  stock
+}
+
+fn Stock.release_all(self, shop: Shop) {
+  drafts = @lots.map(lot => shop.manager.get("/lots/{lot}").text_at("draft"))
+  expect shop.release(@order, drafts).status() == 201
+}
+
+// That leaves room to save a few shipments, but not a withdrawal under 40 lots.
+fn nearly_fill_disk() {
+  main_host().edit_disk(disk => {
+    // The journal ends in zeros that are set aside for later changes.
+    used = disk.files["data/state.1"].find_last_where(byte => byte != 0) else panic("it has rows")
+    disk.max_file_size = used + 10_000
+  })
+}
+
+fn make_room() {
+  main_host().edit_disk(disk => { disk.max_file_size = 1 << 30 })
+}
+
+fn expect_held(plant: Plant, lot: Str, reading: Int) {
+  reply = plant.ship(lot)
+  expect reply.status() == 409 and reply.text_at("error") == "withdrawal_unsaved"
+  expect reply.text_at("message").contains("reading {reading} ")
+  expect plant.manager.get("/lots/{lot}").text_at("stage") == "open"
+}
+
+test "a discard that a full disk refused holds its ingot's lots until it's saved" with scenarios {
+  set_time_limit(2m)
+  with_server(() => {
+    shop = open_shop()
+    (stock, other) = (add_stock(shop), shop.a.certify(shop.customer, [3]))
+    seen = shop.buyer.get("/certificates").body
+    nearly_fill_disk()
+    expect refusal(stock.plant.discard(1)) == "507 full"
+    wait(1s)  // The store refuses every write until it has undone the one that failed.
+    for lot in stock.lots { expect_held(stock.plant, lot, reading: 1) }
+    expect shop.buyer.get("/certificates").body == seen
+    expect shop.a.ship(other).status() == 204
+
+    make_room()
+    for lot in stock.lots { expect_held(stock.plant, lot, reading: 1) }
+    saved = stock.plant.discard(1)
+    expect saved.status() == 200
+    expect saved.int_at("drafted_lots.size") == 40 and saved.int_at("recalls.size") == 0
+    expect refusal(stock.plant.ship(stock.lots[0])) == "409 not_certified"
+  })
+}
+
+test "a refused correction holds until that same reading is withdrawn" with scenarios {
+  set_time_limit(2m)
+  with_server(() => {
+    shop = open_shop()
+    stock = add_stock(shop)
+    keyed = Plant { ..stock.plant, manager: shop.manager.with_header("idempotency-key", "k") }
+    expect keyed.ship(stock.lots[0]).status() == 204
+    nearly_fill_disk()
+    expect stock.plant.correct(1, "11").status() == 507
+    make_room()
+    wait(1s)
+    expect keyed.ship(stock.lots[0]).status() == 204
+
+    expect stock.plant.correct(2, "21").status() == 201
+    stock.release_all(shop)
+    expect_held(stock.plant, stock.lots[1], reading: 1)
+
+    expect stock.plant.correct(1, "11").status() == 201
+    stock.release_all(shop)
+    expect stock.plant.ship(stock.lots[1]).status() == 204
+  })
+}
+
+test "a withdrawal that's refused for another reason holds nothing back" with scenarios {
+  with_server(() => {
+    shop = open_shop()
+    lot = shop.a.certify(shop.customer, [3])
+    expect Plant { ..shop.a, technician: shop.buyer }.discard(1).status() == 403
+    expect shop.a.discard(9).status() == 404
+    blank = shop.a.technician.post("/ingots/{shop.a.ingot}/readings/1/discard", `{"reason":" "}`)
+    expect blank.status() == 400
+    expect refusal(shop.a.correct(1, "10")) == "409 unchanged"
+    expect shop.a.ship(lot).status() == 204
+  })
+}
+
+test "a restart forgets a refused discard" with scenarios {
+  set_time_limit(2m)
+  with_server(() => {
+    stock = add_stock(open_shop())
+    nearly_fill_disk()
+    expect stock.plant.discard(1).status() == 507
+    make_room()
+    kill()
+    start([])
+    expect stock.plant.ship(stock.lots[0]).status() == 204
+  })
+}
