@@ -25,6 +25,7 @@
 // - A removed admin's invitation lets someone in. See `access.check_inviter`.
 // - New work takes the memory that a withdrawal needs, or a lot ships when there's none left for
 //   one. See routes/room.stet.
+// - A lot ships on a reading whose withdrawal was refused for room or time. See routes/holds.stet.
 
 import cores
 import semaphore { Semaphore }
@@ -46,6 +47,7 @@ import ./routes/orders
 import ./routes/drafts
 import ./routes/certificates
 import ./routes/shipments
+import ./routes/holds
 import ./routes/room
 import ./state { database }
 
@@ -81,6 +83,7 @@ pub fn main() {
   // Check the settings first, since opening the data may upgrade it, and that can't be undone.
   http_config.validate(host)
   with saved_state.Store = database.open(),
+      holds.Held = holds.Holds.new(),
       room.IsShort = room.Shortage {},
       room.Gate = Semaphore.new(1),
       room.Slots = Semaphore.new(room.slot_count) {

@@ -1,5 +1,5 @@
 // Corrections and discards that haven't been saved, and the shipments that they hold back.
-import server/scenarios { kill, main_host, start, wait }
+import server/scenarios { kill, main_host, set_disk_fault, start, wait }
 import ./order_scene { Shop, add_half_measured, new_lots, open_shop, order_form, refusal }
 import ./scene { Plant, with_server }
 
@@ -110,5 +110,24 @@ test "a restart forgets a refused discard" with scenarios {
     kill()
     start([])
     expect stock.plant.ship(stock.lots[0]).status() == 204
+  })
+}
+
+test "a held lot gets its other refusals first, and a mistaken withdrawal doesn't free it"
+    with scenarios {
+  with_server(() => {
+    shop = open_shop()
+    (shipped, held) = (shop.a.certify(shop.customer, [3]), shop.a.certify(shop.customer, [4]))
+    unreleased = shop.a.sell(shop.customer, [5]).text_at("id")
+    expect shop.a.ship(shipped).status() == 204
+    set_disk_fault(:full)
+    expect shop.a.discard(2).status() == 507
+    set_disk_fault(:ok)
+    wait(1m)
+
+    expect refusal(shop.a.ship(shipped)) == "409 lot_closed"
+    expect refusal(shop.a.ship(unreleased)) == "409 not_certified"
+    expect refusal(shop.a.correct(2, "20")) == "409 unchanged"
+    expect_held(shop.a, held, reading: 2)
   })
 }

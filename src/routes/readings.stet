@@ -12,6 +12,7 @@ import ../reading { Property, Reading, Value, Withdrawal }
 import ../signature { sign }
 import ../state { State, database, other_ingots_are_unaffected }
 import ../words { Remark }
+import ./holds
 import ./paging { Page, PageQuery, page_of }
 import ./room
 
@@ -64,7 +65,7 @@ fn correct(
   number: Int,
   form: Correction,
 ) -> Response {
-  room.large_write(request, technician.caller, (state, tx) => {
+  holds.until_saved(id, number, () => room.large_write(request, technician.caller, (state, tx) => {
     entered = sign(tx)
     withdrawal = Withdrawal { reason: form.reason, replaced_by: next_number(state, id), entered }
     Reading { slice, property, value, .. } = withdraw(edit state, id, number, withdrawal)
@@ -74,7 +75,7 @@ fn correct(
 
     added = add(edit state, id, Reading { slice, property, value: form.value, entered })
     Created(follow_up(edit state, edit tx, id, added)).respond()
-  })
+  }))
 }
 
 data Discard is Json { reason: Remark }
@@ -86,12 +87,12 @@ fn discard(
   number: Int,
   form: Discard,
 ) -> Response {
-  room.large_write(request, technician.caller, (state, tx) => {
+  holds.until_saved(id, number, () => room.large_write(request, technician.caller, (state, tx) => {
     withdrawal = Withdrawal { reason: form.reason, replaced_by: none, entered: sign(tx) }
     withdrawn = withdraw(edit state, id, number, withdrawal)
     discarded = ReadingView { number, reading: Flat(withdrawn) }
     http.json_of(200, follow_up(edit state, edit tx, id, discarded))
-  })
+  }))
 }
 
 data Outcome is Json { reading: Flat<ReadingView>, impact: Flat<drafting.Impact> }

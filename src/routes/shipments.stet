@@ -8,6 +8,7 @@ import ../findings { WaferFinding }
 import ../progress
 import ../signature { sign }
 import ../state { Recall, State, database }
+import ./holds
 import ./paging { Page, PageQuery, page_of }
 import ./room
 
@@ -17,23 +18,28 @@ pub fn add_routes(edit router: http.Router<Text>) {
 }
 
 fn ship(manager: Manager, request: Request, id: Str) -> Response {
-  room.with_steady_room(left => database.write(request, manager.caller, (state, tx) => {
-    state.close_lot(id, :shipped, sign(tx))
-    if not state.is_fully_certified(id) {
-      fail error.conflict(
-        "a lot ships only with a current certificate on which every wafer qualifies",
-        code: "not_certified",
-      )
-    }
+  room.with_steady_room(left => {
+    doubts = holds.doubts()
+    database.write(request, manager.caller, (state, tx) => {
+      state.close_lot(id, :shipped, sign(tx))
+      if not state.is_fully_certified(id) {
+        fail error.conflict(
+          "a lot ships only with a current certificate on which every wafer qualifies",
+          code: "not_certified",
+        )
+      }
 
-    if state.lot(id).order is some(order) and progress.is_overshipped(state, order) {
-      fail error.conflict("that would ship more wafers than were ordered", code: "over_quantity")
-    }
+      lot = state.lot(id)
+      if lot.order is some(order) and progress.is_overshipped(state, order) {
+        fail error.conflict("that would ship more wafers than were ordered", code: "over_quantity")
+      }
 
-    // Without room, a certificate may be current only because a withdrawal was refused.
-    left.check_for_new_work()
-    http.empty(204)
-  }))
+      // Without room, a certificate may be current only because a withdrawal was refused.
+      left.check_for_new_work()
+      doubts.check_for_shipping(state, lot.ingot)
+      http.empty(204)
+    })
+  })
 }
 
 data RecallView is Json {
