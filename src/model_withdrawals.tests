@@ -1,6 +1,5 @@
 // Runs generated histories in which withdrawals meet each kind of obstacle, and compares shipments
 // with a plain model, which calls none of the server's code.
-import tasks
 import server/scenarios { Reply, kill, set_disk_fault, start, wait }
 import ./order_scene { Shop, add_half_measured, open_shop }
 import ./scene { Plant, with_server }
@@ -39,39 +38,18 @@ fn on_full_disk(call: fn() -> Reply) -> Reply {
   reply
 }
 
-// Makes the call while four fills wait their turns for a slow disk.
-fn behind_fills(shop: Shop, call: fn() -> Reply) -> Reply {
-  orders = List.filled_by(4, _ => shop.order(1))
-  set_disk_fault(:slow(12s), optional: true)
-  (reply, _) = tasks.all(
-    () => {
-      wait(1s)
-      call()
-    },
-    () => tasks.map(orders, order => {
-      Shop { ..shop, manager: shop.manager.with_header("idempotency-key", order) }.fill(order, [
-        shop.a,
-      ])
-    }),
-  )
-
-  set_disk_fault(:ok)
-  wait(1m)
-  reply
-}
-
 fn Ingot.withdraw(edit self, shop: Shop, at: Which, kind: Kind, obstacle: Obstacle) {
   Reading { slice, number, .. } = @readings[at]
   reply = match obstacle {
     :nothing => @send(kind, number)
     :full_disk => on_full_disk(() => @send(kind, number))
-    :long_queue => behind_fills(shop, () => @send(kind, number))
+    :long_queue => shop.behind_fills(4, 12s, () => @send(kind, number))
     :wrong_role => Plant { ..@plant, technician: shop.buyer }.discard(number)
     :same_value => @plant.correct(number, "{number}")
 
     // The next reading will get this number, and mustn't be held for it.
     :no_such_reading => {
-      _ = behind_fills(shop, () => @send(kind, @entered + 1))
+      _ = shop.behind_fills(4, 12s, () => @send(kind, @entered + 1))
       return
     }
   }

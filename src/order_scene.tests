@@ -1,6 +1,7 @@
 // Helpers for the scenes that have orders.
 import json
-import server/scenarios { Reply, TestClient }
+import tasks
+import server/scenarios { Reply, TestClient, set_disk_fault, wait }
 import ./scene { Plant, add_customer, add_person, ingot_form, open_plant }
 
 // The same staff at each of two ingots, and a customer with an account. In both ingots, wafers 2 to
@@ -92,6 +93,27 @@ pub fn fill_form(ingots: List<Text>, within: Str? = none) -> Text {
 
 pub fn Shop.fill(self, order: Str, ingots: [Plant], within: Str? = none) -> Reply {
   @manager.post("/orders/{order}/fill", fill_form(ingots.map(plant => plant.ingot), within))
+}
+
+// Makes the calls while that many fills from the second ingot wait their turns for a slow disk.
+pub fn Shop.behind_fills<T: Owned>(self, count: Size, each_takes: Duration, calls: fn() -> T) -> T {
+  order = @order(1)
+  set_disk_fault(:slow(each_takes), optional: true)
+  (replies, _) = tasks.all(
+    () => {
+      wait(1s)
+      calls()
+    },
+    // A fill that takes no wafers still has its key to save.
+    () => tasks.map_index(count, at => {
+      keyed = @manager.with_header("idempotency-key", "{order}-{at}")
+      Shop { ..self, manager: keyed }.fill(order, [@b])
+    }),
+  )
+
+  set_disk_fault(:ok)
+  wait(1m)
+  replies
 }
 
 pub fn new_lots(filled: Reply) -> List<Text> {

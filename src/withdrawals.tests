@@ -1,4 +1,5 @@
 // Corrections and discards that haven't been saved, and the shipments that they hold back.
+import tasks
 import server/scenarios { kill, main_host, set_disk_fault, start, wait }
 import ./order_scene { Shop, add_half_measured, new_lots, open_shop, order_form, refusal }
 import ./scene { Plant, with_server }
@@ -129,5 +130,27 @@ test "a held lot gets its other refusals first, and a mistaken withdrawal doesn'
     expect refusal(shop.a.ship(unreleased)) == "409 not_certified"
     expect refusal(shop.a.correct(2, "20")) == "409 unchanged"
     expect_held(shop.a, held, reading: 2)
+  })
+}
+
+// A write that's nearly out of time is passed over, in favor of those behind it.
+test "a shipment doesn't overtake a discard that's behind slow fills" with scenarios {
+  with_server(() => {
+    shop = open_shop()
+    lot = shop.a.certify(shop.customer, [3])
+    (_, shipped) = shop.behind_fills(count: 40, each_takes: 4s, () => {
+      wait(2s)
+      tasks.all(
+        () => shop.a.discard(1),
+        () => {
+          wait(12s)
+          shop.a.ship(lot)
+        },
+      )
+    })
+
+    expect shipped.status() == 409
+    expect shop.manager.get("/lots/{lot}").text_at("stage") == "open"
+    expect shop.manager.get("/recalls").int_at("items.size") == 0
   })
 }
