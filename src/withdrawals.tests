@@ -154,3 +154,45 @@ test "a shipment doesn't overtake a discard that's behind slow fills" with scena
     expect shop.manager.get("/recalls").int_at("items.size") == 0
   })
 }
+
+type Seconds = Int where 0 <= it <= 5
+
+// The server runs only 512 requests at once, so most of a flood waits before it reaches a handler.
+table Queue | fills: Size {
+  empty     | 0
+  short     | 4
+  long      | 40
+  flood     | 1_500
+}
+
+test "however long the queue, a shipment stays behind an earlier withdrawal on its own ingot" (
+  queue: Queue,
+  each_takes: Seconds,
+  late_by: Seconds,
+  is_discard: Bool,
+  by_manager: Bool,
+) with scenarios {
+  set_time_limit(10m)
+  with_server(() => {
+    shop = open_shop()
+    other = add_half_measured(shop.a, "C")
+    _ = other.measure(11, "20")
+    lots = [shop.a.certify(shop.customer, [3]), other.certify(shop.customer, [3])]
+    sender = if by_manager { Plant { ..shop.a, technician: shop.manager } } else { shop.a }
+    (_, shipped) = shop.behind_fills(queue.fills, 1s * each_takes, () => {
+      wait(1s * late_by)
+      tasks.all(
+        () => if is_discard { sender.discard(1) } else { sender.correct(1, "11") },
+        () => {
+          wait(12s)
+          tasks.map(lots, lot => shop.a.ship(lot))
+        },
+      )
+    })
+
+    // A shipment may run out of time too, so it's sent again once the queue has gone.
+    expect shipped[0].end is not :status(204) and shop.a.ship(lots[0]).status() == 409
+    expect shipped[1].end is not :status(409)
+    expect shop.manager.get("/lots/{lots[0]}").text_at("stage") == "open"
+  })
+}
