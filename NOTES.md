@@ -29,8 +29,8 @@
 13. An order's counts always agree with its lots and the recalls.
 14. An order and all of its lots always show the same reference.
 15. Correcting a reference changes no order's or lot's customer, wafers, limits, stage or counts.
-16. While the service runs, no lot ships past a withdrawal on its ingot that was refused for room or
-    time and hasn't been saved since.
+16. While the service runs, no lot ships past a withdrawal on its ingot that's still waiting, or that
+    was refused for room or time and hasn't been saved since.
 
 ## Other rules
 - There are four properties: resistivity, oxygen, carbon and carrier lifetime.
@@ -86,10 +86,13 @@
   on until 75%, so that readings can still be withdrawn, amendments released and orders corrected or
   closed. A lot that couldn't ship anyway gets its usual refusal, and a retry of a saved write its
   first reply.
-- Once a correction or discard of a valid reading gets 507 or 503, every lot of that ingot gets 409
+- While a correction or discard of a valid reading is waiting, every lot of that ingot gets 409
   `withdrawal_unsaved` at shipping, with the reading's number, whether or not it relies on that
-  reading. That lasts until the reading is withdrawn or the server restarts. A shipment's other
-  refusals come first, and customers see no change.
+  reading. If the withdrawal gets 507 or 503, or is stopped partway, that lasts until the reading is
+  withdrawn or the server restarts. A shipment's other refusals come first, and customers see no
+  change.
+- A shipment is judged when its turn comes, so a withdrawal that arrived after it may hold it too.
+  While more withdrawals are waiting than the server runs at once, every shipment waits for them.
 - An invitation works once, within a week, for whoever holds its code. Inviting the same name again
   replaces it. Someone who forgets their password is removed and invited again. Admins can remove
   each other, but not themselves.

@@ -25,9 +25,11 @@
 // - A removed admin's invitation lets someone in. See `access.check_inviter`.
 // - New work takes the memory that a withdrawal needs, or a lot ships when there's none left for
 //   one. See routes/room.stet.
-// - A lot ships on a reading whose withdrawal was refused for room or time. See routes/holds.stet.
+// - A lot ships on a reading whose withdrawal is waiting, or was refused for room or time. See
+//   routes/holds.stet.
 
 import cores
+import error
 import semaphore { Semaphore }
 import settings
 import system
@@ -69,6 +71,11 @@ fn sign_in(request: http.SignInRequest) -> auth.SignIn<Text> {
   members.identify_caller(request, database.members())
 }
 
+fn explain(request: http.Request, failure: error.Error) -> http.Response {
+  holds.note_refusal(request, failure)
+  http.coded_errors(request, failure)
+}
+
 pub fn main() {
   system.private_file_modes()  // so that this machine's other users can't read what it saves
   host = settings.host("HOST") else "127.0.0.1"
@@ -89,15 +96,7 @@ pub fn main() {
       room.Slots = Semaphore.new(room.slot_count) {
     members.add_admin_from_env("ADMIN_NAME", "ADMIN_PASSWORD", database, role: role.admin_rank)
     cores.each(config.core_count(port), _ => {
-      http.serve(
-        host,
-        port,
-        http_config,
-        sign_in,
-        http.coded_errors,
-        add_routes,
-        store: database.upkeep(),
-      )
+      http.serve(host, port, http_config, sign_in, explain, add_routes, store: database.upkeep())
     })
   }
 }

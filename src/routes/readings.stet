@@ -22,8 +22,13 @@ pub fn add_routes(edit router: http.Router<Text>) {
   // These may redraft every lot of the largest ingot, which mustn't fail on a slow machine.
   router.with(http.Options { cpu: 5s }, group => {
     group.write("POST /ingots/:id/readings", enter)
-    group.write("POST /ingots/:id/readings/:number/correct", correct)
-    group.write("POST /ingots/:id/readings/:number/discard", discard)
+
+    // A route with its own time limit doesn't queue behind the others before its handler runs, so
+    // its hold starts at once. It's also run if its caller has given up.
+    group.with(http.Options { time_limit: 30s, slow: :finish }, withdrawals => {
+      withdrawals.write("POST /ingots/:id/readings/:number/correct", correct)
+      withdrawals.write("POST /ingots/:id/readings/:number/discard", discard)
+    })
   })
 }
 

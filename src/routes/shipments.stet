@@ -18,6 +18,7 @@ pub fn add_routes(edit router: http.Router<Text>) {
 }
 
 fn ship(manager: Manager, request: Request, id: Str) -> Response {
+  holds.wait_for_queued_withdrawals()
   room.with_steady_room(left => {
     doubts = holds.doubts()
     database.write(request, manager.caller, (state, tx) => {

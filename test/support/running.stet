@@ -13,7 +13,10 @@ pub data Outcome { status: Int, reply: Text, id: Text?, error: Text? }
 const password = "a long password"
 pub const most_wafers = 19_998
 pub const largest_lot = 5_000
-pub const properties: List<Text> = ["resistivity_ohm_cm", "oxygen_ppma", "carbon_ppma", "lifetime_us"]
+
+pub const properties: List<Text> = [
+  "resistivity_ohm_cm", "oxygen_ppma", "carbon_ppma", "lifetime_us",
+]
 
 // Starts the server on the data in a folder, and waits until it says that it's ready.
 pub fn start(folder: Setting, memory: Setting = "256M") -> exec.Child {
@@ -56,7 +59,7 @@ pub fn add_manager(root: web.Client) -> web.Client {
 
 pub fn send(api: web.Client, method: Str, path: Url, body: Str, key: Str? = none) -> Outcome {
   headers: List<(Str, Str)> = if key is some(given) { [("idempotency-key", given)] } else { [] }
-  call = web.Request { method, headers, body: :bytes("application/json", body) }
+  call = web.Request { method, headers, body: :bytes("application/json", body), timeout: 2m }
   :response(response) = api.send(path, call) else panic("the server didn't respond")
   reply = response.body.utf8_lossy()
   Outcome {
@@ -149,4 +152,3 @@ pub fn ship(api: web.Client, lot: Str, key: Str? = none) -> Outcome {
 pub fn discard(api: web.Client, ingot: Str) -> Int {
   send(api, "POST", "/ingots/{ingot}/readings/1/discard", `{"reason":"cracked"}`).status
 }
-
