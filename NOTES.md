@@ -31,6 +31,7 @@
 15. Correcting a reference changes no order's or lot's customer, wafers, limits, stage or counts.
 16. While the service runs, no lot ships past a withdrawal on its ingot that's still waiting, or that
     was refused for room or time and hasn't been saved since.
+17. New work never takes the memory that's kept for withdrawals, however much of it comes at once.
 
 ## Other rules
 - There are four properties: resistivity, oxygen, carbon and carrier lifetime.

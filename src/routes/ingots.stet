@@ -53,23 +53,21 @@ fn view(id: Str, ingot: Ingot) -> IngotView {
 }
 
 fn create(technician: Technician, request: Request, form: IngotForm) -> Response {
-  left = room.measure()
-  room.large_write(request, technician.caller, (state, tx) => {
+  room.with_room_for_one(left => database.write(request, technician.caller, (state, tx) => {
     left.check_for_new_work()
     (id, ingot) = (tx.new_id(), form.to_ingot(tx))
     check_characters(ingot.serial)
     check_serial(state, id, ingot)
     state.ingots.insert(id, ingot)
     Created(view(id, ingot)).respond()
-  })
+  }))
 }
 
 data Corrected is Json { ingot: Flat<IngotView>, impact: Flat<drafting.Impact> }
 
 // Correcting a thickness or a saw loss moves the pieces after it, so it may amend certificates too.
 fn correct(technician: Technician, request: Request, id: Str, form: IngotForm) -> Response {
-  left = room.measure()
-  room.large_write(request, technician.caller, (state, tx) => {
+  room.with_room_for_one(left => database.write(request, technician.caller, (state, tx) => {
     earlier = error.found(state.ingots.get(id))
     ingot = form.to_ingot(tx)
     if ingot.serial != earlier.serial { check_characters(ingot.serial) }
@@ -90,7 +88,7 @@ fn correct(technician: Technician, request: Request, id: Str, form: IngotForm) -
     proof other_ingots_are_unaffected(before, state, id)
     impact = drafting.reassess_ingot(edit state, edit tx, id)
     http.json_of(200, Corrected { ingot: Flat(view(id, ingot)), impact: Flat(impact) })
-  })
+  }))
 }
 
 // A character that isn't printable ASCII may be invisible, or pass for one that is, and so let a

@@ -69,8 +69,7 @@ data NewLot is Json {
 }
 
 fn create(manager: Manager, request: Request, new: NewLot) -> Response {
-  left = room.measure()
-  room.large_write(request, manager.caller, (state, tx) => {
+  room.with_room_for_one(left => database.write(request, manager.caller, (state, tx) => {
     left.check_for_new_work()
     check_new_lot(state, new)
     NewLot { customer, ingot, reference, wafers, limits } = new
@@ -85,7 +84,7 @@ fn create(manager: Manager, request: Request, new: NewLot) -> Response {
 
     id = drafting.add_lot(edit state, edit tx, lot, state.survey(ingot))
     Created(view(state, id, lot)).respond()
-  })
+  }))
 }
 
 fn check_new_lot(state: State, new: NewLot) {

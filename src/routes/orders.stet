@@ -68,8 +68,7 @@ data NewOrder is Json {
 }
 
 fn create(manager: Manager, request: Request, new: NewOrder) -> Response {
-  left = room.measure()
-  database.write(request, manager.caller, (state, tx) => {
+  room.with_room_for_one(left => database.write(request, manager.caller, (state, tx) => {
     left.check_for_new_work()
     NewOrder { customer, reference, limits, quantity, lot_size } = new
     check_customer(state, customer)
@@ -77,7 +76,7 @@ fn create(manager: Manager, request: Request, new: NewOrder) -> Response {
     id = tx.new_id()
     state.orders.insert(id, order)
     Created(view(state, id, order)).respond()
-  })
+  }))
 }
 
 fn list(_: Technician, request: Request, query: PageQuery) -> Page<OrderView> {

@@ -12,6 +12,9 @@ import ../state { State, database }
 // It's enough to redraft, recall and amend every wafer of the largest ingot.
 const amendment_bytes = 32 << 20
 
+// It's more than the largest ingot takes, or the largest lot with its draft.
+const new_work_bytes = 2 << 20
+
 // Memory in use wavers by several megabytes, so a shortage ends only when this much more is free.
 const recovery_bytes = 8 << 20
 
@@ -22,8 +25,8 @@ pub locked port IsShort = Shortage { get, set }
 
 pub type Room { has_enough: Bool }
 
-// A change can't measure memory, so call this first.
-pub fn measure() -> Room {
+// This is private, since a measurement is stale once its request has waited for other writes.
+fn measure() -> Room {
   if not config.has_memory_for_growth(amendment_bytes) {
     IsShort.set(true)
   } else if config.has_memory_for_growth(amendment_bytes + recovery_bytes) {
@@ -41,7 +44,7 @@ pub fn Room.check_for_new_work(self) {
 }
 
 // A large write passes the gate and then holds one slot, so that many can share a sync to disk. A
-// shipment or a fill holds the gate and every slot.
+// shipment or a fill holds the gate and every slot, as does other new work when memory is low.
 pub locked port Gate = Semaphore
 pub locked port Slots = Semaphore
 pub const slot_count = 32
@@ -62,7 +65,19 @@ pub fn with_steady_room(write: fn(Room) -> Response fails error.Error) -> Respon
   holding(Gate, () => with_slots(slot_count, () => write(measure())))
 }
 
-fn with_slots(count: Int, write: fn() -> Response fails error.Error) -> Response {
+// Use this around a write that adds up to `new_work_bytes`. Such writes run side by side only while
+// there's room for one in every slot.
+pub fn with_room_for_one(write: fn(Room) -> Response fails error.Error) -> Response {
+  holding(Gate, () => {})
+  shared = with_slots(1, () => {
+    has_plenty = config.has_memory_for_growth(amendment_bytes + slot_count * new_work_bytes)
+    if has_plenty { some(write(measure())) } else { none }
+  })
+
+  shared else with_steady_room(write)
+}
+
+fn with_slots<R: Any>(count: Int, write: fn() -> R fails error.Error) -> R {
   if count == 0 { return write() }
 
   // allow(may-not-terminate): each call takes one slot, and there are only `slot_count`.
