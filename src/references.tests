@@ -1,5 +1,5 @@
 // Correcting an order's reference, and where the new one does and doesn't show.
-import server/scenarios { kill, start }
+import server/scenarios { Reply, kill, start }
 import ./order_scene { Counts, Shop, new_lots, open_shop, refusal }
 import ./scene { with_server }
 
@@ -143,5 +143,42 @@ test "a released certificate keeps its reference, and its recall and amendment g
     kill()
     start([])
     expect shop.references("/certificates") == ["PO-5000", slip, slip, right, slip]
+  })
+}
+
+// The document's reference, and then the previous one if its changes give that.
+fn references_in(document: Reply) -> List<Text> {
+  shown: List<Text> = [document.text_at("reference")]
+  if not document.contains("previous_reference") { return shown }
+  shown + [document.text_at("changes.previous_reference")]
+}
+
+test "a draft shows its reference, and an amendment says if that has changed" with scenarios {
+  with_server(() => {
+    shop = open_shop()
+    order = shop.order(3, reference: slip)
+    lot = new_lots(shop.fill(order, [shop.a]))[0]
+    expect references_in(shop.a.draft(lot)) == [slip] and shop.references("/drafts") == [slip]
+    _ = shop.a.release(lot)
+    _ = shop.correct(order, right)
+    expect shop.a.draft(lot).status() == 404
+    expect shop.buyer.get("/certificates/{lot}/1").text_at("status") == "current"
+
+    _ = shop.a.correct(2, "21")
+    draft = shop.a.draft(lot)
+    expect references_in(draft) == [right, slip] and shop.references("/drafts") == [right]
+    expect shop.manager.get("/drafts").text_at("items.0.changes.previous_reference") == slip
+    _ = shop.correct(order, slip)
+    expect references_in(shop.a.draft(lot)) == [slip]
+    _ = shop.correct(order, right)
+    expect shop.a.release_draft(lot, draft.text_at("id")).status() == 201
+
+    _ = shop.a.correct(3, "22")
+    _ = shop.a.release(lot)
+    paths = [1, 2, 3].map(revision => "/certificates/{lot}/{revision}")
+    issued = paths.map(path => shop.buyer.get(path))
+    expect issued.map(references_in) == [[slip], [right, slip], [right]]
+    _ = shop.correct(order, "PO-9")
+    expect paths.map(path => shop.buyer.get(path).body) == issued.map(reply => reply.body)
   })
 }
