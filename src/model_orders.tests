@@ -1,6 +1,6 @@
 // Runs generated histories of two orders against the server and against a plain model, which calls
 // none of the server's code, and compares their counts and references after each step.
-import json
+import json { Json }
 import server/scenarios { Reply }
 import ./order_scene { Counts, Shop, new_lots, open_shop, refusal }
 import ./scene { Plant, with_server }
@@ -43,16 +43,11 @@ data Lot {
   ingot: Int,
   wafers: List<Int>,
   stage: Stage = :open,
-  certified_on: Int? = none,  // The reading that its latest certificate uses.
+  certified_on: Int? = none,      // The reading that its latest certificate uses.
+  issued_under: List<Text> = [],  // Each revision's reference.
 }
 
-data Model {
-  shop: Shop,
-  ingots: List<Ingot>,
-  orders: List<Order>,
-  lots: List<Lot> = [],
-  issued_under: Map<Text, Text> = Map(),  // Each certificate's reference, by its path.
-}
+data Model { shop: Shop, ingots: List<Ingot>, orders: List<Order>, lots: List<Lot> = [] }
 
 fn Model.failing(self, lot: Lot) -> Int {
   lot.wafers.count(wafer => not @ingots[lot.ingot].qualifies(wafer))
@@ -160,13 +155,10 @@ fn Model.release(edit self, order: Int) {
   }
 
   expect reply.status() == 201
-  for at, lot in waiting {
-    revision = reply.int_at("released.{at}.revision")
-    @issued_under["/certificates/{lot.id}/{revision}"] = @orders[order].reference
-  }
-
   for edit lot in @lots {
-    if waiting.has(lot) { lot.certified_on = @ingots[lot.ingot].reading }
+    if not waiting.has(lot) { continue }
+    lot.certified_on = @ingots[lot.ingot].reading
+    lot.issued_under.push(@orders[order].reference)
   }
 }
 
@@ -181,6 +173,32 @@ fn Model.shipping_outcome(self, lot: Lot) -> Text {
   if @has_draft(lot) or @failing(lot) > 0 { return "409 not_certified" }
   total = @counts(lot.order).shipped + lot.wafers.size
   if total > @orders[lot.order].quantity { "409 over_quantity" } else { "204" }
+}
+
+data Changes { previous_reference: Text? }
+data Heading is Json { reference: Text, changes: Changes? }
+data Drafts is Json { items: List<Heading> }
+
+// What a draft or a certificate shows, given the references of the revisions before it.
+fn heading(reference: Str, earlier: [Text]) -> Heading {
+  previous = earlier.last() else return Heading { reference, changes: none }
+  changes = Changes { previous_reference: if previous == reference { none } else { previous } }
+  Heading { reference, changes }
+}
+
+fn Model.check_drafts(self) {
+  waiting = @lots.filter(lot => @has_draft(lot))
+  expected = waiting.map(lot => heading(@orders[lot.order].reference, lot.issued_under))
+  expect json.try_decode<Drafts>(@shop.manager.get("/drafts?limit=200").body)?.items == expected
+}
+
+fn Model.check_certificates(self) {
+  for lot in @lots {
+    for at, reference in lot.issued_under {
+      issued = @shop.buyer.get("/certificates/{lot.id}/{at + 1}")
+      expect json.try_decode<Heading>(issued.body) == heading(reference, lot.issued_under[..at])
+    }
+  }
 }
 
 fn Model.check_references(self) {
@@ -215,10 +233,9 @@ test "the server agrees with a plain model of orders" (steps: List<Step>) with s
       model.play(step)
       for at, order in model.orders { expect shop.counts(order.id) == model.counts(at) }
       model.check_references()
+      model.check_drafts()
     }
 
-    for path, reference in model.issued_under {
-      expect shop.buyer.get(path).text_at("reference") == reference
-    }
+    model.check_certificates()
   })
 }
