@@ -1,10 +1,7 @@
 # Notes
 
 ## Open questions about the spec
-- Should correcting an order's reference draft amendments to its released certificates, as a
-  corrected serial does? The ticket doesn't ask for that, so it doesn't, and by rule 5 they keep the
-  old reference. So a lot that was released before the correction can ship with a `current`
-  certificate that shows the old one. To avoid that, cancel the lot and fill again.
+None.
 
 ## What must always hold
 1. An ingot's wafers, test slices, saw losses and scrap add up exactly to its length.
@@ -58,8 +55,11 @@
 - An order changes only by being closed, which is final, or by a correction to its reference. Only a
   fill makes lots for it, and a fill never adds to an earlier lot. An ingot's canceled lots don't
   count toward its 2,000.
-- A certificate is issued under the reference that its lot has at the release, even if its draft is
-  older than that. An amendment's `changes` don't mention a new reference.
+- Correcting a reference drafts no amendment and holds no shipment, since a certificate records the
+  reference that it was issued under.
+- A draft keeps its id through that correction, and shows the reference that it would be released
+  under now. An amendment's `changes` give `previous_reference` exactly when the revision just
+  before it has a different one.
 - Nothing records who corrected a reference, or when. A lot that was made by hand keeps its own.
 - A fill is refused for an unknown ingot even if it wouldn't have reached that one. Its refusals
   come in the order 507, 404, `order_closed`, `unknown_ingot`, and it gets 507 even if nothing is

@@ -33,6 +33,7 @@ pub table Status | notice: Str {
 // How an amendment differs from the revision before it.
 pub data Changes is Json {
   previous_serial: Text? = none,
+  previous_reference: Text? = none,
   dropped_readings: List<Int> = [],
   added_readings: List<Int> = [],
   // These are used by both, but a corrected cut has moved or resized their slices.
@@ -40,9 +41,15 @@ pub data Changes is Json {
   changed_wafers: List<PieceNumber> = [],
 }
 
-pub fn changes_between(earlier: Findings, later: Findings) -> Changes {
+pub fn changes_between(
+  earlier: Findings,
+  earlier_reference: Str,
+  later: Findings,
+  later_reference: Str,
+) -> Changes {
   require earlier.wafers.size == later.wafers.size  // A lot keeps its wafers.
   claim if result == Changes {} { say_the_same(earlier, later) }
+  claim result.tells_of(earlier_reference, later_reference)
 
   var changed_wafers = List<PieceNumber>()
   for at, wafer in later.wafers {
@@ -56,10 +63,19 @@ pub fn changes_between(earlier: Findings, later: Findings) -> Changes {
     } else {
       earlier.ingot_serial
     },
+    previous_reference: if later_reference == earlier_reference { none } else { earlier_reference },
     dropped_readings: gone.filter(number => not new.has(number)),
     added_readings: new.filter(number => not gone.has(number)),
     moved_readings: new.filter(number => gone.has(number)),
     changed_wafers,
+  }
+}
+
+// The changes give the earlier reference exactly when the later one differs.
+pub spec fn Changes.tells_of(self, earlier: Str, later: Str) -> Bool {
+  match @previous_reference {
+    some(given) => given == earlier and earlier != later
+    none => earlier == later
   }
 }
 

@@ -1,9 +1,10 @@
 // Starts the server on rows that an older build could save, and that this one's rules would refuse.
+import json
 import server/rules
 import server/saved_state
 import server/scenarios
 import server/store
-import ./findings { Findings, Limit, Limits }
+import ./findings { Findings, Limit, Limits, WaferFinding }
 import ./layout { Cut }
 import ./lot { Lot }
 import ./main
@@ -31,7 +32,7 @@ WithoutRules is saved_state.Stored {
   fn rules(_before: WithoutRules, _after: WithoutRules, edit _tx: saved_state.Tx) {}
 }
 
-// Lot "l" of order "o" had a certificate, and was canceled.
+// Lot "l" of order "o" had a certificate, and was canceled. Lot "m" has its wafer now, and one too.
 fn save_old_rows() {
   located = layout.lay_out(800, [Cut { kind: :wafer, thickness_um: 800, saw_loss_um: 0 }])
   entered = Signature { by: "ann", at: Moment.epoch() }
@@ -46,7 +47,8 @@ fn save_old_rows() {
     entered,
   }
 
-  found = Findings { ingot_serial: "Ü-7", readings: [], wafers: [] }
+  wafer = WaferFinding { number: 1, start_um: 0, thickness_um: 800, qualifies: true, checks: [] }
+  found = Findings { ingot_serial: "Ü-7", readings: [], wafers: [wafer] }
   issued = OldCertificate { customer: "acme", findings: found, note: none, released: entered }
   database = saved_state.Database<WithoutRules>.new()
   with saved_state.Store = database.open() {
@@ -55,7 +57,8 @@ fn save_old_rows() {
       state.ingots.insert("old", Ingot { serial: "Ü-7", layout: located, entered })
       state.orders.insert("o", order)
       state.lots.insert("l", Lot { ..lot, stage: :canceled, closed: entered, order: "o" })
-      state.certificates.insert(("l", 1), issued)
+      state.lots.insert("m", Lot { ..lot, order: "o" })
+      for id in ["l", "m"] { state.certificates.insert((id, 1), issued) }
     })
 
     database.close()
@@ -94,5 +97,20 @@ test "an old certificate keeps its reference when its order's is corrected" with
     expect root.post("/orders/o/correct", `{"reference":"PO-2"}`).status() == 200
     expect root.get("/lots/l").text_at("reference") == "PO-2"
     expect root.get("/certificates/l/1").body == before.body
+  })
+}
+
+test "an amendment to an old certificate gives the reference that it replaces" with scenarios {
+  scenarios.run(upgrade, settings: ["ADMIN_NAME=root", "ADMIN_PASSWORD=root password"], () => {
+    root = log_in("root")
+    _ = root.post("/orders/o/correct", `{"reference":"PO-2"}`)
+    thinner = `[{"kind":"wafer","thickness_um":700,"saw_loss_um":100}]`
+    _ = root.put("/ingots/old", ingot_form("Ü-7", 800, thinner))
+    draft = root.get("/lots/m/draft")
+    _ = root.post("/lots/m/release", json.object().put("draft", draft.text_at("id")).finish())
+    for shown in [draft, root.get("/certificates/m/2")] {
+      expect shown.text_at("reference") == "PO-2"
+      expect shown.text_at("changes.previous_reference") == "PO-1"
+    }
   })
 }

@@ -6,7 +6,7 @@ import error
 import unicode
 import server/saved_state { Tx }
 import server/store
-import ./certificate { Certificate, CertificateIndexes, Status }
+import ./certificate { Certificate, CertificateIndexes, Changes, Status, changes_between }
 import ./estimate { Sample }
 import ./evidence
 import ./findings { Findings, Survey, WaferFinding }
@@ -120,6 +120,42 @@ pub fn State.reference_of(self, lot: Lot) -> Name {
   claim @is_reference_of(lot, result)
 
   if lot.order is some(id) { @order(id).reference } else { lot.first_reference }
+}
+
+// The reference that one of the lot's certificates was issued under.
+pub fn State.reference_on(self, lot: Str, issued: Certificate) -> Name {
+  // It comes only from fields that never change, so no correction reaches it.
+  claim (issued.reference else @lots.row(lot)?.first_reference) == result
+
+  issued.reference else @lot(lot).first_reference
+}
+
+// How a revision with these findings and this reference differs from the one just before it.
+pub fn State.changes_in(
+  self,
+  lot: Str,
+  revision: Int,
+  findings: Findings,
+  reference: Str,
+) -> Changes? {
+  claim @has_changes(lot, revision, reference, result)
+
+  previous = try @certificates.get((lot, revision - 1))
+  changes_between(previous.findings, @reference_on(lot, previous), findings, reference)
+}
+
+// Only a revision that follows another has changes, and they tell of a new reference.
+pub spec fn State.has_changes(
+  self,
+  lot: Str,
+  revision: Int,
+  reference: Str,
+  changes: Changes?,
+) -> Bool {
+  previous = @certificates.row((lot, revision - 1)) else return changes is none
+  changes is some(given)
+    and (previous.reference else @lots.row(lot)?.first_reference) is some(earlier)
+    and given.tells_of(earlier, reference)
 }
 
 // The order's lots, including canceled ones, in the order made.

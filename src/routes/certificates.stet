@@ -7,7 +7,7 @@ import json { Json }
 import server/http { Request, SignedIn }
 import server/verbs { Verbs }
 import ../access
-import ../certificate { Certificate, Changes, Status, changes_between }
+import ../certificate { Certificate, Changes, Status }
 import ../findings { Findings, Limits }
 import ../layout { PieceNumber }
 import ../role
@@ -77,7 +77,7 @@ fn summarize(state: State, lot: Str, revision: Int, issued: Certificate) -> Summ
     notice: status.notice,
     superseded_by: if status is :superseded { state.latest_revision(lot) } else { none },
     customer_name: customer.name,
-    reference: issued.reference else state.lot(lot).first_reference,
+    reference: state.reference_on(lot, issued),
     released: issued.released,
     unqualified_wafers: issued.findings.unqualified(),
   }
@@ -158,12 +158,15 @@ fn view_for(state: State, caller: SignedIn<Text>, lot: Str, revision: Int) -> Ce
       and state.lots.row(lot)?.limits == result.limits
   }
 
+  claim if succeeds {
+    state.has_changes(lot, revision, result.summary.value.reference, result.changes)
+  }
+
   issued = access.find_certificate(state, caller, lot, revision)
-  previous = state.certificates.get((lot, revision - 1))
   CertificateView {
     summary: Flat(summarize(state, lot, revision, issued)),
     note: issued.note,
-    changes: previous.map(earlier => changes_between(earlier.findings, issued.findings)),
+    changes: state.changes_in(lot, revision, issued.findings, state.reference_on(lot, issued)),
     limits: state.lot(lot).limits,
     findings: Flat(issued.findings),
   }

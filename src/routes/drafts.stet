@@ -5,7 +5,7 @@ import json { Json }
 import server/http { Created, Reply, Request, Response }
 import server/verbs { Verbs }
 import ../access { Manager, Technician }
-import ../certificate { Changes, changes_between }
+import ../certificate { Changes }
 import ../drafting
 import ../findings { Findings }
 import ../layout { PieceNumber }
@@ -30,19 +30,27 @@ data DraftSummary is Json {
   id: Text,
   lot: Text,
   revision: Int,
+  reference: Text,
   drafted_at: Moment,
   unqualified_wafers: List<PieceNumber>,
   changes: Changes?,
 }
 
 fn summarize(state: State, lot: Str, draft: Draft) -> DraftSummary {
+  // `State.rules` has a release use this same reference.
+  claim state.lots.row(lot) is some(row) and state.is_reference_of(row, result.reference)
+  claim state.has_changes(lot, state.latest_revision(lot) + 1, result.reference, result.changes)
+
+  revision = state.latest_revision(lot) + 1
+  reference = state.reference_of(state.lot(lot))
   DraftSummary {
     id: draft.id,
     lot,
-    revision: state.latest_revision(lot) + 1,
+    revision,
+    reference,
     drafted_at: draft.drafted_at,
     unqualified_wafers: draft.findings.unqualified(),
-    changes: state.released_findings(lot).map(earlier => changes_between(earlier, draft.findings)),
+    changes: state.changes_in(lot, revision, draft.findings, reference),
   }
 }
 
