@@ -2,13 +2,14 @@
 import json
 import server/rules
 import server/saved_state
-import server/scenarios
+import server/scenarios { Reply, TestClient }
 import server/store
 import ./findings { Findings, Limit, Limits, WaferFinding }
 import ./layout { Cut }
 import ./lot { Lot }
 import ./main
 import ./order { Order }
+import ./order_scene { refusal }
 import ./scene { ingot_form, log_in }
 import ./signature { Signature }
 import ./state { Customer, Ingot }
@@ -112,5 +113,53 @@ test "an amendment to an old certificate gives the reference that it replaces" w
       expect shown.text_at("reference") == "PO-2"
       expect shown.text_at("changes.previous_reference") == "PO-1"
     }
+  })
+}
+
+// Starts the server on ingots that have these serials. Each one's id is its place in the list.
+fn with_old_serials(serials: [Text], scene: fn(TestClient)) {
+  scenarios.run(
+    () => {
+      save_old_ingots(serials) catch _ { return 1 }
+      main.main()
+    },
+    settings: ["ADMIN_NAME=root", "ADMIN_PASSWORD=root password"],
+    () => scene(log_in("root")),
+  )
+}
+
+fn save_old_ingots(serials: [Text]) {
+  located = layout.lay_out(800, [Cut { kind: :wafer, thickness_um: 800, saw_loss_um: 0 }])
+  entered = Signature { by: "ann", at: Moment.epoch() }
+  database = saved_state.Database<WithoutRules>.new()
+  with saved_state.Store = database.open() {
+    database.change(rules.no_caller(), (state, _) => {
+      for at, serial in serials {
+        state.ingots.insert("{at}", Ingot { serial, layout: located, entered })
+      }
+    })
+
+    database.close()
+  }
+}
+
+fn saved_serials(root: TestClient) -> List<Text> {
+  page = root.get("/ingots")
+  List.filled_by(page.int_at("items.size"), at => page.text_at("items.{at}.serial"))
+}
+
+fn recut(root: TestClient, at: Int, serial: Str) -> Reply {
+  thinner = `[{"kind":"wafer","thickness_um":700,"saw_loss_um":100}]`
+  root.put("/ingots/{at}", ingot_form(serial, 800, thinner))
+}
+
+test "the first build's serials stay, though they differ only by a no-break space" with scenarios {
+  serials: List<Text> = ["CZ-1", "CZ-1\u{a0}"]
+  with_old_serials(serials, root => {
+    expect saved_serials(root) == serials
+    for at, serial in serials { expect recut(root, at, serial).status() == 200 }
+    expect refusal(root.post("/ingots", ingot_form("cz-1"))) == "409 serial_taken"
+    expect recut(root, 1, "CZ-2").status() == 200
+    expect refusal(recut(root, 1, serials[1])) == "409 serial_taken"
   })
 }
