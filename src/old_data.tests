@@ -163,3 +163,53 @@ test "the first build's serials stay, though they differ only by a no-break spac
     expect refusal(recut(root, 1, serials[1])) == "409 serial_taken"
   })
 }
+
+// Two of these clash exactly when they have the same number.
+data Serial { is_first: Bool, is_lower: Bool, space: Space }
+
+table Space | chars: Str {
+  no_space  | ""
+  plain     | " "
+  no_break  | "\u{a0}"
+  wide      | "\u{3000}"
+}
+
+fn Serial.spelled(self) -> Text {
+  "{if @is_lower { "cz" } else { "CZ" }}-{if @is_first { 1 } else { 2 }}{@space.chars}"
+}
+
+type Serials = List<Serial> where it.size <= 4
+type Place = Int where 0 <= it <= 4  // One that's past the last ingot adds another.
+
+test "whatever serials were saved, they open and stay, and only a new one can clash" (
+  saved: Serials,
+  sent: List<(Place, Serial)>,
+) with scenarios {
+  set_time_limit(10m)
+  with_old_serials(saved.map(serial => serial.spelled()), root => {
+    var serials: List<Serial> = copy saved
+    for (place, serial) in sent {
+      is_kept = serials.get(place) == serial
+      twins = serials.count(other => other.is_first == serial.is_first)
+      own = if serials.get(place)?.is_first == serial.is_first { 1 } else { 0 }
+      reply = if place < serials.size {
+        root.put(
+          "/ingots/{root.get("/ingots").text_at("items.{place}.id")}",
+          ingot_form(serial.spelled()),
+        )
+      } else {
+        root.post("/ingots", ingot_form(serial.spelled()))
+      }
+
+      if twins > own and not is_kept {
+        expect refusal(reply) == "409 serial_taken"
+      } else if place < serials.size {
+        serials[place] = serial
+      } else {
+        serials.push(serial)
+      }
+
+      expect saved_serials(root) == serials.map(each_one => each_one.spelled())
+    }
+  })
+}
