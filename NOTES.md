@@ -72,11 +72,11 @@ None.
   kind, so an uncut remainder can be entered as scrap and cut later. Sizes may change anywhere.
 - A withdrawn reading keeps its slice number, and a canceled lot its wafer numbers, whatever those
   pieces have become.
-- Only an ingot's latest cuts are kept. Serials are unique, ignoring ASCII case and surrounding
-  spaces.
+- Only an ingot's latest cuts are kept. A new or changed serial gets 409 `serial_taken` if another
+  ingot has it, ignoring ASCII case and surrounding spaces.
 - Apart from its surrounding spaces, a new or changed serial holds only U+0020 to U+007E. Otherwise
   it gets 400 `bad_serial`, with the code point of the first other character. A saved serial stays,
-  and corrected cuts may repeat it exactly as it was saved.
+  and corrected cuts may repeat it exactly as it was saved, even if it clashes with another.
 - A customer can't be renamed, since its released certificates show its present name.
 - Customers see the readings that their certificates use, but not why one was withdrawn.
 - An ingot has at most 10 m, 20,000 pieces, 100 test slices and 2,000 lots, and a lot 5,000 wafers.

@@ -13,8 +13,7 @@
 // - A wafer is sold twice. See `State.sells_each_wafer_once`, and the unique key in `LotIndexes`.
 // - A corrected cut changes what a valid reading, or a lot that isn't canceled, refers to. See
 //   `State.last_held` and `State.rules`.
-// - A crystal is entered twice, under serials that differ only invisibly. See `State.rules`, and
-//   the unique key in `IngotIndexes`.
+// - A crystal is entered twice, under serials that differ only invisibly. See `State.rules`.
 // - A fill takes a wafer that it shouldn't, or passes one over. See the claims in filling.stet, and
 //   `State.rules`.
 // - A shipment takes an order above its quantity. See `State.rules`.

@@ -26,10 +26,12 @@ pub data Ingot { serial: Name, layout: Layout, entered: Signature }
 pub data IngotIndexes { serial: store.Index<Text> }
 
 pub IngotIndexes is store.Indexes<Text, Ingot> {
-  fn add_keys(edit self, _id: Text, ingot: Ingot) {
-    @serial.add_unique(unicode.trim(ingot.serial).lower_ascii())
-  }
+  // The key isn't unique, since the first build saved serials that share one. `State.rules` keeps
+  // any more from doing so.
+  fn add_keys(edit self, _id: Text, ingot: Ingot) { @serial.add(serial_key(ingot.serial)) }
 }
+
+fn serial_key(serial: Str) -> Text { unicode.trim(serial).lower_ascii() }
 
 // The readings that haven't been withdrawn, by ingot, slice and property.
 pub data ReadingIndexes { valid: store.Index<(Text, Int, Text)> }
@@ -68,6 +70,15 @@ pub type State {
 pub State is store.Tables
 
 pub const database = saved_state.Database<State>.new()
+
+// Whether an ingot other than `id` has this serial, ignoring case and surrounding spaces.
+pub fn State.is_serial_taken(self, id: Str, serial: Str) -> Bool {
+  claim result == any other: Text {
+    other != id and @ingots.row(other) is some(row) and serial_key(row.serial) == serial_key(serial)
+  }
+
+  @ingots.all_with_key(it => it.serial, serial_key(serial)).keys().any(other => other != id)
+}
 
 fn State.valid_readings(self, ingot: Str) -> List<((Text, Int), Reading)> {
   claim every (key, row) in result {
@@ -329,6 +340,14 @@ pub State is saved_state.Stored {
 
     kept_serials = tx.keeps_rule("a new or changed serial is printable ASCII", plain_serials)
     proved require kept_serials
+
+    own_serials = ingots.all_changes(before.ingots, (id, was, now) => {
+      serial = (now else return true).serial
+      was?.serial == serial or not after.is_serial_taken(id, serial)
+    })
+
+    kept_apart = tx.keeps_rule("a new or changed serial is no other ingot's", own_serials)
+    proved require kept_apart
 
     only_withdrawn = readings.all_changes(before.readings, (_, was, now) => {
       earlier = was else return true

@@ -177,6 +177,21 @@ test "a serial that isn't printable ASCII can be kept, but not given to an ingot
   })
 }
 
+test "a serial that clashes can be kept, but not given to an ingot" {
+  rule = "a new or changed serial is no other ingot's"
+  twin = Ingot { ..(measured().ingots.get("i") else panic("it's there")), serial: "cz-1\u{a0}" }
+  var apart = measured(), older = measured()
+  apart.ingots.put("j", Ingot { ..twin, serial: "CZ-2" })
+  older.ingots.put("j", twin)
+  for before in [measured(), apart] {
+    expect broken_rule(before, :admin, state => state.ingots.put("j", twin)) == rule
+  }
+
+  expect none == broken_rule(older, :admin, state => {
+    recut(edit state, [:test_slice, :wafer, :wafer, :test_slice, :scrap])
+  })
+}
+
 fn release(edit state: State) {
   draft = state.drafts.get("l") else panic("the lot has a draft")
   _ = drafting.release(edit state, "l", draft.id, none, signed) catch _ {

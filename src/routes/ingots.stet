@@ -57,7 +57,7 @@ fn create(technician: Technician, request: Request, form: IngotForm) -> Response
     left.check_for_new_work()
     (id, ingot) = (tx.new_id(), form.to_ingot(tx))
     check_characters(ingot.serial)
-    check_serial(state, id, ingot)
+    check_serial(state, id, ingot.serial)
     state.ingots.insert(id, ingot)
     Created(view(id, ingot)).respond()
   }))
@@ -80,7 +80,7 @@ fn correct(technician: Technician, request: Request, id: Str, form: IngotForm) -
     }
 
     if ingot.layout.pieces.size > earlier.layout.pieces.size { left.check_for_new_work() }
-    check_serial(state, id, ingot)
+    if ingot.serial != earlier.serial { check_serial(state, id, ingot.serial) }
     spec before = state
     state.ingots.put(id, ingot)
 
@@ -119,8 +119,8 @@ fn code_point(character: Char) -> error.Sentence {
   name
 }
 
-fn check_serial(state: State, id: Str, ingot: Ingot) {
-  if state.ingots.has_conflict(id, ingot) {
+fn check_serial(state: State, id: Str, serial: Str) {
+  if state.is_serial_taken(id, serial) {
     fail error.conflict("another ingot has that serial", code: "serial_taken")
   }
 }
