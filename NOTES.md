@@ -26,8 +26,8 @@ None.
 13. An order's counts always agree with its lots and the recalls.
 14. An order and all of its lots always show the same reference.
 15. Correcting a reference changes no order's or lot's customer, wafers, limits, stage or counts.
-16. While the service runs, no lot ships past a withdrawal on its ingot that's still waiting, or that
-    was refused for room or time and hasn't been saved since.
+16. While the service runs, no lot ships past a withdrawal on its ingot that's still waiting, or
+    that was refused for room or time and hasn't been saved since.
 17. New work never takes the memory that's kept for withdrawals, however much of it comes at once.
 
 ## Other rules
@@ -87,6 +87,7 @@ None.
   on until 75%, so that readings can still be withdrawn, amendments released and orders corrected or
   closed. A lot that couldn't ship anyway gets its usual refusal, and a retry of a saved write its
   first reply.
+- A new order waits its turn behind fills and shipments, as new ingots and lots do.
 - While a correction or discard of a valid reading is waiting, every lot of that ingot gets 409
   `withdrawal_unsaved` at shipping, with the reading's number, whether or not it relies on that
   reading. If the withdrawal gets 507 or 503, or is stopped partway, that lasts until the reading is

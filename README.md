@@ -43,11 +43,35 @@ api /lots/$lot/release --json '{"draft":"'$(api /lots/$lot/draft | field id)'"}'
 api /certificates  # Revision 2 is current, and revision 1 is superseded.
 ```
 
+### When a withdrawal can't be saved
+
 **When memory runs short,** new ingots, added pieces, new lots, new orders, fills and shipments get
-507 `memory`. Corrections, discards and releases go on for longer, until they get 507 or 503 too. A
-certificate can then be `current` on a reading that someone tried to withdraw. So restart with a
-larger `STET_MEMORY`, and repeat the refused withdrawals before you ship anything, since the service
-doesn't keep them.
+507 `memory`. Corrections, discards and releases go on for longer, until they get 507 or 503 too.
+**On a full disk,** any write may get 507 `full`, and no room is kept for withdrawals. **Behind slow
+writes,** one gets 503 after 30 seconds.
+
+While a correction or discard is waiting, and after one has got 507 or 503, shipping any lot of that
+ingot gets 409 `withdrawal_unsaved`, which names the reading. That ends when the same reading is
+corrected or discarded.
+
+| If it lacked | The way out |
+|-|-|
+| Time | Send the withdrawal again |
+| Disk | Free some space, and send it again. That needs no restart |
+| Memory | Restart with a larger `STET_MEMORY`, and send it again before you ship anything |
+
+The limits of this:
+- **A restart forgets these holds,** since they couldn't be saved. So after any restart, repeat the
+  withdrawals that were refused or unanswered before you ship. Nothing lists them but the refused
+  shipments' messages, so keep your own note.
+- A hold only stops shipping. The reading stays valid, so its certificates stay `current`, more can
+  be released on it, and wafers that have already shipped aren't recalled until it's withdrawn.
+- A hold can't be called off. If the reading was right after all, discard it and enter it again, or
+  restart.
+- A withdrawal holds nothing until all of its request has arrived. Nor does a refused correction to
+  the cuts, or a refused new reading.
+- An overloaded server may send 503 without checking a request's caller or body. That holds the
+  ingot's lots too, if the path names a valid reading.
 
 ## Routes
 
@@ -71,7 +95,7 @@ it may. A `?` marks an optional field.
 | | `GET /customers`, `/lots`, `/lots/:id` | |
 | | `GET /orders`, `/orders/:id` | Each order, with its counts |
 | | `GET /orders/:id/lots` | Its lots in the order made, including canceled ones |
-| | `GET /drafts`, `/lots/:id/draft` | What's waiting for release, and what it changes |
+| | `GET /drafts`, `/lots/:id/draft` | What's waiting for release, under which `reference`, and what it changes |
 | | `GET /recalls` | Shipped wafers that no longer qualify, and why |
 | Quality manager | `POST /customers` | `name` |
 | | `POST /lots` | `customer`, `ingot`, `reference`, `wafers`, `limits` |
@@ -92,12 +116,12 @@ it may. A `?` marks an optional field.
   `superseded`, or `void` if its lot was canceled. Its `notice` says so in words, and
   `superseded_by` is the lot's newest revision.
 - An amendment's `changes` compare it with the revision just before it: `dropped_readings`,
-  `added_readings`, `moved_readings` whose slices' cuts were corrected, `changed_wafers`, and a
-  `previous_serial?`.
+  `added_readings`, `moved_readings` whose slices' cuts were corrected, `changed_wafers`, a
+  `previous_serial?` and a `previous_reference?`.
 - Apart from its surrounding spaces, a new or changed serial may hold only printable ASCII, U+0020
-  to U+007E. Any other character gets 400 `bad_serial`, which gives its code point. Serials are
-  unique, ignoring case and surrounding spaces, but `O` and `0` still differ. One that an older
-  build saved with other characters stays, and may still look like another.
+  to U+007E. Any other character gets 400 `bad_serial`, which gives its code point. It gets 409
+  `serial_taken` if another ingot has it, ignoring case and surrounding spaces, but `O` and `0`
+  still differ. One that an older build saved stays, even if it has other characters or clashes.
 - `PUT /ingots/:id` may change sizes anywhere. It may add or remove pieces, or change their kinds,
   only after the last one that has a valid reading or is in a lot that isn't canceled. Otherwise it
   gets 409 `pieces_in_use`, which names that piece.
@@ -128,8 +152,8 @@ cuts, whether or not an amendment is released:
   gets 413. That takes about 100 or more drafts of 5,000 wafers each.
 - **A shipment** that would take `shipped` above `quantity` gets 409 `over_quantity`.
 - **A corrected reference** shows on the order, on all of its lots and in their recalls, even if the
-  order is closed. Certificates that are released afterward have it too, including amendments. Those
-  that were already released keep the old one, and their status, so correct it before you release.
+  order is closed. Drafts show it too, and are released under it. Certificates that were already
+  released keep the old one, and their status, so correct it before you release.
 - **A closed order** needs nothing, and filling or closing it gets 409 `order_closed`. Its lots go
   on as before.
 
@@ -141,7 +165,8 @@ cuts, whether or not an amendment is released:
 - Every valid reading is of a test slice. A lot that isn't canceled holds only wafers, and shares
   none with another such lot. An ingot keeps the number and kind of every piece through the last one
   that has a valid reading or is in such a lot.
-- A new or changed serial is printable ASCII, apart from its surrounding spaces.
+- A new or changed serial is printable ASCII, apart from its surrounding spaces, and clashes with no
+  other ingot's.
 - Unless a lot is canceled, its draft, or its latest certificate if it has no draft, agrees with the
   stored readings. So does every certificate when it's released. That means:
   - Each estimate names the nearest valid reading before the wafer and the nearest after it, by
@@ -169,11 +194,16 @@ cuts, whether or not an amendment is released:
   `current`. One that's `current` agrees with the stored readings.
 - Asking for a revision gives its findings as they were released, its lot's limits and its own
   status. Each item of a list has its own status too.
-- An amendment's `changes` are empty only if its serial, readings and wafers are all the same.
+- An amendment's `changes` are empty only if its serial, reference, readings and wafers are all the
+  same. On a draft or a certificate, they give `previous_reference` exactly when the revision just
+  before it has a different one.
+- Given the readings whose withdrawals are waiting or were refused, a shipment's check fails exactly
+  when one of them is on its ingot and still valid. Keeping track of those readings, and that
+  shipping makes the check, are only tested.
 - An order's counts and `blocked_lots` are as the table above says, by its lots and by which of
   their wafers qualify now.
-- An order's lots, and their recalls, show its present reference. A lot that was made by hand shows
-  its own.
+- An order's lots, and their drafts and recalls, show its present reference. A lot that was made by
+  hand shows its own.
 - A certificate keeps showing the reference that it was issued under, even once its order's has been
   corrected. One from an older build shows the reference that its lot was made with.
 - Correcting an order's reference saves the one that was sent. It changes no other order, nothing
@@ -188,8 +218,8 @@ cuts, whether or not an amendment is released:
 **Where the proofs stop.** They trust the store and the HTTP library. They also trust each route to
 pass on the real caller and inputs, and to send the answer unchanged. They say nothing of how long a
 reply takes, or of a request that panics, which saves nothing. Nor do they say that a withdrawal is
-accepted: one that's refused for memory leaves its reading valid. They hold for data that this build
-has kept from the start, and what an older build saved isn't checked against them.
+accepted: one that's refused for room or time leaves its reading valid. They hold for data that
+this build has kept from the start, and what an older build saved isn't checked against them.
 
 **Checked on every change,** which is refused if one fails:
 - Each lot that it touches has a draft exactly when the server's own assessment differs from its
@@ -209,12 +239,15 @@ has kept from the start, and what an older build saved isn't checked against the
   used or replaced, or its invitee or its admin is removed.
 - Against a third, on two orders: the lots that each fill makes, which releases and shipments are
   accepted, with their refusals, and that a correction to a reference is accepted at any stage.
+- Against a fourth: that lots are held exactly while a reading is valid whose withdrawal was refused
+  for the disk or for time, until a restart.
+- That a shipment doesn't overtake a withdrawal, behind up to 1,500 fills, or on the built server
+  behind more withdrawals than it runs at once.
 - The wording of notices, which way a half rounds, what each role may call, which serials clash,
-  that an old serial still opens, that a lot lists no wafer twice, and the size limits.
+  that old serials still open, that a lot lists no wafer twice, and the size limits.
 - Crashes, disk faults, retries and races.
 - On the built server: the largest ingot, and that the largest fill, its release and a correction to
   an order of 5,000 lots each take under 10 seconds.
 - Also there, on full memory: that shipping stops when new lots do, even in a race with the writes
-  that fill it. And that there's still room to withdraw a reading after a burst of fills, or after
-  other new work that's sent one request at a time. A burst of new ingots can take that room, as
-  REVIEWS.md shows.
+  that fill it. And that there's still room to amend every wafer of the largest ingot after new
+  work has filled it, one request at a time or on 128 connections.
