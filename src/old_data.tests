@@ -193,10 +193,8 @@ test "whatever serials were saved, they open and stay, and only a new one can cl
       twins = serials.count(other => other.is_first == serial.is_first)
       own = if serials.get(place)?.is_first == serial.is_first { 1 } else { 0 }
       reply = if place < serials.size {
-        root.put(
-          "/ingots/{root.get("/ingots").text_at("items.{place}.id")}",
-          ingot_form(serial.spelled()),
-        )
+        id = root.get("/ingots").text_at("items.{place}.id")
+        root.put("/ingots/{id}", ingot_form(serial.spelled()))
       } else {
         root.post("/ingots", ingot_form(serial.spelled()))
       }
@@ -204,12 +202,14 @@ test "whatever serials were saved, they open and stay, and only a new one can cl
       if twins > own and not is_kept {
         expect refusal(reply) == "409 serial_taken"
       } else if place < serials.size {
+        expect reply.status() == 200
         serials[place] = serial
       } else {
+        expect reply.status() == 201
         serials.push(serial)
       }
 
-      expect saved_serials(root) == serials.map(each_one => each_one.spelled())
+      expect saved_serials(root) == serials.map(kept => kept.spelled())
     }
   })
 }
