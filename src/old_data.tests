@@ -116,7 +116,8 @@ test "an amendment to an old certificate gives the reference that it replaces" w
   })
 }
 
-// Starts the server on ingots that have these serials. Each one's id is its place in the list.
+// Starts the server on ingots that have these serials. Their ids are 000, 001 and so on, which sort
+// before any that it makes.
 fn with_old_serials(serials: [Text], scene: fn(TestClient)) {
   scenarios.run(
     () => {
@@ -135,7 +136,7 @@ fn save_old_ingots(serials: [Text]) {
   with saved_state.Store = database.open() {
     database.change(rules.no_caller(), (state, _) => {
       for at, serial in serials {
-        state.ingots.insert("{at}", Ingot { serial, layout: located, entered })
+        state.ingots.insert(at.zero_pad(3), Ingot { serial, layout: located, entered })
       }
     })
 
@@ -150,7 +151,7 @@ fn saved_serials(root: TestClient) -> List<Text> {
 
 fn recut(root: TestClient, at: Int, serial: Str) -> Reply {
   thinner = `[{"kind":"wafer","thickness_um":700,"saw_loss_um":100}]`
-  root.put("/ingots/{at}", ingot_form(serial, 800, thinner))
+  root.put("/ingots/{at.zero_pad(3)}", ingot_form(serial, 800, thinner))
 }
 
 test "the first build's serials stay, though they differ only by a no-break space" with scenarios {
