@@ -111,8 +111,8 @@ fn main() {
   all_of_the_room_is_left("lots", [:lot], 200)
   all_of_the_room_is_left("ingots", [:ingot], 600)
   all_of_the_room_is_left("pieces", [:pieces], 600)
-  all_of_the_room_is_left("fills", [:fill], 100)
-  all_of_the_room_is_left("mixed", Work.all, 300)
+  all_of_the_room_is_left("fills", [:fill], 200)
+  all_of_the_room_is_left("mixed", Work.all, 400)
   a_discard_still_works("small-ingots", add_ingots)
   a_discard_still_works("small-pieces", add_pieces)
 }
