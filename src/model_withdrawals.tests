@@ -1,8 +1,8 @@
 // Runs generated histories in which withdrawals meet each kind of obstacle, and compares shipments
 // with a plain model, which calls none of the server's code.
-import server/scenarios { Reply, kill, set_disk_fault, start, wait }
+import server/scenarios { Reply, kill, start }
 import ./order_scene { Shop, add_half_measured, open_shop }
-import ./scene { Plant, with_server }
+import ./scene { Plant, on_full_disk, with_server }
 
 type Which = Int where 0 <= it <= 1  // One of the two ingots, or of an ingot's two slices.
 type Kind = correction | discard
@@ -28,14 +28,6 @@ fn Ingot.send(self, kind: Kind, number: Int) -> Reply {
     :correction => @plant.correct(number, "{@entered + 1}")
     :discard => @plant.discard(number)
   }
-}
-
-fn on_full_disk(call: fn() -> Reply) -> Reply {
-  set_disk_fault(:full, optional: true)
-  reply = call()
-  set_disk_fault(:ok)
-  wait(1m)
-  reply
 }
 
 fn Ingot.withdraw(edit self, shop: Shop, at: Which, kind: Kind, obstacle: Obstacle) {

@@ -1,7 +1,7 @@
 // Correcting an order's reference, and where the new one does and doesn't show.
 import server/scenarios { Reply, kill, start }
-import ./order_scene { Counts, Shop, new_lots, open_shop, refusal }
-import ./scene { with_server }
+import ./order_scene { Counts, Shop, cuts_with, new_lots, open_shop, refusal }
+import ./scene { ingot_form, with_server }
 
 const slip = "PO-4417"
 const right = "PO-4471"
@@ -180,5 +180,27 @@ test "a draft shows its reference, and an amendment says if that has changed" wi
     expect issued.map(references_in) == [[slip], [right, slip], [right]]
     _ = shop.correct(order, "PO-9")
     expect paths.map(path => shop.buyer.get(path).body) == issued.map(reply => reply.body)
+  })
+}
+
+test "one amendment tells of a corrected serial and a corrected reference" with scenarios {
+  with_server(() => {
+    shop = open_shop()
+    order = shop.order(3, reference: slip)
+    lot = new_lots(shop.fill(order, [shop.a]))[0]
+    _ = shop.a.release(lot)
+    _ = shop.correct(order, right)
+    _ = shop.a.technician.put("/ingots/{shop.a.ingot}", ingot_form("C", 11_000, cuts_with(9)))
+    _ = shop.a.release(lot)
+
+    amended = shop.buyer.get("/certificates/{lot}/2")
+    expect amended.text_at("reference") == right and amended.text_at("ingot_serial") == "C"
+    expect amended.json_at("changes")
+      == `{"previous_serial":"A","previous_reference":"PO-4417","dropped_readings":[],`
+        + `"added_readings":[],"moved_readings":[],"changed_wafers":[]}`
+
+    first = shop.buyer.get("/certificates/{lot}/1")
+    expect first.text_at("status") == "superseded" and not first.body.contains(`"changes"`)
+    expect first.text_at("reference") == slip and first.text_at("ingot_serial") == "A"
   })
 }

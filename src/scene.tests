@@ -1,10 +1,19 @@
 // Helpers for tests that run the real server on a simulated network, disk and clock.
 import json
-import server/scenarios { Reply, TestClient, anonymous, as_user }
+import server/scenarios { Reply, TestClient, anonymous, as_user, set_disk_fault, wait }
 import ./main
 
 pub fn with_server(scene: fn()) {
   scenarios.run(main.main, settings: ["ADMIN_NAME=root", "ADMIN_PASSWORD=root password"], scene)
+}
+
+// There's room again afterward.
+pub fn on_full_disk(call: fn() -> Reply) -> Reply {
+  set_disk_fault(:full, optional: true)
+  reply = call()
+  set_disk_fault(:ok)
+  wait(1m)
+  reply
 }
 
 pub fn log_in(name: Str) -> TestClient {

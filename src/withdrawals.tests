@@ -1,8 +1,10 @@
 // Corrections and discards that haven't been saved, and the shipments that they hold back.
 import tasks
 import server/scenarios { kill, main_host, set_disk_fault, start, wait }
-import ./order_scene { Shop, add_half_measured, new_lots, open_shop, order_form, refusal }
-import ./scene { Plant, with_server }
+import ./order_scene {
+  Shop, add_half_measured, cuts_with, new_lots, open_shop, order_form, order_limits, refusal,
+}
+import ./scene { Plant, ingot_form, on_full_disk, with_server }
 
 data Stock { plant: Plant, order: Text, lots: List<Text> }
 
@@ -130,6 +132,43 @@ test "a held lot gets its other refusals first, and a mistaken withdrawal doesn'
     expect refusal(shop.a.ship(unreleased)) == "409 not_certified"
     expect refusal(shop.a.correct(2, "20")) == "409 unchanged"
     expect_held(shop.a, held, reading: 2)
+  })
+}
+
+test "after two refused discards, a lot ships only once both are saved" with scenarios {
+  with_server(() => {
+    shop = open_shop()
+    lot = shop.a.certify(shop.customer, [3], order_limits)
+    for reading in [1, 2] {
+      expect on_full_disk(() => shop.a.discard(reading)).status() == 507
+    }
+
+    expect shop.a.discard(1).status() == 200 and shop.a.measure(1, "10").status() == 201
+    expect shop.a.release(lot).status() == 201
+    expect_held(shop.a, lot, reading: 2)
+
+    expect shop.a.discard(2).status() == 200 and shop.a.measure(11, "20").status() == 201
+    expect shop.a.release(lot).status() == 201
+    expect shop.a.ship(lot).status() == 204
+  })
+}
+
+test "a refused recut or new reading stops no shipment, but any refused discard does"
+    with scenarios {
+  with_server(() => {
+    shop = open_shop()
+    first = shop.a.certify(shop.customer, [3], order_limits)
+    second = shop.a.certify(shop.customer, [4], order_limits)
+    form = ingot_form("C", 11_000, cuts_with(9))
+    expect on_full_disk(() => shop.a.technician.put("/ingots/{shop.a.ingot}", form)).status() == 507
+    expect on_full_disk(() => shop.a.measure(1, "15", "oxygen_ppma")).status() == 507
+    expect shop.a.ship(first).status() == 204
+
+    // Neither lot uses this reading.
+    expect shop.a.measure(1, "15", "oxygen_ppma").int_at("number") == 3
+    expect on_full_disk(() => shop.a.discard(3)).status() == 507
+    expect_held(shop.a, second, reading: 3)
+    expect shop.a.cancel(second).status() == 204
   })
 }
 

@@ -1,4 +1,5 @@
 import server/scenarios { kill, start }
+import ../order_scene { cuts_with, open_shop, order_limits, refusal }
 import ../scene {
   Plant, add_customer, ingot_form, measured_plant, open_plant, sample_cuts, with_server,
 }
@@ -259,5 +260,42 @@ test "a remainder can be cut later, and a lot holds its wafers until it's cancel
       expect issued.json_at("wafers.0.checks.0.estimate.value") == "17.000000"
       expect issued.json_at("wafers.1.checks.0.estimate.value") == "18.000000"
     }
+  })
+}
+
+test "a change to a serial's case drafts an amendment, which goes when it's changed back"
+    with scenarios {
+  with_server(() => {
+    shop = open_shop()
+    lot = shop.a.certify(shop.customer, [3], order_limits)
+    lowered = shop.a.technician.put("/ingots/{shop.a.ingot}", ingot_form("a", 11_000, cuts_with(9)))
+    expect lowered.status() == 200 and lowered.json_at("drafted_lots") == json.encode([lot])
+    expect shop.a.draft(lot).json_at("changes")
+      == `{"previous_serial":"A","dropped_readings":[],"added_readings":[],`
+        + `"moved_readings":[],"changed_wafers":[]}`
+    expect shop.buyer.get("/certificates/{lot}/1").text_at("status") == "under_review"
+
+    restored =
+      shop.a.technician.put("/ingots/{shop.a.ingot}", ingot_form("A", 11_000, cuts_with(9)))
+    expect restored.status() == 200 and restored.json_at("drafted_lots") == "[]"
+    expect shop.a.draft(lot).status() == 404
+    expect shop.buyer.get("/certificates/{lot}/1").text_at("status") == "current"
+    expect shop.a.ship(lot).status() == 204
+  })
+}
+
+test "a recut is refused for its id, length, characters, held pieces and clash, in that order"
+    with scenarios {
+  with_server(() => {
+    plant = open_shop().a
+    path = "/ingots/{plant.ingot}"
+    all_wrong = ingot_form("B\u{2013}", 10_001, cuts_with(8))
+    expect plant.technician.put("/ingots/unknown", all_wrong).status() == 404
+    expect refusal(plant.technician.put(path, all_wrong)) == "400 length_mismatch"
+    expect refusal(plant.technician.put(path, ingot_form("B\u{2013}", 10_000, cuts_with(8))))
+      == "400 bad_serial"
+    expect_held(plant.technician.put(path, ingot_form("B", 10_000, cuts_with(8))), 11)
+    expect refusal(plant.technician.put(path, ingot_form("B", 11_000, cuts_with(9))))
+      == "409 serial_taken"
   })
 }

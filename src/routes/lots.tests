@@ -1,7 +1,8 @@
 import tasks
 import server/scenarios
 import ../layout { Cut }
-import ../scene { add_customer, measured_plant, with_server }
+import ../order_scene { open_shop, order_limits, refusal }
+import ../scene { Plant, add_customer, measured_plant, with_server }
 import ../state { Customer, Ingot }
 
 test "a lot needs a customer, free wafers and sensible limits" with scenarios {
@@ -24,6 +25,18 @@ test "a lot needs a customer, free wafers and sensible limits" with scenarios {
     }
 
     expect plant.manager.get("/lots").int_at("items.size") == 1
+  })
+}
+
+test "a lot is refused for its customer, then its ingot, then its first bad wafer" with scenarios {
+  with_server(() => {
+    shop = open_shop()
+    expect shop.a.sell(shop.customer, [3], order_limits).status() == 201
+    unknown = Plant { ..shop.a, ingot: "unknown" }
+    expect refusal(unknown.sell("nobody", [3])) == "400 unknown_customer"
+    expect refusal(unknown.sell(shop.customer, [3])) == "400 unknown_ingot"
+    expect refusal(shop.a.sell(shop.customer, [3, 1])) == "409 wafer_taken"
+    expect refusal(shop.a.sell(shop.customer, [1, 3])) == "400 not_a_wafer"
   })
 }
 

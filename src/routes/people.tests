@@ -1,5 +1,6 @@
 import tasks
 import server/scenarios { anonymous, wait }
+import ../order_scene { refusal }
 import ../scene { accept_invitation, add_customer, add_person, log_in, with_server }
 
 test "an invitation works once, and a removed person is shut out" with scenarios {
@@ -29,6 +30,26 @@ test "a customer's account names a real customer, and a staff account names none
     ann = add_person(root, "ann", "customer", acme)
     expect root.get("/people").text_at("items.1.customer") == acme
     expect ann.get("/customers").status() == 403
+  })
+}
+
+test "an invitation for an unknown customer adds nobody" with scenarios {
+  with_server(() => {
+    root = log_in("root")
+    before = root.get("/people").body
+    refused = root.post("/people", `{"name":"ann","role":"customer","customer":"nobody"}`)
+    expect refusal(refused) == "400 unknown_customer" and root.get("/people").body == before
+  })
+}
+
+test "a retried invitation doesn't send its code again, and the first code works" with scenarios {
+  with_server(() => {
+    root = log_in("root").with_header("idempotency-key", "k")
+    form = `{"name":"tess","role":"technician"}`
+    (first, retried) = (root.post("/people", form), root.post("/people", form))
+    expect first.status() == 201 and refusal(retried) == "409 already_done"
+    expect not retried.body.contains(`"code"`) and not retried.contains(first.text_at("code"))
+    expect accept_invitation("tess", first.text_at("code")).status() == 204
   })
 }
 
