@@ -1,5 +1,6 @@
 // A service that issues wafer certificates from measurements along a silicon crystal. routes/ has
-// the HTTP interface, state.stet has the data, and access.stet says who may do what.
+// the HTTP interface, state.stet has the data, table_rules.stet says how that may change, and
+// access.stet says who may do what.
 //
 // What must never happen, and what stops it:
 // - An ingot's parts don't add up to its length. See the claims on `Layout`.
@@ -8,19 +9,20 @@
 // - A withdrawal misses an amendment or a shipped wafer. See `State.follows_readings`.
 //   freshness.stet also checks every change, and refuses a needless amendment.
 // - A certificate is released unseen, out of order, or changes afterward. See `drafting.release`
-//   and `State.rules`.
+//   and `table_rules.for_certificates`.
 // - A customer reads another's certificate. See the claims in access.stet and routes/privacy.stet.
 // - A wafer is sold twice. See `State.sells_each_wafer_once`, and the unique key in `LotIndexes`.
 // - A corrected cut changes what a valid reading, or a lot that isn't canceled, refers to. See
-//   `State.last_held` and `State.rules`.
-// - A crystal is entered twice, under serials that differ only invisibly. See `State.rules`.
+//   `State.last_held` and `table_rules.for_ingots`.
+// - A crystal is entered twice, under serials that differ only invisibly. See
+//   `table_rules.for_ingots`.
 // - A fill takes a wafer that it shouldn't, or passes one over. See the claims in filling.stet, and
-//   `State.rules`.
-// - A shipment takes an order above its quantity. See `State.rules`.
+//   `table_rules.for_lots`.
+// - A shipment takes an order above its quantity. See `table_rules.for_lots`.
 // - An order's counts disagree with its lots or the recalls. See progress.stet, which stores none.
 // - An order and its lots show different references. See `State.reference_of`.
 // - Correcting a reference changes anything else, such as a released certificate. See
-//   `correct_reference` in routes/orders.stet, `Certificate.reference` and `State.rules`.
+//   `correct_reference` in routes/orders.stet, `Certificate.reference` and table_rules.stet.
 // - A removed admin's invitation lets someone in. See `access.check_inviter`.
 // - New work takes the memory that a withdrawal needs, or a lot ships when there's none left for
 //   one. See routes/room.stet.

@@ -10,14 +10,12 @@ import ./certificate { Certificate, CertificateIndexes, Changes, Status, changes
 import ./estimate { Sample }
 import ./evidence
 import ./findings { Findings, Survey, WaferFinding }
-import ./freshness
 import ./layout { Layout, PieceNumber }
 import ./lot { Lot, LotIndexes, Stage }
 import ./order { Order }
-import ./progress
 import ./reading { Reading }
-import ./role
 import ./signature { Signature }
+import ./table_rules
 import ./words { Name }
 
 pub data Customer { name: Name }
@@ -279,19 +277,6 @@ pub fn State.close_lot(edit self, id: Str, stage: Stage, closed: Signature) {
   @lots.put(id, Lot { ..lot, stage, closed })
 }
 
-fn State.fills_only_needs_since(self, before: State) -> Bool {
-  var taken = Map<Text, Int>()
-  _ = @lots.all_changes(before.lots, (_, was, now) => {
-    if was is none and now is some(lot) and lot.order is some(id) {
-      taken.get_or_insert(id, 0) += lot.wafers.size
-    }
-
-    true
-  })
-
-  taken.all((id, wafers) => before.orders.has(id) and wafers <= progress.counts(before, id).needed)
-}
-
 pub State is saved_state.Stored {
   keeps_members = true
 
@@ -299,152 +284,27 @@ pub State is saved_state.Stored {
   fn rules(before: State, after: State, edit tx: Tx) {
     // A new table won't compile until it's listed here.
     State {
-      customers,
-      contacts,
-      inviters,
-      ingots,
-      readings,
-      orders,
-      lots,
+      customers: _,
+      contacts: _,
+      inviters: _,
+      ingots: _,
+      readings: _,
+      orders: _,
+      lots: _,
+      certificates: _,
       drafts: _,
       recalls: _,
-      certificates,
     } = after
 
-    // A certificate is shown with its customer's present name, so a new name would change it.
-    customers_stay = customers.all_old_rows(before.customers, _ => false)
-    kept_customers = tx.keeps_rule("a customer is never renamed or removed", customers_stay)
-    proved require kept_customers
-
-    by_admin = contacts.all_changes(before.contacts, (_, _, _) => tx.role >= role.admin_rank)
-    tx.guard_rule("only an admin says who acts for a customer", by_admin)
-
-    own_name =
-      inviters.all_changes(before.inviters, (_, _, now) => now is none or now == tx.user_id)
-    tx.guard_rule("an invitation names the admin who made it", own_name)
-
-    same_pieces = ingots.all_changes(before.ingots, (id, was, now) => {
-      earlier = was else return true
-      later = now else return false
-      later.layout.has_same_kinds(earlier.layout, through: before.last_held(id))
-    })
-
-    kept_pieces = tx.keeps_rule("an ingot stays, and keeps its held pieces", same_pieces)
-    proved require kept_pieces
-
-    // This isn't a `where` on the serial's type, since older builds saved any text.
-    plain_serials = ingots.all_changes(before.ingots, (_, was, now) => {
-      serial = (now else return true).serial
-      was?.serial == serial or unicode.trim(serial).bytes.all(byte => 0x20 <= byte <= 0x7e)
-    })
-
-    kept_serials = tx.keeps_rule("a new or changed serial is printable ASCII", plain_serials)
-    proved require kept_serials
-
-    own_serials = ingots.all_changes(before.ingots, (id, was, now) => {
-      serial = (now else return true).serial
-      was?.serial == serial or not after.is_serial_taken(id, serial)
-    })
-
-    kept_apart = tx.keeps_rule("a new or changed serial is no other ingot's", own_serials)
-    proved require kept_apart
-
-    only_withdrawn = readings.all_changes(before.readings, (_, was, now) => {
-      earlier = was else return true
-      later = now else return false
-      later == earlier or Reading { ..later, withdrawal: none } == earlier
-    })
-
-    kept_readings = tx.keeps_rule("a reading changes only by being withdrawn", only_withdrawn)
-    proved require kept_readings
-
-    same_orders = orders.all_changes(before.orders, (_, was, now) => {
-      earlier = was else return true
-      later = now else return false
-      later == Order { ..earlier, stage: :closed }
-        or later == Order { ..earlier, reference: later.reference }
-    })
-
-    kept_orders = tx.keeps_rule("an order is only closed, or given a new reference", same_orders)
-    proved require kept_orders
-
-    same_terms = lots.all_changes(before.lots, (_, was, now) => {
-      earlier = was else return true
-      later = now else return false
-      later == earlier
-        or (earlier.stage is :open
-          and Lot { ..earlier, stage: later.stage, closed: later.closed } == later)
-    })
-
-    kept_terms = tx.keeps_rule("a lot changes only by being closed", same_terms)
-    proved require kept_terms
-
-    as_ordered = lots.all_changes(before.lots, (id, was, now) => {
-      if was is not none { return true }
-      lot = now else return true
-      terms = before.orders.get(lot.order else return true) else return false
-      terms.admits(lot)
-        and after.drafts.get(id) is some(draft)
-        and draft.findings.wafers.all(wafer => wafer.qualifies)
-    })
-
-    tx.guard_rule("a fill makes lots that qualify, on an open order's terms", as_ordered)
-    tx.guard_rule("a fill takes no more than is needed", after.fills_only_needs_since(before))
-
-    ships_certified = lots.all_changes(before.lots, (id, _, now) => {
-      now?.stage != :shipped or after.is_fully_certified(id)
-    })
-
-    kept_shipping = tx.keeps_rule("a lot is certified when it ships", ships_certified)
-    proved require kept_shipping
-
-    ships_ordered = lots.all_changes(before.lots, (_, _, now) => {
-      later = now else return true
-      id = later.order else return true
-      later.stage is not :shipped or progress.counts(after, id).shipped <= after.order(id).quantity
-    })
-
-    kept_quantity = tx.keeps_rule("no shipment takes an order above its quantity", ships_ordered)
-    proved require kept_quantity
-
-    unchanged = certificates.all_old_rows(before.certificates, _ => false)
-    kept_certificates = tx.keeps_rule("a released certificate never changes", unchanged)
-    proved require kept_certificates
-
-    in_order = certificates.all_changes(before.certificates, ((lot, revision), _, _) => {
-      revision == before.latest_revision(lot) + 1
-    })
-
-    kept_order = tx.keeps_rule("a new certificate is its lot's next revision", in_order)
-    proved require kept_order
-
-    by_manager =
-      certificates.all_changes(before.certificates, (_, _, _) => tx.role >= role.manager_rank)
-    tx.guard_rule("only a manager releases", by_manager)
-
-    from_draft = certificates.all_changes(before.certificates, ((lot, _), _, now) => {
-      now?.findings == before.drafts.get(lot)?.findings and now?.customer == lots.get(lot)?.customer
-    })
-
-    kept_draft = tx.keeps_rule("a lot's draft is released to its customer", from_draft)
-    proved require kept_draft
-
-    as_referenced = certificates.all_changes(before.certificates, ((lot, _), _, now) => {
-      now is some(issued) and issued.reference == after.reference_of(after.lot(lot))
-    })
-
-    kept_reference =
-      tx.keeps_rule("a certificate is issued under its lot's reference", as_referenced)
-    proved require kept_reference
-
-    starts_whole = certificates.all_changes(before.certificates, ((_, revision), _, now) => {
-      revision > 1 or (now else return true).findings.wafers.all(wafer => wafer.qualifies)
-    })
-
-    kept_first = tx.keeps_rule("every wafer on a first certificate qualifies", starts_whole)
-    proved require kept_first
-
-    tx.guard_rule("every lot follows the valid readings", freshness.is_kept(before, after))
+    table_rules.for_customers(before, after, edit tx)
+    table_rules.for_contacts(before, after, edit tx)
+    table_rules.for_inviters(before, after, edit tx)
+    table_rules.for_ingots(before, after, edit tx)
+    table_rules.for_readings(before, after, edit tx)
+    table_rules.for_orders(before, after, edit tx)
+    table_rules.for_lots(before, after, edit tx)
+    table_rules.for_certificates(before, after, edit tx)
+    table_rules.for_drafts_and_recalls(before, after, edit tx)
 
     // These are from invariants.stet, and never run. Only the tests that break rules skip them.
     if not tx.skips_proof {

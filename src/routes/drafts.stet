@@ -37,7 +37,7 @@ data DraftSummary is Json {
 }
 
 fn summarize(state: State, lot: Str, draft: Draft) -> DraftSummary {
-  // `State.rules` has a release use this same reference.
+  // `table_rules.for_certificates` has a release use this same reference.
   claim state.lots.row(lot) is some(row) and state.is_reference_of(row, result.reference)
   claim state.has_changes(lot, state.latest_revision(lot) + 1, result.reference, result.changes)
 

@@ -1,8 +1,13 @@
-// These tests break each rule in `State.rules` on purpose. The routes never do, so nothing else
-// would notice if a rule were weakened or removed.
+// These tests break each rule on purpose. The routes never do, so nothing else would notice if a
+// rule were weakened, or dropped from `State.rules`.
+import ./certificate { Certificate }
 import ./drafting
+import ./findings
 import ./layout { Cut }
 import ./reading { Withdrawal }
+import ./signature { Signature }
+import ./state { Customer, Ingot }
+import ./words { Name }
 
 const signed = Signature { by: "ann", at: Moment.epoch() }
 const withdrawal = Withdrawal { reason: "cracked", replaced_by: none, entered: signed }
