@@ -14,8 +14,7 @@
 // - A wafer is sold twice. See `State.sells_each_wafer_once`, and the unique key in `LotIndexes`.
 // - A corrected cut changes what a valid reading, or a lot that isn't canceled, refers to. See
 //   `State.last_held` and `table_rules.for_ingots`.
-// - A crystal is entered twice, under serials that differ only invisibly. See
-//   `table_rules.for_ingots`.
+// - A crystal is entered twice, under serials that differ only invisibly. See state/serials.stet.
 // - A fill takes a wafer that it shouldn't, or passes one over. See the claims in filling.stet, and
 //   `table_rules.for_lots`.
 // - A shipment takes an order above its quantity. See `table_rules.for_lots`.

@@ -1,6 +1,6 @@
 // The stored data. Rows are kept in memory, and each change is synced to a log on disk before its
 // response is sent.
-part invariants
+part invariants, state/serials
 
 import error
 import unicode
@@ -24,12 +24,10 @@ pub data Ingot { serial: Name, layout: Layout, entered: Signature }
 pub data IngotIndexes { serial: store.Index<Text> }
 
 pub IngotIndexes is store.Indexes<Text, Ingot> {
-  // The key isn't unique, since the first build saved serials that share one. `State.rules` keeps
-  // any more from doing so.
+  // The key isn't unique, since the first build saved serials that share one. A rule in
+  // state/serials.stet keeps any more from doing so.
   fn add_keys(edit self, _id: Text, ingot: Ingot) { @serial.add(serial_key(ingot.serial)) }
 }
-
-fn serial_key(serial: Str) -> Text { unicode.trim(serial).lower_ascii() }
 
 // The readings that haven't been withdrawn, by ingot, slice and property.
 pub data ReadingIndexes { valid: store.Index<(Text, Int, Text)> }
@@ -68,15 +66,6 @@ pub type State {
 pub State is store.Tables
 
 pub const database = saved_state.Database<State>.new()
-
-// Whether an ingot other than `id` has this serial, ignoring case and surrounding spaces.
-pub fn State.is_serial_taken(self, id: Str, serial: Str) -> Bool {
-  claim result == any other: Text {
-    other != id and @ingots.row(other) is some(row) and serial_key(row.serial) == serial_key(serial)
-  }
-
-  @ingots.all_with_key(it => it.serial, serial_key(serial)).keys().any(other => other != id)
-}
 
 fn State.valid_readings(self, ingot: Str) -> List<((Text, Int), Reading)> {
   claim every (key, row) in result {

@@ -2,7 +2,6 @@
 //
 // Every rule is checked as the server runs. One with a `proved require` is also proved of every
 // route, and the functions that have one are inline so that the proof reaches the routes.
-import unicode
 import server/saved_state { Tx }
 import ./freshness
 import ./lot { Lot }
@@ -10,7 +9,7 @@ import ./order { Order }
 import ./progress
 import ./reading { Reading }
 import ./role
-import ./state { State }
+import ./state { State, serials_stay_apart, serials_stay_printable }
 
 pub inline fn for_customers(before: State, after: State, edit tx: Tx) {
   // A certificate is shown with its customer's present name, so a new name would change it.
@@ -40,20 +39,11 @@ pub inline fn for_ingots(before: State, after: State, edit tx: Tx) {
   kept_held_pieces = tx.keeps_rule("an ingot stays, and keeps its held pieces", held_pieces)
   proved require kept_held_pieces
 
-  // This isn't a `where` on the serial's type, since older builds saved any text.
-  printable = after.ingots.all_changes(before.ingots, (_, was, now) => {
-    serial = (now else return true).serial
-    was?.serial == serial or unicode.trim(serial).bytes.all(byte => 0x20 <= byte <= 0x7e)
-  })
-
+  printable = serials_stay_printable(before, after)
   kept_printable = tx.keeps_rule("a new or changed serial is printable ASCII", printable)
   proved require kept_printable
 
-  no_clash = after.ingots.all_changes(before.ingots, (id, was, now) => {
-    serial = (now else return true).serial
-    was?.serial == serial or not after.is_serial_taken(id, serial)
-  })
-
+  no_clash = serials_stay_apart(before, after)
   kept_no_clash = tx.keeps_rule("a new or changed serial is no other ingot's", no_clash)
   proved require kept_no_clash
 }

@@ -2,7 +2,6 @@
 import error
 import format { Flat }
 import json { Json }
-import unicode
 import server/http { Created, Reply, Request, Response }
 import server/saved_state { Tx }
 import server/verbs { Verbs }
@@ -12,7 +11,7 @@ import ../estimate { Estimate, Sample }
 import ../layout { Cut, Kind, Length, Piece, PieceNumber, Totals }
 import ../reading { Property }
 import ../signature { Signature, sign }
-import ../state { Ingot, State, database, other_ingots_are_unaffected }
+import ../state { Ingot, State, check_serial_characters, database, other_ingots_are_unaffected }
 import ../words { Name }
 import ./paging { Page, PageQuery, PageSize, page_of }
 import ./room
@@ -56,8 +55,8 @@ fn create(technician: Technician, request: Request, form: IngotForm) -> Response
   room.with_room_for_one(left => database.write(request, technician.caller, (state, tx) => {
     left.check_for_new_work()
     (id, ingot) = (tx.new_id(), form.to_ingot(tx))
-    check_characters(ingot.serial)
-    check_serial(state, id, ingot.serial)
+    check_serial_characters(ingot.serial)
+    state.check_serial_is_free(id, ingot.serial)
     state.ingots.insert(id, ingot)
     Created(view(id, ingot)).respond()
   }))
@@ -70,7 +69,11 @@ fn correct(technician: Technician, request: Request, id: Str, form: IngotForm) -
   room.with_room_for_one(left => database.write(request, technician.caller, (state, tx) => {
     earlier = error.found(state.ingots.get(id))
     ingot = form.to_ingot(tx)
-    if ingot.serial != earlier.serial { check_characters(ingot.serial) }
+
+    // A serial that's kept isn't checked, since an older build may have saved it. A new one's two
+    // checks are apart for the order of refusals: characters, held pieces, memory, then a clash.
+    is_new_serial = ingot.serial != earlier.serial
+    if is_new_serial { check_serial_characters(ingot.serial) }
     held = state.last_held(id)
     if not ingot.layout.has_same_kinds(earlier.layout, through: held) {
       fail error.conflict(
@@ -80,7 +83,8 @@ fn correct(technician: Technician, request: Request, id: Str, form: IngotForm) -
     }
 
     if ingot.layout.pieces.size > earlier.layout.pieces.size { left.check_for_new_work() }
-    if ingot.serial != earlier.serial { check_serial(state, id, ingot.serial) }
+    if is_new_serial { state.check_serial_is_free(id, ingot.serial) }
+
     spec before = state
     state.ingots.put(id, ingot)
 
@@ -89,40 +93,6 @@ fn correct(technician: Technician, request: Request, id: Str, form: IngotForm) -
     impact = drafting.reassess_ingot(edit state, edit tx, id)
     http.json_of(200, Corrected { ingot: Flat(view(id, ingot)), impact: Flat(impact) })
   }))
-}
-
-// A character that isn't printable ASCII may be invisible, or pass for one that is, and so let a
-// crystal be entered twice.
-fn check_characters(serial: Str) {
-  claim succeeds == unicode.trim(serial).bytes.all(byte => ' ' <= byte <= '~')
-
-  trimmed = unicode.trim(serial).bytes
-  at = trimmed.find_where(byte => byte is not ' '..='~') else return
-  (found, _) = trimmed.decode_char(at) else panic("a character starts after the ASCII ones")
-  fail error.bad_request(
-    "a serial may hold only printable ASCII, and this one has {code_point(found)}",
-    code: "bad_serial",
-  )
-}
-
-const hex_digits: List<Literal> = [
-  "0", "1", "2", "3", "4", "5", "6", "7", "8", "9", "A", "B", "C", "D", "E", "F",
-]
-
-// As in U+200B. An error's message takes only the program's own words, so each digit is a Literal.
-fn code_point(character: Char) -> error.Sentence {
-  var name: error.Sentence = "U+"
-  for digit in Int(character).hex(4).bytes {
-    name = "{name}{hex_digits[digit.to_digit(16) else panic("it's a hex digit")]}"
-  }
-
-  name
-}
-
-fn check_serial(state: State, id: Str, serial: Str) {
-  if state.is_serial_taken(id, serial) {
-    fail error.conflict("another ingot has that serial", code: "serial_taken")
-  }
 }
 
 fn IngotForm.to_ingot(self, tx: Tx) -> Ingot {
