@@ -5,7 +5,7 @@
 // What must never happen, and what stops it:
 // - An ingot's parts don't add up to its length. See the claims on `Layout`.
 // - A wafer qualifies without a valid reading on each side. evidence.stet says what right findings
-//   are, and `State.rules` proves that every route keeps the facts in invariants.stet.
+//   are, and `State.rules` proves that every route keeps the facts in state/invariants.stet.
 // - A withdrawal misses an amendment or a shipped wafer. See `State.follows_readings`.
 //   freshness.stet also checks every change, and refuses a needless amendment.
 // - A certificate is released unseen, out of order, or changes afterward. See `drafting.release`
@@ -13,13 +13,13 @@
 // - A customer reads another's certificate. See the claims in access.stet and routes/privacy.stet.
 // - A wafer is sold twice. See `State.sells_each_wafer_once`, and the unique key in `LotIndexes`.
 // - A corrected cut changes what a valid reading, or a lot that isn't canceled, refers to. See
-//   `State.last_held` and `table_rules.for_ingots`.
+//   state/held_pieces.stet and `table_rules.for_ingots`.
 // - A crystal is entered twice, under serials that differ only invisibly. See state/serials.stet.
 // - A fill takes a wafer that it shouldn't, or passes one over. See the claims in filling.stet, and
 //   `table_rules.for_lots`.
 // - A shipment takes an order above its quantity. See `table_rules.for_lots`.
 // - An order's counts disagree with its lots or the recalls. See progress.stet, which stores none.
-// - An order and its lots show different references. See `State.reference_of`.
+// - An order and its lots show different references. See state/references.stet.
 // - Correcting a reference changes anything else, such as a released certificate. See
 //   `correct_reference` in routes/orders.stet, `Certificate.reference` and table_rules.stet.
 // - A removed admin's invitation lets someone in. See `access.check_inviter`.

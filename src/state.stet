@@ -1,6 +1,6 @@
-// The stored data. Rows are kept in memory, and each change is synced to a log on disk before its
-// response is sent.
-part invariants, state/serials
+// The stored tables, and the plain ways to look things up in them. Rows are kept in memory, and
+// each change is synced to a log on disk before its response is sent.
+part state/held_pieces, state/invariants, state/references, state/serials
 
 import error
 import unicode
@@ -113,49 +113,6 @@ pub fn State.order(self, id: Str) -> Order {
   @orders.get(id) else panic("an order is never removed")
 }
 
-// An order's lots take their reference from it when they're read, so they can't fall out of step.
-pub fn State.reference_of(self, lot: Lot) -> Name {
-  claim @is_reference_of(lot, result)
-
-  if lot.order is some(id) { @order(id).reference } else { lot.first_reference }
-}
-
-// The reference that one of the lot's certificates was issued under.
-pub fn State.reference_on(self, lot: Str, issued: Certificate) -> Name {
-  // It comes only from fields that never change, so no correction reaches it.
-  claim (issued.reference else @lots.row(lot)?.first_reference) == result
-
-  issued.reference else @lot(lot).first_reference
-}
-
-// How a revision with these findings and this reference differs from the one just before it.
-pub fn State.changes_in(
-  self,
-  lot: Str,
-  revision: Int,
-  findings: Findings,
-  reference: Str,
-) -> Changes? {
-  claim @has_changes(lot, revision, reference, result)
-
-  previous = try @certificates.get((lot, revision - 1))
-  changes_between(previous.findings, @reference_on(lot, previous), findings, reference)
-}
-
-// Only a revision that follows another has changes, and they tell of a new reference.
-pub spec fn State.has_changes(
-  self,
-  lot: Str,
-  revision: Int,
-  reference: Str,
-  changes: Changes?,
-) -> Bool {
-  previous = @certificates.row((lot, revision - 1)) else return changes is none
-  changes is some(given)
-    and (previous.reference else @lots.row(lot)?.first_reference) is some(earlier)
-    and given.tells_of(earlier, reference)
-}
-
 // The order's lots, including canceled ones, in the order made.
 pub fn State.lots_for(self, order: Str) -> List<Text> {
   claim every id in result { @lots.row(id) is some(lot) and lot.order == order }
@@ -189,49 +146,6 @@ pub fn State.sold_wafers(self, ingot: Str) -> Set<Int> {
   }
 
   sold
-}
-
-// The number of the ingot's last held piece, or 0 if none is held. Corrected cuts have to keep the
-// kinds of the pieces through that one.
-pub fn State.last_held(self, ingot: Str) -> Int {
-  claim result == 0 or @is_held(ingot, result)
-  claim every piece: Int {
-    if @is_held(ingot, piece) { piece <= result }
-  }
-
-  max(@last_read_slice(ingot), @last_sold_wafer(ingot))
-}
-
-fn State.last_read_slice(self, ingot: Str) -> Int {
-  claim result == 0 or @has_valid_reading(ingot, result)
-  claim every number: Int {
-    if @readings.row((ingot, number)) is some(row) and row.withdrawal is none {
-      row.slice <= result
-    }
-  }
-
-  @valid_readings(ingot).map(((_, row)) => row.slice).max() else 0
-}
-
-fn State.last_sold_wafer(self, ingot: Str) -> Int {
-  claim result == 0 or @is_in_live_lot(ingot, result)
-  claim every id: Text {
-    if @is_live_lot_of(ingot, id) and @lots.row(id) is some(lot) {
-      every number in lot.wafers { number <= result }
-    }
-  }
-
-  ids = @lots_from(ingot)
-  var last = 0
-  for at, id in ids {
-    invariant every i in 0..at {
-      @lots.row(ids[i]) is some(lot) and every number in lot.wafers { number <= last }
-    }
-
-    last = max(last, @lot(id).wafers.max() else panic("a lot has wafers"))
-  }
-
-  last
 }
 
 // This is 0 until the lot's first certificate is released.
@@ -295,7 +209,8 @@ pub State is saved_state.Stored {
     table_rules.for_certificates(before, after, edit tx)
     table_rules.for_drafts_and_recalls(before, after, edit tx)
 
-    // These are from invariants.stet, and never run. Only the tests that break rules skip them.
+    // These are from state/invariants.stet, and never run. Only the tests that break rules skip
+    // them.
     if not tx.skips_proof {
       proved require if before.has_numbered_revisions() { after.has_numbered_revisions() }
       proved require if before.issues_to_buyers() { after.issues_to_buyers() }

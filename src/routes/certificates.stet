@@ -46,9 +46,7 @@ fn summarize(state: State, lot: Str, revision: Int, issued: Certificate) -> Summ
   claim result.notice == result.status.notice
   claim (result.superseded_by is not none) == (result.status is :superseded)
   claim state.customers.row(issued.customer)?.name == result.customer_name
-
-  // Its reference comes only from fields that never change, so no correction reaches it.
-  claim (issued.reference else state.lots.row(lot)?.first_reference) == result.reference
+  claim state.issued_under(lot, issued) == result.reference
 
   // Whichever revision someone holds, it's either the newest that's stored or names the newest.
   claim if state.has_numbered_revisions() and state.certificates.row((lot, revision)) is not none {

@@ -74,14 +74,7 @@ fn correct(technician: Technician, request: Request, id: Str, form: IngotForm) -
     // checks are apart for the order of refusals: characters, held pieces, memory, then a clash.
     is_new_serial = ingot.serial != earlier.serial
     if is_new_serial { check_serial_characters(ingot.serial) }
-    held = state.last_held(id)
-    if not ingot.layout.has_same_kinds(earlier.layout, through: held) {
-      fail error.conflict(
-        "piece {held} has a valid reading or is in a lot, so up to there only sizes can change",
-        code: "pieces_in_use",
-      )
-    }
-
+    state.check_held_pieces(id, earlier.layout, ingot.layout)
     if ingot.layout.pieces.size > earlier.layout.pieces.size { left.check_for_new_work() }
     if is_new_serial { state.check_serial_is_free(id, ingot.serial) }
 

@@ -27,28 +27,10 @@ pub spec fn State.issues_to_buyers(self) -> Bool {
   }
 }
 
-// An order's lot shows the order's present reference, and one that was made by hand shows its own.
-pub spec fn State.is_reference_of(self, lot: Lot, shown: Text) -> Bool {
-  match lot.order {
-    some(id) => @orders.row(id) is some(order) and shown == order.reference
-    none => shown == lot.first_reference
-  }
-}
-
 spec fn State.has_piece(self, ingot: Str, number: Int, kind: layout.Kind) -> Bool {
   @ingots.row(ingot) is some(found)
     and 1 <= number <= found.layout.pieces.size
     and found.layout.pieces[number - 1].kind == kind
-}
-
-pub spec fn State.is_held(self, ingot: Str, piece: Int) -> Bool {
-  @has_valid_reading(ingot, piece) or @is_in_live_lot(ingot, piece)
-}
-
-spec fn State.has_valid_reading(self, ingot: Str, piece: Int) -> Bool {
-  any number: Int {
-    @readings.row((ingot, number)) is some(row) and row.withdrawal is none and row.slice == piece
-  }
 }
 
 pub spec fn State.is_in_live_lot(self, ingot: Str, piece: Int) -> Bool {
