@@ -26,7 +26,7 @@
 // - New work takes the memory that a withdrawal needs, or a lot ships when there's none left for
 //   one. See routes/room.stet.
 // - A lot ships on a reading whose withdrawal is waiting, or was refused for room or time. See
-//   routes/holds.stet.
+//   routes/unsaved.stet.
 
 import cores
 import error
@@ -49,8 +49,8 @@ import ./routes/orders
 import ./routes/drafts
 import ./routes/certificates
 import ./routes/shipments
-import ./routes/holds
 import ./routes/room
+import ./routes/unsaved
 import ./state { database }
 
 fn add_routes(edit router: http.Router<Text>) {
@@ -72,7 +72,7 @@ fn sign_in(request: http.SignInRequest) -> auth.SignIn<Text> {
 }
 
 fn explain(request: http.Request, failure: error.Error) -> http.Response {
-  holds.note_refusal(request, failure)
+  if readings.withdrawn_by(request) is some(reading) { unsaved.note_refusal(reading, failure) }
   http.coded_errors(request, failure)
 }
 
@@ -90,7 +90,7 @@ pub fn main() {
   // Check the settings first, since opening the data may upgrade it, and that can't be undone.
   http_config.validate(host)
   with saved_state.Store = database.open(),
-      holds.Held = holds.Holds.new(),
+      unsaved.Unsaved = unsaved.Tracker.new(),
       room.IsShort = room.Shortage {},
       room.Gate = Semaphore.new(1),
       room.Slots = Semaphore.new(room.slot_count) {

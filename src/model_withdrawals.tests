@@ -11,7 +11,7 @@ type Step = withdraw(ingot: Which, slice: Which, kind: Kind, obstacle: Obstacle)
 type Steps = List<Step> where it.size <= 30  // Each may ship a wafer of both ingots.
 
 // A slice's valid reading, and whether a withdrawal of it was refused for room or time.
-data Reading { slice: Int, number: Int, is_doubted: Bool = false }
+data Reading { slice: Int, number: Int, is_unsaved: Bool = false }
 
 // Each reading's value is its number, so that no correction repeats one.
 data Ingot { plant: Plant, readings: List<Reading>, entered: Int, unsold: Int = 2 }
@@ -39,7 +39,7 @@ fn Ingot.withdraw(edit self, shop: Shop, at: Which, kind: Kind, obstacle: Obstac
     :wrong_role => Plant { ..@plant, technician: shop.buyer }.discard(number)
     :same_value => @plant.correct(number, "{number}")
 
-    // The next reading will get this number, and mustn't be held for it.
+    // The next reading will get this number, and mustn't stop shipments because of this.
     :no_such_reading => {
       _ = shop.behind_fills(4, 12s, () => @send(kind, @entered + 1))
       return
@@ -48,7 +48,7 @@ fn Ingot.withdraw(edit self, shop: Shop, at: Which, kind: Kind, obstacle: Obstac
 
   match (obstacle, reply.status()) {
     (:wrong_role, 403) | (:same_value, 409) => {}
-    (:full_disk, 507) | (:long_queue, 503) => @readings[at].is_doubted = true
+    (:full_disk, 507) | (:long_queue, 503) => @readings[at].is_unsaved = true
     (:nothing | :long_queue, 200 | 201) => {
       @entered += 1
       if kind is :discard { expect @plant.measure(slice, "{@entered}").status() == 201 }
@@ -62,19 +62,19 @@ fn Ingot.withdraw(edit self, shop: Shop, at: Which, kind: Kind, obstacle: Obstac
 fn Ingot.check_shipping(edit self, shop: Shop) {
   lot = @plant.certify(shop.customer, [@unsold], `[{"property":"resistivity_ohm_cm"}]`)
   reply = @plant.ship(lot)
-  doubted = @readings.filter(reading => reading.is_doubted)
-  expect reply.status() == if doubted.is_empty() { 204 } else { 409 }
-  if doubted.is_empty() {
+  unsaved = @readings.filter(reading => reading.is_unsaved)
+  expect reply.status() == if unsaved.is_empty() { 204 } else { 409 }
+  if unsaved.is_empty() {
     @unsold += 1
     return
   }
 
   expect reply.text_at("error") == "withdrawal_unsaved"
-  expect doubted.any(reading => reply.text_at("message").contains("reading {reading.number} "))
+  expect unsaved.any(reading => reply.text_at("message").contains("reading {reading.number} "))
   expect @plant.cancel(lot).status() == 204
 }
 
-test "a lot is held exactly while a refused withdrawal's reading is valid" (steps: Steps)
+test "a lot is stopped exactly while a refused withdrawal's reading is valid" (steps: Steps)
     with scenarios {
   set_time_limit(10m)
   with_server(() => {
@@ -87,7 +87,7 @@ test "a lot is held exactly while a refused withdrawal's reading is valid" (step
           kill()
           start([])
           for edit ingot in ingots {
-            for edit reading in ingot.readings { reading.is_doubted = false }
+            for edit reading in ingot.readings { reading.is_unsaved = false }
           }
         }
       }

@@ -1,4 +1,4 @@
-// Corrections and discards that haven't been saved, and the shipments that they hold back.
+// Corrections and discards that haven't been saved, and the shipments that they stop.
 import tasks
 import server/scenarios { kill, main_host, set_disk_fault, start, wait }
 import ./order_scene {
@@ -38,14 +38,14 @@ fn make_room() {
   main_host().edit_disk(disk => { disk.max_file_size = 1 << 30 })
 }
 
-fn expect_held(plant: Plant, lot: Str, reading: Int) {
+fn expect_unsaved(plant: Plant, lot: Str, reading: Int) {
   reply = plant.ship(lot)
   expect reply.status() == 409 and reply.text_at("error") == "withdrawal_unsaved"
   expect reply.text_at("message").contains("reading {reading} ")
   expect plant.manager.get("/lots/{lot}").text_at("stage") == "open"
 }
 
-test "a discard that a full disk refused holds its ingot's lots until it's saved" with scenarios {
+test "a discard that a full disk refused stops its ingot's lots until it's saved" with scenarios {
   set_time_limit(2m)
   with_server(() => {
     shop = open_shop()
@@ -54,12 +54,12 @@ test "a discard that a full disk refused holds its ingot's lots until it's saved
     nearly_fill_disk()
     expect refusal(stock.plant.discard(1)) == "507 full"
     wait(1s)  // The store refuses every write until it has undone the one that failed.
-    for lot in stock.lots { expect_held(stock.plant, lot, reading: 1) }
+    for lot in stock.lots { expect_unsaved(stock.plant, lot, reading: 1) }
     expect shop.buyer.get("/certificates").body == seen
     expect shop.a.ship(other).status() == 204
 
     make_room()
-    for lot in stock.lots { expect_held(stock.plant, lot, reading: 1) }
+    for lot in stock.lots { expect_unsaved(stock.plant, lot, reading: 1) }
     saved = stock.plant.discard(1)
     expect saved.status() == 200
     expect saved.int_at("drafted_lots.size") == 40 and saved.int_at("recalls.size") == 0
@@ -67,7 +67,7 @@ test "a discard that a full disk refused holds its ingot's lots until it's saved
   })
 }
 
-test "a refused correction holds until that same reading is withdrawn" with scenarios {
+test "a refused correction stops shipping until that same reading is withdrawn" with scenarios {
   set_time_limit(2m)
   with_server(() => {
     shop = open_shop()
@@ -82,7 +82,7 @@ test "a refused correction holds until that same reading is withdrawn" with scen
 
     expect stock.plant.correct(2, "21").status() == 201
     stock.release_all(shop)
-    expect_held(stock.plant, stock.lots[1], reading: 1)
+    expect_unsaved(stock.plant, stock.lots[1], reading: 1)
 
     expect stock.plant.correct(1, "11").status() == 201
     stock.release_all(shop)
@@ -90,7 +90,7 @@ test "a refused correction holds until that same reading is withdrawn" with scen
   })
 }
 
-test "a withdrawal that's refused for another reason holds nothing back" with scenarios {
+test "a withdrawal that's refused for another reason stops no shipment" with scenarios {
   with_server(() => {
     shop = open_shop()
     lot = shop.a.certify(shop.customer, [3])
@@ -116,11 +116,11 @@ test "a restart forgets a refused discard" with scenarios {
   })
 }
 
-test "a held lot gets its other refusals first, and a mistaken withdrawal doesn't free it"
+test "a stopped lot gets its other refusals first, and a mistaken withdrawal doesn't free it"
     with scenarios {
   with_server(() => {
     shop = open_shop()
-    (shipped, held) = (shop.a.certify(shop.customer, [3]), shop.a.certify(shop.customer, [4]))
+    (shipped, stopped) = (shop.a.certify(shop.customer, [3]), shop.a.certify(shop.customer, [4]))
     unreleased = shop.a.sell(shop.customer, [5]).text_at("id")
     expect shop.a.ship(shipped).status() == 204
     set_disk_fault(:full)
@@ -131,7 +131,7 @@ test "a held lot gets its other refusals first, and a mistaken withdrawal doesn'
     expect refusal(shop.a.ship(shipped)) == "409 lot_closed"
     expect refusal(shop.a.ship(unreleased)) == "409 not_certified"
     expect refusal(shop.a.correct(2, "20")) == "409 unchanged"
-    expect_held(shop.a, held, reading: 2)
+    expect_unsaved(shop.a, stopped, reading: 2)
   })
 }
 
@@ -145,7 +145,7 @@ test "after two refused discards, a lot ships only once both are saved" with sce
 
     expect shop.a.discard(1).status() == 200 and shop.a.measure(1, "10").status() == 201
     expect shop.a.release(lot).status() == 201
-    expect_held(shop.a, lot, reading: 2)
+    expect_unsaved(shop.a, lot, reading: 2)
 
     expect shop.a.discard(2).status() == 200 and shop.a.measure(11, "20").status() == 201
     expect shop.a.release(lot).status() == 201
@@ -167,7 +167,7 @@ test "a refused recut or new reading stops no shipment, but any refused discard 
     // Neither lot uses this reading.
     expect shop.a.measure(1, "15", "oxygen_ppma").int_at("number") == 3
     expect on_full_disk(() => shop.a.discard(3)).status() == 507
-    expect_held(shop.a, second, reading: 3)
+    expect_unsaved(shop.a, second, reading: 3)
     expect shop.a.cancel(second).status() == 204
   })
 }

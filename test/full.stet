@@ -21,7 +21,7 @@ fn next_lot(customer: Str, ingot: Str, edit unsold: List<Int>) -> Text {
   lot_form(customer, ingot, [unsold.pop() else panic("there's a wafer for every try")])
 }
 
-fn check_held_back(api: web.Client, lot: Str, key: Str? = none) {
+fn check_no_room_to_ship(api: web.Client, lot: Str, key: Str? = none) {
   outcome = ship(api, lot, key)
   if outcome.status != 507 or outcome.error != "memory" {
     panic("shipping on full memory got {outcome.status}")
@@ -122,7 +122,7 @@ fn shipping_waits_for_a_larger_limit() {
 
   // The store frees a few megabytes of its own in the seconds after a write.
   for _ in 0..20 {
-    check_held_back(api, waiting, "second")
+    check_no_room_to_ship(api, waiting, "second")
     _ = tasks.sleep(100ms)
   }
 
@@ -174,7 +174,7 @@ fn amendments_alone_stop_shipping() {
     }
   }
 
-  for shipper in shippers { check_held_back(shipper, waiting[0]) }
+  for shipper in shippers { check_no_room_to_ship(shipper, waiting[0]) }
   stop(server)
 }
 

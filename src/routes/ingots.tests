@@ -185,7 +185,7 @@ fn recut(plant: Plant, letters: Str) -> scenarios.Reply {
   plant.technician.put("/ingots/{plant.ingot}", lettered_form(letters))
 }
 
-fn expect_held(refused: scenarios.Reply, piece: Int) {
+fn expect_held_piece(refused: scenarios.Reply, piece: Int) {
   expect refused.status() == 409 and refused.text_at("error") == "pieces_in_use"
   expect refused.text_at("message").contains("piece {piece} ")
 }
@@ -212,9 +212,9 @@ test "a later reading holds the pieces before it, until it's withdrawn" with sce
   with_server(() => {
     plant = plant_with_cuts("SWWSWWWWS")
     for slice in [1, 4, 9] { expect plant.measure(slice, "10").status() == 201 }
-    expect_held(recut(plant, "SWWWSWWWS"), 9)
+    expect_held_piece(recut(plant, "SWWWSWWWS"), 9)
     _ = plant.discard(2)
-    expect_held(recut(plant, "SWWWSWWWS"), 9)
+    expect_held_piece(recut(plant, "SWWWSWWWS"), 9)
     _ = plant.discard(3)
     expect recut(plant, "SWWWSWWWS").status() == 200
 
@@ -244,7 +244,7 @@ test "a remainder can be cut later, and a lot holds its wafers until it's cancel
 
     lot = plant.certify(acme, [8, 9], at_least_ten)
     expect plant.discard(3).status() == 200
-    expect_held(recut(plant, "SWWWSR"), 9)
+    expect_held_piece(recut(plant, "SWWWSR"), 9)
     expect plant.cancel(lot).status() == 204
     expect recut(plant, "SWWWSR").status() == 200
 
@@ -294,7 +294,7 @@ test "a recut is refused for its id, length, characters, held pieces and clash, 
     expect refusal(plant.technician.put(path, all_wrong)) == "400 length_mismatch"
     expect refusal(plant.technician.put(path, ingot_form("B\u{2013}", 10_000, cuts_with(8))))
       == "400 bad_serial"
-    expect_held(plant.technician.put(path, ingot_form("B", 10_000, cuts_with(8))), 11)
+    expect_held_piece(plant.technician.put(path, ingot_form("B", 10_000, cuts_with(8))), 11)
     expect refusal(plant.technician.put(path, ingot_form("B", 11_000, cuts_with(9))))
       == "409 serial_taken"
   })

@@ -12,9 +12,9 @@ import ../reading { Property, Reading, Value, Withdrawal }
 import ../signature { sign }
 import ../state { State, database, other_ingots_are_unaffected }
 import ../words { Remark }
-import ./holds
 import ./paging { Page, PageQuery, page_of }
 import ./room
+import ./unsaved { ReadingKey }
 
 pub fn add_routes(edit router: http.Router<Text>) {
   router.read("GET /ingots/:id/readings", list)
@@ -24,12 +24,22 @@ pub fn add_routes(edit router: http.Router<Text>) {
     group.write("POST /ingots/:id/readings", enter)
 
     // A route with its own time limit doesn't queue behind the others before its handler runs, so
-    // its hold starts at once. It's also run if its caller has given up.
+    // it's tracked as unsaved at once. It's also run if its caller has given up. `withdrawn_by`,
+    // below, has to match these paths.
     group.with(http.Options { time_limit: 30s, slow: :finish }, withdrawals => {
       withdrawals.write("POST /ingots/:id/readings/:number/correct", correct)
       withdrawals.write("POST /ingots/:id/readings/:number/discard", discard)
     })
   })
+}
+
+// The reading that a request would withdraw. This reads the path for itself, since a request that's
+// refused before its handler runs has no parameters.
+pub fn withdrawn_by(request: Request) -> ReadingKey? {
+  if request.method != "POST" { return none }
+  ["", "ingots", ingot, "readings", number, "correct" | "discard"] =
+    request.path.split('/').list() else return none
+  (copy ingot, try number.to_int())
 }
 
 data ReadingView is Json { number: Int, reading: Flat<Reading> }
@@ -70,7 +80,7 @@ fn correct(
   number: Int,
   form: Correction,
 ) -> Response {
-  holds.until_saved(id, number, () => room.large_write(request, technician.caller, (state, tx) => {
+  unsaved.track(id, number, () => room.large_write(request, technician.caller, (state, tx) => {
     entered = sign(tx)
     withdrawal = Withdrawal { reason: form.reason, replaced_by: next_number(state, id), entered }
     Reading { slice, property, value, .. } = withdraw(edit state, id, number, withdrawal)
@@ -92,7 +102,7 @@ fn discard(
   number: Int,
   form: Discard,
 ) -> Response {
-  holds.until_saved(id, number, () => room.large_write(request, technician.caller, (state, tx) => {
+  unsaved.track(id, number, () => room.large_write(request, technician.caller, (state, tx) => {
     withdrawal = Withdrawal { reason: form.reason, replaced_by: none, entered: sign(tx) }
     withdrawn = withdraw(edit state, id, number, withdrawal)
     discarded = ReadingView { number, reading: Flat(withdrawn) }

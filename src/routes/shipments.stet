@@ -8,9 +8,9 @@ import ../findings { WaferFinding }
 import ../progress
 import ../signature { sign }
 import ../state { Recall, State, database }
-import ./holds
 import ./paging { Page, PageQuery, page_of }
 import ./room
+import ./unsaved
 
 pub fn add_routes(edit router: http.Router<Text>) {
   router.write("POST /lots/:id/ship", ship)
@@ -18,9 +18,9 @@ pub fn add_routes(edit router: http.Router<Text>) {
 }
 
 fn ship(manager: Manager, request: Request, id: Str) -> Response {
-  holds.wait_for_queued_withdrawals()
+  unsaved.wait_until_all_are_tracked()
   room.with_steady_room(left => {
-    doubts = holds.doubts()
+    withdrawals = unsaved.snapshot()
     database.write(request, manager.caller, (state, tx) => {
       state.close_lot(id, :shipped, sign(tx))
       if not state.is_fully_certified(id) {
@@ -37,7 +37,7 @@ fn ship(manager: Manager, request: Request, id: Str) -> Response {
 
       // Without room, a certificate may be current only because a withdrawal was refused.
       left.check_for_new_work()
-      doubts.check_for_shipping(state, lot.ingot)
+      withdrawals.check_for_shipping(state, lot.ingot)
       http.empty(204)
     })
   })

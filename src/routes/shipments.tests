@@ -30,12 +30,12 @@ test "shipped wafers are listed for as long as they don't qualify" with scenario
   with_server(() => {
     plant = measured_plant()
     acme = add_customer(plant.manager, "Acme")
-    (shipped, held) = (plant.certify(acme, [2, 4, 6]), plant.certify(acme, [3]))
+    (shipped, unshipped) = (plant.certify(acme, [2, 4, 6]), plant.certify(acme, [3]))
     _ = plant.ship(shipped)
 
     // Wafers 2, 3 and 4 fall to 5, 8 and 11 ohm cm, and the least allowed is 10.
     corrected = plant.correct(1, "2")
-    expect corrected.json_at("drafted_lots") == json.encode([shipped, held])
+    expect corrected.json_at("drafted_lots") == json.encode([shipped, unshipped])
     expect corrected.int_at("recalls.size") == 1 and corrected.json_at("recalls.0.wafers") == "[2]"
     recalls = plant.manager.get("/recalls")
     expect recalls.int_at("items.size") == 1 and recalls.text_at("items.0.lot") == shipped
