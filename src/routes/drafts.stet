@@ -93,7 +93,7 @@ fn release_together(
   id: Str,
   form: ReleaseTogether,
 ) -> Response {
-  room.large_write(request, manager.caller, (state, tx) => {
+  room.as_large_write(() => database.write(request, manager.caller, (state, tx) => {
     if not state.orders.has(id) { fail error.not_found() }
     lots = find_lots(state, id, form.drafts)
     if lots.find_where(lot => drafting.barring_wafer(state, lot) is not none) is some(at) {
@@ -105,7 +105,7 @@ fn release_together(
 
     released = release_each(edit state, lots, form, sign(tx))
     Created(ReleasedTogether { released }).respond()
-  })
+  }))
 }
 
 fn release_each(

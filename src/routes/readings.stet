@@ -58,7 +58,7 @@ fn list(_: Technician, request: Request, id: Str, query: PageQuery) -> Page<Read
 data NewReading is Json { slice: PieceNumber, property: Property, value: Value }
 
 fn enter(technician: Technician, request: Request, id: Str, new: NewReading) -> Response {
-  room.large_write(request, technician.caller, (state, tx) => {
+  room.as_large_write(() => database.write(request, technician.caller, (state, tx) => {
     NewReading { slice, property, value } = new
     ingot = error.found(state.ingots.get(id))
     if ingot.layout.find(:test_slice, slice) is none {
@@ -67,7 +67,7 @@ fn enter(technician: Technician, request: Request, id: Str, new: NewReading) -> 
 
     added = add(edit state, id, Reading { slice, property, value, entered: sign(tx) })
     Created(follow_up(edit state, edit tx, id, added)).respond()
-  })
+  }))
 }
 
 data Correction is Json { value: Value, reason: Remark }
@@ -80,7 +80,7 @@ fn correct(
   number: Int,
   form: Correction,
 ) -> Response {
-  unsaved.track(id, number, () => room.large_write(request, technician.caller, (state, tx) => {
+  write_withdrawal(technician, request, id, number, (state, tx) => {
     entered = sign(tx)
     withdrawal = Withdrawal { reason: form.reason, replaced_by: next_number(state, id), entered }
     Reading { slice, property, value, .. } = withdraw(edit state, id, number, withdrawal)
@@ -90,7 +90,7 @@ fn correct(
 
     added = add(edit state, id, Reading { slice, property, value: form.value, entered })
     Created(follow_up(edit state, edit tx, id, added)).respond()
-  }))
+  })
 }
 
 data Discard is Json { reason: Remark }
@@ -102,12 +102,25 @@ fn discard(
   number: Int,
   form: Discard,
 ) -> Response {
-  unsaved.track(id, number, () => room.large_write(request, technician.caller, (state, tx) => {
+  write_withdrawal(technician, request, id, number, (state, tx) => {
     withdrawal = Withdrawal { reason: form.reason, replaced_by: none, entered: sign(tx) }
     withdrawn = withdraw(edit state, id, number, withdrawal)
     discarded = ReadingView { number, reading: Flat(withdrawn) }
     http.json_of(200, follow_up(edit state, edit tx, id, discarded))
-  }))
+  })
+}
+
+// The tracking goes outside, so that it covers the wait for other writes.
+inline fn write_withdrawal(
+  technician: Technician,
+  request: Request,
+  ingot: Str,
+  number: Int,
+  change: saved_state.Edit<State, Response>,
+) -> Response {
+  unsaved.track(ingot, number, () => {
+    room.as_large_write(() => database.write(request, technician.caller, change))
+  })
 }
 
 data Outcome is Json { reading: Flat<ReadingView>, impact: Flat<drafting.Impact> }

@@ -5,9 +5,7 @@ import error
 import semaphore { Semaphore }
 import tasks
 import server/config
-import server/http { Request, Response }
-import server/saved_state
-import ../state { State, database }
+import server/http { Response }
 
 // It's enough to redraft, recall and amend every wafer of the largest ingot.
 const amendment_bytes = 32 << 20
@@ -43,33 +41,23 @@ pub fn Room.check_for_new_work(self) {
   fail error.with_client_message(refusal, "the memory that's left is kept for amendments")
 }
 
-// A large write passes the gate and then holds one slot, so that many can share a sync to disk. A
-// shipment or a fill holds the gate and every slot, as does other new work when memory is low.
+// A write that can store much goes inside one of the three functions below, which decide when it
+// runs. Each running write has a slot, so that many can share a sync to disk. One that has to run
+// alone shuts the gate behind it, and then gathers every slot.
 pub locked port Gate = Semaphore
 pub locked port Slots = Semaphore
 pub const slot_count = 32
 
-// Use this in place of `database.write` for a change that can store much.
-pub inline fn large_write(
-  request: Request,
-  by: http.SignedIn<Text>,
-  change: saved_state.Edit<State, Response>,
-) -> Response {
-  holding(Gate, () => {})
-  with_slots(1, () => database.write(request, by, change))
+// For a write that may use the room that's kept, such as an amendment. It runs beside others.
+pub fn as_large_write<R: Any>(write: fn() -> R fails error.Error) -> R {
+  wait_for_open_gate()
+  with_slots(1, write)
 }
 
-// Waits for the large writes that have begun, and holds back the rest until `write` returns. So
-// none can use up the room between its being measured and the change that relies on it.
-pub fn with_steady_room(write: fn(Room) -> Response fails error.Error) -> Response {
-  holding(Gate, () => with_slots(slot_count, () => write(measure())))
-}
-
-// Use this around a write that adds up to `new_work_bytes`. Such writes run side by side only while
-// there's room for one in every slot.
+// For new work that adds up to `new_work_bytes`. It runs beside others while there's room for one
+// such write in every slot, and otherwise alone.
 pub fn with_room_for_one(write: fn(Room) -> Response fails error.Error) -> Response {
-  holding(Gate, () => {})
-  shared = with_slots(1, () => {
+  shared = as_large_write(() => {
     has_plenty = config.has_memory_for_growth(amendment_bytes + slot_count * new_work_bytes)
     if has_plenty { some(write(measure())) } else { none }
   })
@@ -77,14 +65,26 @@ pub fn with_room_for_one(write: fn(Room) -> Response fails error.Error) -> Respo
   shared else with_steady_room(write)
 }
 
+// For a shipment, or a fill, which can add more than that. It runs alone, so no large write can use
+// up the room between its being measured and the change that relies on it.
+pub fn with_steady_room(write: fn(Room) -> Response fails error.Error) -> Response {
+  with_permit(Gate, () => with_slots(slot_count, () => write(measure())))
+}
+
+// Without this, later writes would compete for the slots with one that's gathering them all. The
+// permit is given straight back, since only that kind of write keeps the gate shut.
+fn wait_for_open_gate() {
+  with_permit(Gate, () => {})
+}
+
 fn with_slots<R: Any>(count: Int, write: fn() -> R fails error.Error) -> R {
   if count == 0 { return write() }
 
   // allow(may-not-terminate): each call takes one slot, and there are only `slot_count`.
-  holding(Slots, () => with_slots(count - 1, write))
+  with_permit(Slots, () => with_slots(count - 1, write))
 }
 
-fn holding<R: Any>(lock: port Semaphore, work: fn() -> R fails error.Error) -> R {
+fn with_permit<R: Any>(lock: port Semaphore, work: fn() -> R fails error.Error) -> R {
   semaphore.with_permit(lock, work) catch tasks.CancelReason(_) {
     fail error.unavailable("the request ended while it waited for other writes")
   }
