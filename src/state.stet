@@ -67,6 +67,18 @@ pub State is store.Tables
 
 pub const database = saved_state.Database<State>.new()
 
+// These three are for an id that's stored in another row or has been checked, and not for one
+// that's straight from a caller.
+pub fn State.ingot(self, id: Str) -> Ingot {
+  @ingots.get(id) else panic("an ingot is never removed")
+}
+
+pub fn State.lot(self, id: Str) -> Lot { @lots.get(id) else panic("a lot is never removed") }
+
+pub fn State.order(self, id: Str) -> Order {
+  @orders.get(id) else panic("an order is never removed")
+}
+
 fn State.valid_readings(self, ingot: Str) -> List<((Text, Int), Reading)> {
   claim every (key, row) in result {
     key.0 == ingot and @readings.row(key) == row and row.withdrawal is none
@@ -92,12 +104,9 @@ pub fn State.samples(self, ingot: Str, located: Layout) -> List<Sample> {
 pub fn State.survey(self, ingot: Str) -> Survey {
   claim @has_survey(ingot, result)
 
-  found = @ingots.get(ingot) else panic("an ingot is never removed")
+  found = @ingot(ingot)
   Survey { samples: @samples(ingot, found.layout), serial: found.serial, layout: found.layout }
 }
-
-// This is for an id that's stored in another row, and not one that a caller sent.
-pub fn State.lot(self, id: Str) -> Lot { @lots.get(id) else panic("a lot is never removed") }
 
 pub fn State.lots_from(self, ingot: Str) -> List<Text> {
   claim every id in result { @is_live_lot_of(ingot, id) }
@@ -106,11 +115,6 @@ pub fn State.lots_from(self, ingot: Str) -> List<Text> {
   }
 
   @lots.all_with_key(it => it.ingot, ingot).keys()
-}
-
-// Like `lot`, this is for an id that's known to be good.
-pub fn State.order(self, id: Str) -> Order {
-  @orders.get(id) else panic("an order is never removed")
 }
 
 // The order's lots, including canceled ones, in the order made.

@@ -31,6 +31,7 @@ fn list(_: Technician, request: Request, query: PageQuery) -> Page<CustomerView>
   })
 }
 
+// For an id in a request's body. An unknown one in its path gets 404.
 pub fn check_customer(state: State, id: Str) {
   error.check(state.customers.has(id), "no such customer", code: "unknown_customer")
 }

@@ -155,3 +155,8 @@ fn list_pieces(_: Technician, request: Request, id: Str, query: PiecesQuery) -> 
     Page { items, next: if end <= pieces.size { "{end}" } else { none } }
   })
 }
+
+// For an id in a request's body. An unknown one in its path gets 404.
+pub fn check_ingot(state: State, id: Str) {
+  error.check(state.ingots.has(id), "no such ingot", code: "unknown_ingot")
+}

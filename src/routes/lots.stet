@@ -11,6 +11,7 @@ import ../signature { Signature, sign }
 import ../state { State, database }
 import ../words { Name }
 import ./customers { check_customer }
+import ./ingots { check_ingot }
 import ./paging { Page, PageQuery, page_of }
 import ./room
 
@@ -99,8 +100,8 @@ fn check_new_lot(state: State, new: NewLot) {
   }
 
   check_customer(state, new.customer)
-  ingot =
-    state.ingots.get(new.ingot) else fail error.bad_request("no such ingot", code: "unknown_ingot")
+  check_ingot(state, new.ingot)
+  ingot = state.ingot(new.ingot)
   error.check(Set.of(new.wafers).size == new.wafers.size, "a wafer is listed twice")
   for number in new.wafers {
     if ingot.layout.find(:wafer, number) is none {

@@ -13,6 +13,7 @@ import ../signature { Signature, sign }
 import ../state { State, database }
 import ../words { Name }
 import ./customers { check_customer }
+import ./ingots { check_ingot }
 import ./paging { Page, PageQuery, page_of }
 import ./room
 
@@ -100,8 +101,7 @@ fn fill(manager: Manager, request: Request, id: Str, form: Fill) -> Response {
   room.with_steady_room(left => database.write(request, manager.caller, (state, tx) => {
     left.check_for_new_work()
     order = find_open(state, id)
-    are_known = form.ingots.all(ingot => state.ingots.has(ingot))
-    error.check(are_known, "no such ingot", code: "unknown_ingot")
+    for ingot in form.ingots { check_ingot(state, ingot) }
     band: [Limit] = if form.within is some(limits) { limits } else { [] }
     new_lots = filling.fill(edit state, edit tx, id, form.ingots, band)
     http.json_of(200, Filled { order: Flat(view(state, id, order)), new_lots })

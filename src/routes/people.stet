@@ -9,6 +9,7 @@ import server/verbs { Verbs }
 import ../access { Admin }
 import ../role { Role }
 import ../state { database }
+import ./customers { check_customer }
 import ./paging { Page, PageQuery }
 
 pub fn add_routes(edit router: http.Router<Text>) {
@@ -37,7 +38,7 @@ fn invite(admin: Admin, request: Request, new: NewPerson) -> Response {
     state.inviters.put(member.id, tx.user_id)
     state.contacts.remove(member.id)
     if new.customer is some(customer) {
-      error.check(state.customers.has(customer), "no such customer", code: "unknown_customer")
+      check_customer(state, customer)
       state.contacts.insert(member.id, customer)
     }
 
