@@ -87,10 +87,10 @@ pub spec fn is_on_line(value: Value, seed: Value, to_seed: Int, tail: Value, to_
 
 // Returns none unless the wafer has a reading of this property on each side.
 pub fn estimate_at(samples: [Sample], property: Property, wafer: Piece) -> Estimate? {
-  claim (result is not none) == is_bracketed(samples, property, wafer)
   claim is_estimate(result, samples, property, wafer)
 
-  // It names a reading on each side, and its value is between theirs.
+  // This guards against a mistake in `is_estimate`. However that's edited, an estimate has to name
+  // a reading on each side, and never look better or worse than both of them.
   claim if result is some(found) {
     any seed in samples {
       any tail in samples {

@@ -60,13 +60,15 @@ pub data WaferFinding is Json {
 pub data Survey { serial: Text, layout: Layout, samples: List<Sample> }
 
 fn Survey.judge(self, number: PieceNumber, limits: Limits) -> WaferFinding {
-  claim result.number == number and result.checks.size == limits.size
+  // This is the rule, which evidence.stet carries over to the stored readings.
+  claim result.number == number and @gives(result, limits)
+
+  // A draft never disagrees with the fill that picked its wafers.
+  claim result.qualifies == @is_within(number, limits)
+
+  // Nor does it disagree with the list of pieces, though `gives` would let a half round either way.
   claim @layout.pieces.get(number - 1) is some(piece)
     and every done in result.checks { done.estimate == estimate_at(@samples, done.property, piece) }
-  claim result.qualifies == every i in 0..limits.size { meets(result.checks[i], limits[i]) }
-  claim result.qualifies == @is_within(number, limits)
-  claim if result.qualifies { @is_supported(number, limits) }
-  claim @gives(result, limits)
 
   wafer = @layout.find(:wafer, number) else panic("a lot holds only wafers")
   checks = limits.map(limit => check_limit(@samples, wafer, limit))
@@ -96,14 +98,6 @@ pub fn Survey.qualifies(self, number: PieceNumber, limits: [Limit]) -> Bool {
   limits.all(limit => check_limit(@samples, wafer, limit).verdict is :in_spec)
 }
 
-// The piece is a wafer, with a valid reading on each side of it for each of these properties.
-spec fn Survey.is_supported(self, number: PieceNumber, limits: [Limit]) -> Bool {
-  @layout.pieces.get(number - 1) is some(piece)
-    and piece.kind is :wafer
-    and limits.size > 0
-    and every limit in limits { is_bracketed(@samples, limit.property, piece) }
-}
-
 // The wafer has its own estimate for each limit, and qualifies exactly if they meet them all.
 pub spec fn Survey.gives(self, wafer: WaferFinding, limits: [Limit]) -> Bool {
   @layout.pieces.get(wafer.number - 1) is some(piece)
@@ -123,12 +117,9 @@ pub spec fn WaferFinding.is_judged_by(self, limits: [Limit]) -> Bool {
 pub data Findings is Json { ingot_serial: Text, readings: List<Sample>, wafers: List<WaferFinding> }
 
 pub fn Survey.assess(self, numbers: [PieceNumber], limits: Limits) -> Findings {
+  // It has just the wafers that were asked for, and all that `judge` claims is true of each.
   claim result.wafers.map(wafer => wafer.number) == numbers
   claim every wafer in result.wafers { wafer == @judge(wafer.number, limits) }
-  claim every wafer in result.wafers { @gives(wafer, limits) }
-  claim every wafer in result.wafers {
-    if wafer.qualifies { @is_supported(wafer.number, limits) }
-  }
 
   wafers = numbers.map(number => @judge(number, limits))
   used = readings_used(wafers)

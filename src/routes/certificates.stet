@@ -127,9 +127,12 @@ fn summary_for(
   row: Certificate,
 ) -> Summary? {
   claim (result is not none) == viewer.may_see(row)
-  claim if result is some(item) { item.lot == key.0 and item.revision == key.1 }
   claim if result is some(item) { item == summarize(state, key.0, key.1, row) }
-  claim if result is some(item) { item.status == state.status_of(key.0, key.1) }
+
+  // This follows from those, and is here only because the proof of `page_for` needs it spelled out.
+  claim if result is some(item) {
+    item.lot == key.0 and item.revision == key.1 and item.status == state.status_of(key.0, key.1)
+  }
 
   if viewer.may_see(row) { summarize(state, key.0, key.1, row) } else { none }
 }
