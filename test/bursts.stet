@@ -5,8 +5,9 @@ import json { Json }
 import tasks
 import web
 import ./support/running {
-  Made, add_manager, add_measured_ingot, certify, discard, ingot_form, log_in, lot_form, fill_order,
-  largest_lot, most_wafers, order_form, post, quarter, release, send, ship, start, stop,
+  Made, add_customer, add_manager, add_measured_ingot, add_order, certify, discard, ingot_form,
+  log_in, lot_form, fill_order, largest_lot, most_wafers, order_form, post, quarter, release, send,
+  ship, start, stop,
 }
 
 data Wafer { number: Int }
@@ -41,7 +42,7 @@ fn add_pieces(api: web.Client) {
 fn a_discard_still_works(folder: Setting, fill: fn(web.Client) fails error.Error) {
   server = start(folder)
   api = add_manager(log_in("root"))
-  customer = api.post_json<Made>("/customers", `{"name":"Acme"}`).id
+  customer = add_customer(api)
   ingot = add_measured_ingot(api, "CZ-1", 9)
   post(api, "/lots/{certify(api, lot_form(customer, ingot, [3]))}/ship", "", 204)
   waiting = certify(api, lot_form(customer, ingot, [4]))
@@ -67,7 +68,7 @@ fn prepare(api: web.Client, customer: Str, work: Work, serial: Str) -> Prepared 
     :lot | :fill => Prepared {
       ..made,
       ingot: add_measured_ingot(api, serial, largest_lot),
-      order: api.post_json<Made>("/orders", order_form(customer, largest_lot)).id,
+      order: add_order(api, customer, largest_lot),
     }
   }
 }
@@ -88,7 +89,7 @@ fn Prepared.send(self, api: web.Client, customer: Str) -> Int {
 fn all_of_the_room_is_left(folder: Setting, kinds: [Work], count: Size) {
   server = start(folder)
   api = add_manager(log_in("root"))
-  customer = api.post_json<Made>("/customers", `{"name":"Acme"}`).id
+  customer = add_customer(api)
   ingot = add_measured_ingot(api, "CZ-1", most_wafers)
   var lots = List<Text>(), waiting = List<Prepared>()
   for nth in 0..4 {

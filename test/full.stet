@@ -4,12 +4,11 @@ import json { Json }
 import tasks
 import web
 import ./support/running {
-  Made, Outcome, add_manager, add_measured_ingot, certify, discard, fill_form, fill_order,
-  ingot_form, largest_lot, log_in, lot_form, most_wafers, order_form, post, quarter, release, send,
-  ship, start, stop, try_release,
+  Filled, Made, Outcome, add_customer, add_manager, add_measured_ingot, add_order, certify, discard,
+  fill_form, fill_order, ingot_form, largest_lot, log_in, lot_form, most_wafers, order_form, post,
+  quarter, release, send, ship, start, stop, try_release,
 }
 
-data Filled is Json { new_lots: List<Text> }
 data Marked is Json { status: Text }
 data Signed { at: Moment }
 data Staged is Json { stage: Text, closed: Signed? }
@@ -46,7 +45,7 @@ fn until_full(add: fn(Int) -> Outcome) -> List<Text> {
 fn fill(api: web.Client, customer: Str) {
   var small = List<Text>(), orders = List<Text>(), stock = List<Text>()
   for at in 0..12 {
-    orders.push(api.post_json<Made>("/orders", order_form(customer, largest_lot)).id)
+    orders.push(add_order(api, customer, largest_lot))
     stock.push(add_measured_ingot(api, "stock-{at}", largest_lot))
   }
 
@@ -74,7 +73,7 @@ fn amend(api: web.Client, ingot: Str, lot: Str, round: Int) -> Bool {
 fn new_work_leaves_room_for_amendments() {
   server = start("new-work")
   api = add_manager(log_in("root"))
-  customer = api.post_json<Made>("/customers", `{"name":"Acme"}`).id
+  customer = add_customer(api)
   ingot = add_measured_ingot(api, "CZ-1", most_wafers)
   var lots = List<Text>()
   for at in 0..4 {
@@ -104,7 +103,7 @@ fn new_work_leaves_room_for_amendments() {
 fn shipping_waits_for_a_larger_limit() {
   var server = start("shipping", "128M")
   api = add_manager(log_in("root"))
-  customer = api.post_json<Made>("/customers", `{"name":"Acme"}`).id
+  customer = add_customer(api)
   ingot = add_measured_ingot(api, "CZ-1", 3)
   shipped = certify(api, lot_form(customer, ingot, [2]))
   waiting = certify(api, lot_form(customer, ingot, [3]))
@@ -145,7 +144,7 @@ fn amendments_alone_stop_shipping() {
   server = start("amendments")
   shippers = [add_manager(log_in("root")), log_in("root")]
   api = shippers[0]
-  customer = api.post_json<Made>("/customers", `{"name":"Acme"}`).id
+  customer = add_customer(api)
   small = add_measured_ingot(api, "small", 1_500)
   var waiting = List<Text>(), unsold = List.filled_by(1_500, at => 2 + at)
   for _ in 0..500 {
@@ -182,7 +181,7 @@ fn amendments_alone_stop_shipping() {
 fn shipments_race_with_the_discards_that_fill_memory() {
   server = start("race", "192M")
   api = add_manager(log_in("root"))
-  customer = api.post_json<Made>("/customers", `{"name":"Acme"}`).id
+  customer = add_customer(api)
   small = add_measured_ingot(api, "small", 8)
   var waiting = List<Text>(), large = List<Text>()
   for at in 0..8 {
@@ -234,7 +233,7 @@ fn shipments_race_with_the_discards_that_fill_memory() {
 
 // Fills the order with one lot, and releases its certificate. Returns the lot's id.
 fn certify_for(api: web.Client, order: Str, ingot: Str) -> Text {
-  lot = api.post_json<Filled>("/orders/{order}/fill", fill_form(ingot)).new_lots[0]
+  lot = api.post_json<Filled>("/orders/{order}/fill", fill_form([ingot])).new_lots[0]
   release(api, lot)
   lot
 }
@@ -243,9 +242,9 @@ fn certify_for(api: web.Client, order: Str, ingot: Str) -> Text {
 fn a_burst_of_fills_leaves_room_for_amendments() {
   server = start("fills", "128M")
   api = add_manager(log_in("root"))
-  customer = api.post_json<Made>("/customers", `{"name":"Acme"}`).id
+  customer = add_customer(api)
   (first, second) = (add_measured_ingot(api, "A", 1), add_measured_ingot(api, "B", 3))
-  order = api.post_json<Made>("/orders", order_form(customer, 1)).id
+  order = add_order(api, customer, 1)
   post(api, "/lots/{certify_for(api, order, first)}/ship", "", 204)
   _ = discard(api, first)
   spare = certify_for(api, order, second)
@@ -255,12 +254,12 @@ fn a_burst_of_fills_leaves_room_for_amendments() {
     `{"slice":1,"property":"resistivity_ohm_cm","value":10}`,
     201,
   )
-  keyed = api.post_json<Made>("/orders", order_form(customer, 1)).id
+  keyed = add_order(api, customer, 1)
   saved = fill_order(api, keyed, second, "first")
 
   var orders = List<Text>(), stock = List<Text>()
   for at in 0..60 {
-    orders.push(api.post_json<Made>("/orders", order_form(customer, largest_lot)).id)
+    orders.push(add_order(api, customer, largest_lot))
     stock.push(add_measured_ingot(api, "stock-{at}", largest_lot))
   }
 

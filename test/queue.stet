@@ -1,41 +1,10 @@
 // Sends the built server more withdrawals than it can run at once, and checks that no lot ships
 // past one that it queued or refused. A simulation has room for any number.
-import json { Json }
 import tasks
-import web
+import ./support/largest
 import ./support/running {
-  Made, add_manager, add_measured_ingot, certify, discard, log_in, lot_form, post, properties, send,
-  ship, start, stop,
-}
-
-// It has 100 test slices, with 201 wafers between each two, and every reading is 10.
-fn add_slow_ingot(api: web.Client, serial: Str) -> Text {
-  slice = `{"kind":"test_slice","thickness_um":400,"saw_loss_um":100}`
-  run = `{"kind":"wafer","thickness_um":400,"saw_loss_um":100,"count":201}`
-  cuts = "{slice},{run},".repeat(99) + slice
-  form: Text = "\{\"serial\":\"{serial}\",\"length_um\":9999500,\"cuts\":[{cuts}]}"
-  ingot = api.post_json<Made>("/ingots", form).id
-  for nth in 0..100 {
-    for property in properties {
-      reading = json.object().put("slice", 1 + 202 * nth).put("property", property).put("value", 10)
-      post(api, "/ingots/{ingot}/readings", reading.finish(), 201)
-    }
-  }
-
-  ingot
-}
-
-data Limit is Json { property: Text, min: Int }
-
-// Only the last limit fails, so a fill estimates every property of every wafer, and takes none.
-fn add_unfillable_order(api: web.Client, customer: Str) -> Text {
-  limits = properties.map(property => Limit {
-    property,
-    min: if property == "lifetime_us" { 30 } else { 5 },
-  })
-
-  form = json.object().put("customer", customer).put("reference", "PO-1").put("limits", limits)
-  api.post_json<Made>("/orders", form.put("quantity", 1).finish()).id
+  add_customer, add_manager, add_measured_ingot, add_order, certify, discard, fill_form, log_in,
+  lot_form, send, ship, start, stop,
 }
 
 fn after<T: Owned>(delay: Duration, call: fn() -> T) -> T {
@@ -47,11 +16,12 @@ fn main() {
   server = start("queue", "256M")
   root = log_in("root")
   api = add_manager(root)
-  customer = api.post_json<Made>("/customers", `{"name":"Acme"}`).id
-  order = add_unfillable_order(api, customer)
+  customer = add_customer(api)
+
+  // None of the stock qualifies, so each fill is slow, and leaves the next as much to do.
+  order = add_order(api, customer, quantity: 1)
   var stock = List<Text>()
-  for at in 0..10 { stock.push(add_slow_ingot(api, "slow-{at}")) }
-  from_stock = json.object().put("ingots", stock).finish()
+  for at in 0..10 { stock.push(largest.add_stock(api, "slow-{at}", lifetime: 9)) }
 
   // With this limit it runs 768 at once, queues about 450 more, and refuses the rest.
   for flood in [900, 1_700] {
@@ -66,7 +36,7 @@ fn main() {
 
     // The server shares its turns among accounts, so root's shipments don't wait for the manager.
     (_, discards, shipments) = tasks.all(
-      () => tasks.map_index(12, _ => send(api, "POST", "/orders/{order}/fill", from_stock)),
+      () => tasks.map_index(12, _ => send(api, "POST", "/orders/{order}/fill", fill_form(stock))),
       () => after(500ms, () => tasks.map(targets, ingot => discard(api, ingot))),
       () => after(6s, () => tasks.map(lots, lot => ship(root, lot).status)),
     )

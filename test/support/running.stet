@@ -1,4 +1,5 @@
-// Helpers for the scripts that run the built server under a memory limit.
+// Helpers for the scripts that run the built server. Each script runs in an empty folder, with the
+// program's path in PROGRAM, a free port in PORT, and its address in URL.
 import exec
 import json { Json }
 import settings
@@ -7,30 +8,40 @@ import web
 data Session is Json { token: Text }
 data Invitation is Json { code: Text }
 pub data Made is Json { id: Text, draft: Text = "" }
+pub data Filled is Json { new_lots: List<Text>, reserved: Int }
 data Refusal is Json { error: Text }
 pub data Outcome { status: Int, reply: Text, id: Text?, error: Text? }
 
 const password = "a long password"
-pub const most_wafers = 19_998
+pub const most_pieces = 20_000
+pub const most_wafers = most_pieces - 2
 pub const largest_lot = 5_000
 
 pub const properties: List<Text> = [
   "resistivity_ohm_cm", "oxygen_ppma", "carbon_ppma", "lifetime_us",
 ]
 
-// Starts the server on the data in a folder, and waits until it says that it's ready.
+// Starts the server on the data in a folder, under a memory limit.
 pub fn start(folder: Setting, memory: Setting = "256M") -> exec.Child {
+  start_with([
+    exec.EnvVar { name: "DATA", value: folder },
+    exec.EnvVar { name: "STET_MEMORY", value: memory },
+  ])
+}
+
+// Starts the server with an admin and these settings, and waits until it says that it's ready.
+pub fn start_with(others: List<exec.EnvVar>) -> exec.Child {
   program = settings.program("PROGRAM") else panic("PROGRAM isn't set")
+  admin: List<exec.EnvVar> = [
+    exec.EnvVar { name: "ADMIN_NAME", value: "root" },
+    exec.EnvVar { name: "ADMIN_PASSWORD", value: password },
+  ]
+
   options = exec.Start {
     output: :pipe,
     error: :inherit,
     overrides: exec.any_environment(),
-    settings: [
-      exec.EnvVar { name: "ADMIN_NAME", value: "root" },
-      exec.EnvVar { name: "ADMIN_PASSWORD", value: password },
-      exec.EnvVar { name: "DATA", value: folder },
-      exec.EnvVar { name: "STET_MEMORY", value: memory },
-    ],
+    settings: admin + others,
   }
 
   :started(server) = exec.start(program, options) else panic("the server didn't start")
@@ -75,6 +86,11 @@ pub fn post(api: web.Client, path: Url, body: Str, expected: Int) {
   if status != expected { panic("{path} got {status}") }
 }
 
+// Returns the new customer's id.
+pub fn add_customer(api: web.Client) -> Text {
+  api.post_json<Made>("/customers", `{"name":"Acme"}`).id
+}
+
 // The wafers lie between two test slices.
 pub fn ingot_form(serial: Str, wafers: Int) -> Text {
   slice = `{"kind":"test_slice","thickness_um":1,"saw_loss_um":0}`
@@ -82,16 +98,21 @@ pub fn ingot_form(serial: Str, wafers: Int) -> Text {
   "\{\"serial\":\"{serial}\",\"length_um\":{wafers + 2},\"cuts\":[{slice},{run},{slice}]}"
 }
 
-// Readings 1 to 4 are of the first slice, and 5 to 8 of the last. Returns the ingot's id.
-pub fn add_measured_ingot(api: web.Client, serial: Str, wafers: Int) -> Text {
-  ingot = api.post_json<Made>("/ingots", ingot_form(serial, wafers)).id
-  for slice in [1, wafers + 2] {
+// Enters a reading of each property on each slice, except where `value_of` gives none.
+pub fn measure(api: web.Client, ingot: Str, slices: [Int], value_of: fn(Int, Str) -> Int?) {
+  for slice in slices {
     for property in properties {
-      form = json.object().put("slice", slice).put("property", property).put("value", 10)
+      value = value_of(slice, property) else continue
+      form = json.object().put("slice", slice).put("property", property).put("value", value)
       post(api, "/ingots/{ingot}/readings", form.finish(), 201)
     }
   }
+}
 
+// Readings 1 to 4 are of the first slice, and 5 to 8 of the last. Returns the ingot's id.
+pub fn add_measured_ingot(api: web.Client, serial: Str, wafers: Int) -> Text {
+  ingot = api.post_json<Made>("/ingots", ingot_form(serial, wafers)).id
+  measure(api, ingot, [1, wafers + 2], (_, _) => 10)
   ingot
 }
 
@@ -105,20 +126,28 @@ pub fn lot_form(customer: Str, ingot: Str, wafers: List<Int>) -> Text {
     .finish()
 }
 
-pub fn order_form(customer: Str, quantity: Int) -> Text {
+data Limit is Json { property: Text, min: Int }
+
+// It asks for at least 10 of every property.
+pub fn order_form(customer: Str, quantity: Int, lot_size: Int = 3) -> Text {
   json.object()
     .put("customer", customer)
     .put("reference", "PO-1")
-    .put("limits", properties.map(property => Map.of_pairs([("property", copy property)])))
+    .put("limits", properties.map(property => Limit { property, min: 10 }))
     .put("quantity", quantity)
-    .put("lot_size", 3)
+    .put("lot_size", lot_size)
     .finish()
 }
 
-pub fn fill_form(ingot: Str) -> Text { "\{\"ingots\":[\"{ingot}\"]}" }
+// Returns the new order's id.
+pub fn add_order(api: web.Client, customer: Str, quantity: Int, lot_size: Int = 3) -> Text {
+  api.post_json<Made>("/orders", order_form(customer, quantity, lot_size)).id
+}
+
+pub fn fill_form(ingots: List<Text>) -> Text { json.object().put("ingots", ingots).finish() }
 
 pub fn fill_order(api: web.Client, order: Str, ingot: Str, key: Str? = none) -> Outcome {
-  send(api, "POST", "/orders/{order}/fill", fill_form(ingot), key)
+  send(api, "POST", "/orders/{order}/fill", fill_form([ingot]), key)
 }
 
 // The wafers of one of the four lots that share the largest ingot.
