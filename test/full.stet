@@ -3,6 +3,7 @@
 import json { Json }
 import tasks
 import web
+import ./support/new_work { Prepared, Work }
 import ./support/running {
   Filled, Made, Outcome, add_customer, add_manager, add_measured_ingot, add_order, certify, discard,
   fill_form, fill_order, ingot_form, largest_lot, log_in, lot_form, most_wafers, order_form, post,
@@ -29,35 +30,28 @@ fn check_no_room_to_ship(api: web.Client, lot: Str, key: Str? = none) {
   if api.get_json<Staged>("/lots/{lot}").stage != "open" { panic("a refused shipment was saved") }
 }
 
-// Returns the ids of what was saved.
-fn until_full(add: fn(Int) -> Outcome) -> List<Text> {
-  var ids = List<Text>()
-  for made in 0..1_000 {
-    outcome = add(made)
-    if outcome.status == 507 { return ids }
-    ids.push(outcome.id else panic("new work got {outcome.status}"))
+// Makes up to that many calls, and returns how many were saved before one was refused.
+fn until_full(tries: Size, add: fn(Int) -> Outcome) -> Int {
+  for saved in 0..tries {
+    status = add(saved).status
+    if status == 507 { return saved }
+    if status is not 200 | 201 { panic("new work got {status}") }
   }
 
   panic("memory never filled")
 }
 
-// Uses each route by which a short request can take much memory, until it's refused.
-fn fill(api: web.Client, customer: Str) {
-  var small = List<Text>(), orders = List<Text>(), stock = List<Text>()
-  for at in 0..12 {
-    orders.push(add_order(api, customer, largest_lot))
-    stock.push(add_measured_ingot(api, "stock-{at}", largest_lot))
+// Sends each kind of new work, one request at a time, until it's refused.
+fn use_up_memory(api: web.Client, customer: Str) {
+  var batches = List<List<Prepared>>()
+  for work in Work.all {
+    batches.push(new_work.prepare(api, customer, [work], work.tries))
   }
 
-  for at in 0..200 {
-    small.push(api.post_json<Made>("/ingots", ingot_form("small-{at}", 1)).id)
+  for batch in batches {
+    saved = until_full(batch.size, at => batch[at].send(api))
+    if batch[0].work is :ingot and saved < 150 { panic("there was room for only {saved} ingots") }
   }
-
-  large = until_full(at => send(api, "POST", "/ingots", ingot_form("large-{at}", most_wafers)))
-  if large.size < 150 { panic("there was room for only {large.size} ingots") }
-  _ = until_full(at => send(api, "PUT", "/ingots/{small[at]}", ingot_form("{at}", most_wafers)))
-  _ = until_full(at => send(api, "POST", "/lots", lot_form(customer, large[at], quarter(0))))
-  _ = until_full(at => fill_order(api, orders[at], stock[at]))
 }
 
 // Corrects a reading under the largest lot, and releases its amendment. Returns false if there
@@ -82,7 +76,7 @@ fn new_work_leaves_room_for_amendments() {
 
   for lot in lots { release(api, lot) }
   for lot in lots[1..] { post(api, "/lots/{lot}/ship", "", 204) }
-  fill(api, customer)
+  use_up_memory(api, customer)
 
   post(api, "/ingots/{ingot}/readings/1/discard", `{"reason":"cracked"}`, 200)
   post(api, "/ingots/{ingot}/readings/2/correct", `{"value":9,"reason":"drift"}`, 201)
@@ -116,7 +110,8 @@ fn shipping_waits_for_a_larger_limit() {
   }
 
   _ = until_full(
-    at => send(api, "POST", "/lots", lot_form(customer, large[at / 4], quarter(at % 4)))
+    4 * large.size,
+    at => send(api, "POST", "/lots", lot_form(customer, large[at / 4], quarter(at % 4))),
   )
 
   // The store frees a few megabytes of its own in the seconds after a write.
