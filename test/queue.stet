@@ -12,7 +12,8 @@ fn after<T: Owned>(delay: Duration, call: fn() -> T) -> T {
   call()
 }
 
-fn main() {
+// Sends each flood of discards behind that many slow fills.
+pub fn ship_during_floods(fills: Size, floods: [Size]) {
   server = start("queue", "256M")
   root = log_in("root")
   api = add_manager(root)
@@ -23,8 +24,7 @@ fn main() {
   var stock = List<Text>()
   for at in 0..10 { stock.push(largest.add_stock(api, "slow-{at}", lifetime: 9)) }
 
-  // With this limit it runs 768 at once, queues about 450 more, and refuses the rest.
-  for flood in [900, 1_700] {
+  for flood in floods {
     busy = add_measured_ingot(api, "busy-{flood}", 1)
     var ingots = List<Text>(), lots = List<Text>()
     for at in 0..8 {
@@ -35,10 +35,17 @@ fn main() {
     targets = List.filled(flood, busy) + ingots
 
     // The server shares its turns among accounts, so root's shipments don't wait for the manager.
+    // Each looks at the queue every 100 ms, so they're spread out to catch it as it starts to move.
     (_, discards, shipments) = tasks.all(
-      () => tasks.map_index(12, _ => send(api, "POST", "/orders/{order}/fill", fill_form(stock))),
+      () => tasks.map_index(
+        fills,
+        _ => send(api, "POST", "/orders/{order}/fill", fill_form(stock)),
+      ),
       () => after(500ms, () => tasks.map(targets, ingot => discard(api, ingot))),
-      () => after(6s, () => tasks.map(lots, lot => ship(root, lot).status)),
+      () => tasks.map_index(
+        lots.size,
+        at => after(6s + 12ms * at, () => ship(root, lots[at]).status),
+      ),
     )
 
     last = discards[flood..]
@@ -49,3 +56,6 @@ fn main() {
 
   stop(server)
 }
+
+// With its memory limit the server runs 768 at once, queues about 450 more, and refuses the rest.
+fn main() { ship_during_floods(fills: 12, floods: [900, 1_700]) }

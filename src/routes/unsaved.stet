@@ -13,9 +13,10 @@ pub type Tracker {
   last_ticket: Int = 0,
   waiting: Map<Int, ReadingKey> = Map(),
   refused: Set<ReadingKey> = Set(),
+  last_full: MonotonicTime? = none,  // When one last ended while the server could run no more.
 }
 
-pub locked port Unsaved = Tracker { begin, end, refuse, readings, is_any_waiting }
+pub locked port Unsaved = Tracker { begin, end, refuse, readings, note_full, may_have_queue }
 
 // A request that's stopped for memory or CPU time skips its `catch`, so a cleanup counts it as
 // refused.
@@ -42,7 +43,12 @@ fn Tracker.end(edit self, ticket: Int, ending: Ending) {
 
 fn Tracker.refuse(edit self, reading: ReadingKey) { @refused.add(reading) }
 
-fn Tracker.is_any_waiting(self) -> Bool { not @waiting.is_empty() }
+fn Tracker.note_full(edit self, now: MonotonicTime) { @last_full = now }
+
+// The server has room for a moment as its queue moves up, so that alone doesn't show it's empty.
+fn Tracker.may_have_queue(self, is_full: Bool, now: MonotonicTime) -> Bool {
+  (is_full and not @waiting.is_empty()) or (@last_full is some(then) and now - then < 1s)
+}
 
 fn Tracker.readings(self) -> List<ReadingKey> { @refused.keys() + @waiting.values() }
 
@@ -55,12 +61,22 @@ pub fn track(ingot: Str, number: Int, write: fn() -> Response fails error.Error)
 
   ticket = Unsaved.begin(reading)
   response = write() catch refusal {
-    Unsaved.end(ticket.id, if is_for_room_or_time(refusal) { :crowded_out } else { :mistaken })
+    finish(ticket, if is_for_room_or_time(refusal) { :crowded_out } else { :mistaken })
     fail refusal
   }
 
-  Unsaved.end(ticket.id, :saved)
+  finish(ticket, :saved)
   response
+}
+
+fn finish(ticket: Ticket, ending: Ending) {
+  if is_server_full() { Unsaved.note_full(Clock.monotonic()) }
+  Unsaved.end(ticket.id, ending)
+}
+
+fn is_server_full() -> Bool {
+  capacity = http.capacity() else panic("the server is running")
+  http.long_running_count() >= capacity.max_long_running
 }
 
 // An overloaded server may refuse a withdrawal without running its handler, and so without `track`.
@@ -74,8 +90,7 @@ fn is_for_room_or_time(refusal: error.Error) -> Bool { refusal.status is 503 | 5
 
 // The server runs only so many withdrawals at once, and the rest aren't tracked until their turn.
 pub fn wait_until_all_are_tracked() {
-  capacity = http.capacity() else panic("the server is running")
-  while Unsaved.is_any_waiting() and http.long_running_count() >= capacity.max_long_running {
+  while Unsaved.may_have_queue(is_server_full(), Clock.monotonic()) {
     if tasks.sleep(100ms) is not :woke {
       fail error.unavailable("the request ended while it waited for withdrawals")
     }
