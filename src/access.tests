@@ -23,7 +23,7 @@ fn set_up_customer(name: Str) -> Customer {
   lot = plant.sell(id, [2, 6], reference: "{name} order").text_at("id")
   _ = plant.release(lot)
   _ = plant.ship(lot)
-  _ = plant.correct(2, "15")
+  _ = plant.correct_reading(2, "15")
   _ = plant.discard(1)
   _ = plant.sell(id, [7], reference: "{name} reorder")
   _ = plant.release(lot)
@@ -120,7 +120,7 @@ fn bring_about(event: Event, plant: Plant, lot: Str) -> Reply {
   match event {
     :review => plant.discard(1)
     :amendment => {
-      _ = plant.correct(1, "11")
+      _ = plant.correct_reading(1, "11")
       plant.release(lot)
     }
     :recall => {

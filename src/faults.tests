@@ -21,13 +21,13 @@ test "whatever fails, a correction is saved with its draft and recall, or not at
   with_server(() => {
     plant = measured_plant()
     _ = plant.ship(plant.certify(add_customer(plant.manager, "Acme"), [2]))
-    reply = simulate(() => with_key(plant, "k").correct(1, "2"))
+    reply = simulate(() => with_key(plant, "k").correct_reading(1, "2"))
 
     saved = sizes(plant)
     expect saved == [3, 0, 0] or saved == [4, 1, 1]
     if reply.end is :status(201) { expect saved == [4, 1, 1] }
 
-    expect with_key(plant, "k").correct(1, "2").json_at("recalls.0.wafers") == "[2]"
+    expect with_key(plant, "k").correct_reading(1, "2").json_at("recalls.0.wafers") == "[2]"
     power_loss()
     start([])
     expect sizes(plant) == [4, 1, 1]
@@ -88,7 +88,7 @@ test "a draft that's released three times at once makes one revision" with scena
   with_server(() => {
     plant = measured_plant()
     lot = plant.certify(add_customer(plant.manager, "Acme"), [2])
-    _ = plant.correct(1, "11")
+    _ = plant.correct_reading(1, "11")
     draft = plant.draft(lot).text_at("id")
     statuses =
       simulate(only: [], () => tasks.map_index(3, _ => plant.release_draft(lot, draft).status()))
@@ -207,12 +207,12 @@ test "of two lots that ship at once, only one gets the last of the quantity" wit
     shop = open_shop()
     order = shop.order(2, 1)
     first = new_lots(shop.fill(order, [shop.a]))
-    _ = shop.release(order, shop.drafts(first))
+    _ = shop.release_together(order, shop.drafts(first))
     for lot in first { _ = shop.a.ship(lot) }
-    _ = shop.a.correct(1, "8")
+    _ = shop.a.correct_reading(1, "8")
     spares = new_lots(shop.fill(order, [shop.b]))
-    _ = shop.release(order, shop.drafts(spares))
-    _ = shop.a.correct(3, "9")  // Wafer 4 qualifies again, and 3 still doesn't.
+    _ = shop.release_together(order, shop.drafts(spares))
+    _ = shop.a.correct_reading(3, "9")  // Wafer 4 qualifies again, and 3 still doesn't.
 
     statuses = simulate(only: [], () => tasks.map(spares, lot => shop.b.ship(lot).status()))
     expect statuses.sorted() == [204, 409]
@@ -227,16 +227,16 @@ test "whatever fails, an order and its lots are corrected together or not at all
     order = shop.order(2, 1)
     _ = shop.fill(order, [shop.a])
     keyed = Shop { ..shop, manager: with_key(shop.a, "k").manager }
-    reply = simulate(() => keyed.correct(order, "PO-8"))
+    reply = simulate(() => keyed.correct_reference(order, "PO-8"))
 
     saved = shop.references("/orders") + shop.references("/lots")
     expect saved == ["PO-7", "PO-7", "PO-7"] or saved == ["PO-8", "PO-8", "PO-8"]
     if reply.end is :status(200) { expect saved[0] == "PO-8" }
 
     // A late retry doesn't undo a newer correction.
-    expect keyed.correct(order, "PO-8").status() == 200
-    expect shop.correct(order, "PO-9").status() == 200
-    expect keyed.correct(order, "PO-8").text_at("reference") == "PO-8"
+    expect keyed.correct_reference(order, "PO-8").status() == 200
+    expect shop.correct_reference(order, "PO-9").status() == 200
+    expect keyed.correct_reference(order, "PO-8").text_at("reference") == "PO-8"
     power_loss()
     start([])
     expect shop.references("/orders") + shop.references("/lots") == ["PO-9", "PO-9", "PO-9"]
@@ -249,7 +249,10 @@ test "a fill that races with a correction leaves every lot with the new referenc
     order = shop.order(6, 1, "PO-4417")
     _ = simulate(
       only: [],
-      () => tasks.all(() => shop.fill(order, [shop.a]), () => shop.correct(order, "PO-4471")),
+      () => tasks.all(
+        () => shop.fill(order, [shop.a]),
+        () => shop.correct_reference(order, "PO-4471"),
+      ),
     )
 
     expect shop.references("/orders") == ["PO-4471"]

@@ -41,7 +41,7 @@ test "short stock leaves wafers needed until the order closes, and its lots go o
 
     expect shop.close(order).status() == 204 and shop.counts(order) == Counts { reserved: 4 }
     expect refusal(shop.fill(order, [shop.a])) == "409 order_closed"
-    expect shop.release(order, shop.drafts(lots[1..])).status() == 201
+    expect shop.release_together(order, shop.drafts(lots[1..])).status() == 201
     expect c.ship(lots[1]).status() == 204
     expect shop.counts(order) == Counts { shipped: 4 }
 
@@ -62,7 +62,7 @@ test "a guard band narrows one fill, and nothing after it" with scenarios {
     expect shop.picks(filled) == ["A[4,5,6,7,8]"] and filled.int_at("needed") == 1
     expect shop.manager.get("/lots/{new_lots(filled)[0]}").json_at("limits") == order_limits
 
-    expect shop.a.correct(1, "9").status() == 201
+    expect shop.a.correct_reading(1, "9").status() == 201
     expect shop.counts(order) == Counts { reserved: 5, needed: 1 }
     expect shop.picks(shop.fill(order, [shop.b], `[{"property":"oxygen_ppma","max":20}]`))
       .is_empty()
@@ -95,7 +95,8 @@ test "an ingot gives no more once it has 2,000 lots that aren't canceled" with s
   with_server(() => {
     shop = open_shop()
     long = add_half_measured(shop.a, "L", 4_100)
-    expect long.correct(1, "12").status() == 201 and long.measure(4_102, "12").status() == 201
+    expect long.correct_reading(1, "12").status() == 201
+      and long.measure(4_102, "12").status() == 201
     first = new_lots(shop.fill(shop.order(3_998, 2), [long]))
     expect first.size == 1_999
 

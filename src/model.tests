@@ -109,7 +109,7 @@ fn Model.set(edit self, at: Int, slice: Slice, property: Property, level: Level)
   before = copy self
   key = (@ingots[at].slice(slice) else return, property)
   reply = match @ingots[at].valid.get(key) {
-    some(present) => @at_ingot(at).correct(present.number, "{level}")
+    some(present) => @at_ingot(at).correct_reading(present.number, "{level}")
     none => @at_ingot(at).measure(key.0, "{level}", properties[property])
   }
 

@@ -107,7 +107,7 @@ fn Model.play(edit self, step: Step) {
     }
     :rename(at, number) => {
       @orders[at].reference = "PO-{number}"
-      expect @shop.correct(@orders[at].id, "PO-{number}").status() == 200
+      expect @shop.correct_reference(@orders[at].id, "PO-{number}").status() == 200
     }
   }
 }
@@ -115,7 +115,7 @@ fn Model.play(edit self, step: Step) {
 fn Model.correct(edit self, at: Int, level: Level) {
   edit ingot = @ingots[at]
   if level == ingot.level { return }
-  ingot.reading = ingot.plant.correct(ingot.reading, "{level}").int_at("number")
+  ingot.reading = ingot.plant.correct_reading(ingot.reading, "{level}").int_at("number")
   ingot.level = level
 }
 
@@ -147,7 +147,7 @@ fn Model.fill(edit self, order: Int, ingots: [Int], at_least: Level?) {
 fn Model.release(edit self, order: Int) {
   waiting = @lots.filter(lot => lot.order == order and @has_draft(lot)).reversed()
   if waiting.is_empty() { return }
-  reply = @shop.release(@orders[order].id, @shop.drafts(waiting.map(lot => lot.id)))
+  reply = @shop.release_together(@orders[order].id, @shop.drafts(waiting.map(lot => lot.id)))
   if waiting.find_where(lot => lot.certified_on is none and @failing(lot) > 0) is some(at) {
     expect refusal(reply) == "409 unqualified_wafers"
     expect reply.text_at("message").starts_with("draft {at + 1} ")

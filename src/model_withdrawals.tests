@@ -18,14 +18,14 @@ data Ingot { plant: Plant, readings: List<Reading>, entered: Int, unsold: Int = 
 
 fn add_ingot(shop: Shop, serial: Str) -> Ingot {
   plant = add_half_measured(shop.a, serial, 30)
-  expect plant.measure(32, "2").status() == 201 and plant.correct(1, "3").status() == 201
+  expect plant.measure(32, "2").status() == 201 and plant.correct_reading(1, "3").status() == 201
   readings = [Reading { slice: 1, number: 3 }, Reading { slice: 32, number: 2 }]
   Ingot { plant, readings, entered: 3 }
 }
 
 fn Ingot.send(self, kind: Kind, number: Int) -> Reply {
   match kind {
-    :correction => @plant.correct(number, "{@entered + 1}")
+    :correction => @plant.correct_reading(number, "{@entered + 1}")
     :discard => @plant.discard(number)
   }
 }
@@ -37,7 +37,7 @@ fn Ingot.withdraw(edit self, shop: Shop, at: Which, kind: Kind, obstacle: Obstac
     :full_disk => on_full_disk(() => @send(kind, number))
     :long_queue => shop.behind_fills(4, 12s, () => @send(kind, number))
     :wrong_role => Plant { ..@plant, technician: shop.buyer }.discard(number)
-    :same_value => @plant.correct(number, "{number}")
+    :same_value => @plant.correct_reading(number, "{number}")
 
     // The next reading will get this number, and mustn't stop shipments because of this.
     :no_such_reading => {

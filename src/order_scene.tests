@@ -137,7 +137,7 @@ pub fn Shop.drafts(self, lots: [Text]) -> List<Text> {
   lots.map(lot => @a.draft(lot).text_at("id"))
 }
 
-pub fn Shop.release(self, order: Str, drafts: List<Text>, note: Str? = none) -> Reply {
+pub fn Shop.release_together(self, order: Str, drafts: List<Text>, note: Str? = none) -> Reply {
   var form = json.object().put("drafts", drafts)
   if note is some(text) { form = form.put("note", text) }
   @manager.post("/orders/{order}/release", form.finish())
@@ -145,7 +145,7 @@ pub fn Shop.release(self, order: Str, drafts: List<Text>, note: Str? = none) -> 
 
 pub fn Shop.close(self, order: Str) -> Reply { @manager.post("/orders/{order}/close", "") }
 
-pub fn Shop.correct(self, order: Str, reference: Str) -> Reply {
+pub fn Shop.correct_reference(self, order: Str, reference: Str) -> Reply {
   @manager.post("/orders/{order}/correct", json.object().put("reference", reference).finish())
 }
 

@@ -21,7 +21,7 @@ test "a corrected reference shows on the order, its lots, and later fills and ce
     ]
     before = paths.map(path => shop.manager.get(path).body)
 
-    corrected = shop.correct(order, right)
+    corrected = shop.correct_reference(order, right)
     expect corrected.status() == 200 and corrected.body == shop.show(order).body
     expect corrected.text_at("reference") == right
     expect shop.counts(order) == Counts { reserved: 6, needed: 2 }
@@ -31,7 +31,7 @@ test "a corrected reference shows on the order, its lots, and later fills and ce
     refilled = shop.fill(order, [shop.b])
     expect shop.picks(refilled) == ["B[3,4]"] and shop.references("/lots") == [right, right, right]
     lots += new_lots(refilled)
-    expect shop.release(order, shop.drafts(lots)).status() == 201
+    expect shop.release_together(order, shop.drafts(lots)).status() == 201
     expect shop.buyer.get("/certificates").int_at("items.size") == 3
     for lot in lots {
       issued = shop.buyer.get("/certificates/{lot}/1")
@@ -49,10 +49,10 @@ test "other orders and lots made by hand keep the same old reference" with scena
     expect shop.picks(shop.fill(first, [shop.a])) == ["A[4,5]"]
     expect shop.picks(shop.fill(second, [shop.a])) == ["A[6,7]"]
 
-    _ = shop.correct(first, right)
+    _ = shop.correct_reference(first, right)
     expect shop.references("/orders") == [right, slip]
     expect shop.references("/lots") == [slip, right, slip]
-    expect shop.correct(second, right).status() == 200
+    expect shop.correct_reference(second, right).status() == 200
     expect shop.references("/lots") == [slip, right, right]
   })
 }
@@ -64,7 +64,7 @@ test "a closed order and a canceled lot are corrected, and stay as they are" wit
     lots = new_lots(shop.fill(order, [shop.a]))
     expect shop.a.cancel(lots[0]).status() == 204 and shop.close(order).status() == 204
 
-    corrected = shop.correct(order, right)
+    corrected = shop.correct_reference(order, right)
     expect corrected.status() == 200 and corrected.text_at("stage") == "closed"
     expect shop.counts(order) == Counts { reserved: 3 }
     expect shop.references("/lots") == [right, right]
@@ -86,7 +86,7 @@ test "a reference can be corrected to itself, again, and back" with scenarios {
     order = shop.order(3, reference: slip)
     _ = shop.fill(order, [shop.a])
     for reference in [slip, right, slip] {
-      expect shop.correct(order, reference).status() == 200
+      expect shop.correct_reference(order, reference).status() == 200
       expect shop.references("/orders") + shop.references("/lots") == [reference, reference]
     }
   })
@@ -98,21 +98,21 @@ test "a correction needs a manager, an order, and a reference alone" with scenar
     order = shop.order(3, reference: slip)
     _ = shop.fill(order, [shop.a])
     for reference in ["", " ", "x".repeat(201), "é".repeat(101)] {
-      expect shop.correct(order, reference).status() == 400
+      expect shop.correct_reference(order, reference).status() == 400
     }
 
     for body in [`{}`, `{"reference":null}`, `{"reference":"PO-4471","quantity":4}`] {
       expect shop.manager.post("/orders/{order}/correct", body).status() == 400
     }
 
-    expect shop.correct("unknown", right).status() == 404
+    expect shop.correct_reference("unknown", right).status() == 404
     for other in [shop.a.technician, shop.buyer] {
-      expect Shop { ..shop, manager: other }.correct(order, right).status() == 403
+      expect Shop { ..shop, manager: other }.correct_reference(order, right).status() == 403
     }
 
     expect shop.references("/orders") + shop.references("/lots") == [slip, slip]
-    expect shop.correct(order, "x".repeat(200)).status() == 200
-    expect Shop { ..shop, manager: shop.a.admin }.correct(order, right).status() == 200
+    expect shop.correct_reference(order, "x".repeat(200)).status() == 200
+    expect Shop { ..shop, manager: shop.a.admin }.correct_reference(order, right).status() == 200
   })
 }
 
@@ -122,24 +122,24 @@ test "a released certificate keeps its reference, and its recall and amendment g
     shop = open_shop()
     order = shop.order(6, 2, slip)
     lots = new_lots(shop.fill(order, [shop.a]))
-    _ = shop.release(order, shop.drafts(lots))
+    _ = shop.release_together(order, shop.drafts(lots))
     expect shop.a.ship(lots[0]).status() == 204 and shop.a.cancel(lots[1]).status() == 204
     paths = lots.map(lot => "/certificates/{lot}/1") + ["/certificates"]
     before = paths.map(path => shop.buyer.get(path).body)
 
-    expect shop.correct(order, right).status() == 200
+    expect shop.correct_reference(order, right).status() == 200
     expect paths.map(path => shop.buyer.get(path).body) == before
     expect shop.references("/lots") == [right, right, right]
     expect shop.a.ship(lots[2]).status() == 204
 
-    _ = shop.a.correct(1, "8")
+    _ = shop.a.correct_reading(1, "8")
     expect shop.references("/recalls") == [right] and shop.a.release(lots[0]).status() == 201
     waiting = shop.drafts(lots[2..])
-    _ = shop.correct(order, "PO-5000")
+    _ = shop.correct_reference(order, "PO-5000")
     expect shop.references("/recalls") == ["PO-5000"]
-    expect shop.release(order, waiting).status() == 201
+    expect shop.release_together(order, waiting).status() == 201
 
-    _ = shop.correct(order, slip)
+    _ = shop.correct_reference(order, slip)
     kill()
     start([])
     expect shop.references("/certificates") == ["PO-5000", slip, slip, right, slip]
@@ -160,25 +160,25 @@ test "a draft shows its reference, and an amendment says if that has changed" wi
     lot = new_lots(shop.fill(order, [shop.a]))[0]
     expect references_in(shop.a.draft(lot)) == [slip] and shop.references("/drafts") == [slip]
     _ = shop.a.release(lot)
-    _ = shop.correct(order, right)
+    _ = shop.correct_reference(order, right)
     expect shop.a.draft(lot).status() == 404
     expect shop.buyer.get("/certificates/{lot}/1").text_at("status") == "current"
 
-    _ = shop.a.correct(2, "21")
+    _ = shop.a.correct_reading(2, "21")
     draft = shop.a.draft(lot)
     expect references_in(draft) == [right, slip] and shop.references("/drafts") == [right]
     expect shop.manager.get("/drafts").text_at("items.0.changes.previous_reference") == slip
-    _ = shop.correct(order, slip)
+    _ = shop.correct_reference(order, slip)
     expect references_in(shop.a.draft(lot)) == [slip]
-    _ = shop.correct(order, right)
+    _ = shop.correct_reference(order, right)
     expect shop.a.release_draft(lot, draft.text_at("id")).status() == 201
 
-    _ = shop.a.correct(3, "22")
+    _ = shop.a.correct_reading(3, "22")
     _ = shop.a.release(lot)
     paths = [1, 2, 3].map(revision => "/certificates/{lot}/{revision}")
     issued = paths.map(path => shop.buyer.get(path))
     expect issued.map(references_in) == [[slip], [right, slip], [right]]
-    _ = shop.correct(order, "PO-9")
+    _ = shop.correct_reference(order, "PO-9")
     expect paths.map(path => shop.buyer.get(path).body) == issued.map(reply => reply.body)
   })
 }
@@ -189,7 +189,7 @@ test "one amendment tells of a corrected serial and a corrected reference" with 
     order = shop.order(3, reference: slip)
     lot = new_lots(shop.fill(order, [shop.a]))[0]
     _ = shop.a.release(lot)
-    _ = shop.correct(order, right)
+    _ = shop.correct_reference(order, right)
     _ = shop.a.technician.put("/ingots/{shop.a.ingot}", ingot_form("C", 11_000, cuts_with(9)))
     _ = shop.a.release(lot)
 

@@ -71,7 +71,7 @@ pub fn Plant.measure(self, slice: Int, value: Str, property: Str = "resistivity_
   @technician.post("/ingots/{@ingot}/readings", form)
 }
 
-pub fn Plant.correct(self, reading: Int, value: Str) -> Reply {
+pub fn Plant.correct_reading(self, reading: Int, value: Str) -> Reply {
   form = "\{\"value\":{value},\"reason\":\"probe drift\"}"
   @technician.post("/ingots/{@ingot}/readings/{reading}/correct", form)
 }

@@ -22,7 +22,7 @@ fn add_stock(shop: Shop) -> Stock {
 
 fn Stock.release_all(self, shop: Shop) {
   drafts = @lots.map(lot => shop.manager.get("/lots/{lot}").text_at("draft"))
-  expect shop.release(@order, drafts).status() == 201
+  expect shop.release_together(@order, drafts).status() == 201
 }
 
 // That leaves room to save a few shipments, but not a withdrawal under 40 lots.
@@ -75,16 +75,16 @@ test "a refused correction stops shipping until that same reading is withdrawn" 
     keyed = Plant { ..stock.plant, manager: shop.manager.with_header("idempotency-key", "k") }
     expect keyed.ship(stock.lots[0]).status() == 204
     nearly_fill_disk()
-    expect stock.plant.correct(1, "11").status() == 507
+    expect stock.plant.correct_reading(1, "11").status() == 507
     make_room()
     wait(1s)
     expect keyed.ship(stock.lots[0]).status() == 204
 
-    expect stock.plant.correct(2, "21").status() == 201
+    expect stock.plant.correct_reading(2, "21").status() == 201
     stock.release_all(shop)
     expect_unsaved(stock.plant, stock.lots[1], reading: 1)
 
-    expect stock.plant.correct(1, "11").status() == 201
+    expect stock.plant.correct_reading(1, "11").status() == 201
     stock.release_all(shop)
     expect stock.plant.ship(stock.lots[1]).status() == 204
   })
@@ -98,7 +98,7 @@ test "a withdrawal that's refused for another reason stops no shipment" with sce
     expect shop.a.discard(9).status() == 404
     blank = shop.a.technician.post("/ingots/{shop.a.ingot}/readings/1/discard", `{"reason":" "}`)
     expect blank.status() == 400
-    expect refusal(shop.a.correct(1, "10")) == "409 unchanged"
+    expect refusal(shop.a.correct_reading(1, "10")) == "409 unchanged"
     expect shop.a.ship(lot).status() == 204
   })
 }
@@ -130,7 +130,7 @@ test "a stopped lot gets its other refusals first, and a mistaken withdrawal doe
 
     expect refusal(shop.a.ship(shipped)) == "409 lot_closed"
     expect refusal(shop.a.ship(unreleased)) == "409 not_certified"
-    expect refusal(shop.a.correct(2, "20")) == "409 unchanged"
+    expect refusal(shop.a.correct_reading(2, "20")) == "409 unchanged"
     expect_unsaved(shop.a, stopped, reading: 2)
   })
 }
@@ -221,7 +221,7 @@ test "however long the queue, a shipment stays behind an earlier withdrawal on i
     (_, shipped) = shop.behind_fills(queue.fills, 1s * each_takes, () => {
       wait(1s * late_by)
       tasks.all(
-        () => if is_discard { sender.discard(1) } else { sender.correct(1, "11") },
+        () => if is_discard { sender.discard(1) } else { sender.correct_reading(1, "11") },
         () => {
           wait(12s)
           tasks.map(lots, lot => shop.a.ship(lot))

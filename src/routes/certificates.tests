@@ -78,7 +78,7 @@ test "every older revision names the newest, and each status has its notice" wit
     // There are enough that sorting their numbers as text would go wrong.
     var reading = 1
     for revision in 2..=11 {
-      reading = plant.correct(reading, "{10 + revision}").int_at("number")
+      reading = plant.correct_reading(reading, "{10 + revision}").int_at("number")
       expect plant.release(lot).int_at("revision") == revision
     }
 

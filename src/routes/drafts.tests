@@ -14,7 +14,7 @@ test "a first certificate waits until every wafer qualifies" with scenarios {
     expect plant.draft(lot).json_at("unqualified_wafers") == "[4]"
     expect plant.release(lot).text_at("error") == "unqualified_wafers"
 
-    _ = plant.correct(2, "20")
+    _ = plant.correct_reading(2, "20")
     expect plant.release(lot).int_at("revision") == 1
     expect plant.draft(lot).status() == 404
   })
@@ -29,7 +29,7 @@ test "a correction amends the certificates that used the reading, and no others"
     _ = plant.certify(acme, [7])
     _ = plant.certify(acme, [3], `[{"property":"oxygen_ppma"}]`)
 
-    _ = plant.correct(1, "2")
+    _ = plant.correct_reading(1, "2")
     drafts = plant.manager.get("/drafts")
     expect drafts.int_at("items.size") == 1 and drafts.text_at("items.0.lot") == near
     expect drafts.json_at("items.0.changes")
@@ -69,7 +69,7 @@ test "a draft can't be released by a technician, twice, or after it has been rep
     plant = measured_plant()
     lot = plant.sell(add_customer(plant.manager, "Acme"), [2]).text_at("id")
     reviewed = plant.draft(lot).text_at("id")
-    _ = plant.correct(1, "11")
+    _ = plant.correct_reading(1, "11")
     expect plant.release_draft(lot, reviewed).text_at("error") == "stale_draft"
 
     newer = plant.draft(lot).text_at("id")
@@ -88,7 +88,7 @@ test "an order's drafts are released all together, or not at all" with scenarios
     expect shop.picks(filled) == ["A[3,4,5,6,7,8]", "B[3,4,5]"]
     lots = new_lots(filled)
     earlier = shop.drafts(lots)
-    _ = shop.b.correct(1, "9")
+    _ = shop.b.correct_reading(1, "9")
     expect shop.counts(order) == Counts { reserved: 9, blocked_lots: [lots[1]] }
 
     // A stale draft is reported first, wherever it is in the list.
@@ -100,7 +100,7 @@ test "an order's drafts are released all together, or not at all" with scenarios
     ]
 
     for (drafts, expected) in tries {
-      refused = shop.release(order, drafts)
+      refused = shop.release_together(order, drafts)
       expect refusal(refused) == expected and refused.text_at("message").starts_with("draft 2 ")
     }
 
@@ -110,7 +110,7 @@ test "an order's drafts are released all together, or not at all" with scenarios
     refilled = shop.fill(order, [shop.b])
     expect shop.picks(refilled) == ["B[4,5,6]"]
     both = new_lots(refilled) + lots[..1]
-    released = shop.release(order, shop.drafts(both), "Thank you")
+    released = shop.release_together(order, shop.drafts(both), "Thank you")
     expect released.status() == 201 and shop.buyer.get("/certificates").int_at("items.size") == 2
     expect released.json_at("released")
       == json.encode(both.map(lot => Released { lot, revision: 1 }))
@@ -126,16 +126,18 @@ test "a manager releases 1 to 200 different drafts, all of the order's own" with
     (order, other) = (shop.order(1), shop.order(1))
     drafts = shop.drafts(new_lots(shop.fill(order, [shop.a])))
     by_hand = shop.b.sell(shop.customer, [3]).text_at("draft")
-    expect refusal(shop.release(other, drafts)) == "409 stale_draft"
-    expect refusal(shop.release(order, [by_hand])) == "409 stale_draft"
-    expect refusal(shop.release(order, List.filled_by(200, at => "{at}"))) == "409 stale_draft"
+    expect refusal(shop.release_together(other, drafts)) == "409 stale_draft"
+    expect refusal(shop.release_together(order, [by_hand])) == "409 stale_draft"
+    expect refusal(shop.release_together(order, List.filled_by(200, at => "{at}")))
+      == "409 stale_draft"
     for bad in [List<Text>(), drafts + drafts, List.filled_by(201, at => "{at}")] {
-      expect shop.release(order, bad).status() == 400
+      expect shop.release_together(order, bad).status() == 400
     }
 
-    expect shop.release("unknown", drafts).status() == 404
-    expect Shop { ..shop, manager: shop.a.technician }.release(order, drafts).status() == 403
-    expect shop.release(order, drafts).status() == 201
-    expect refusal(shop.release(order, drafts)) == "409 stale_draft"
+    expect shop.release_together("unknown", drafts).status() == 404
+    expect Shop { ..shop, manager: shop.a.technician }.release_together(order, drafts).status()
+      == 403
+    expect shop.release_together(order, drafts).status() == 201
+    expect refusal(shop.release_together(order, drafts)) == "409 stale_draft"
   })
 }

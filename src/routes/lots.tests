@@ -71,7 +71,7 @@ test "canceling a lot voids its certificate and frees its wafers, until it ships
     expect plant.manager.post("/lots/{lot}/cancel", "").status() == 204
     expect plant.manager.get("/certificates/{lot}/1").text_at("status") == "void"
     expect plant.ship(lot).text_at("error") == "lot_closed"
-    _ = plant.correct(2, "15")
+    _ = plant.correct_reading(2, "15")
     expect plant.draft(lot).status() == 404
 
     again = plant.certify(acme, [6])

@@ -19,9 +19,9 @@ test "a withdrawn reading is kept, with who withdrew it and why" with scenarios 
   with_server(() => {
     plant = open_plant()
     _ = plant.measure(1, "10")
-    expect plant.correct(1, "10").text_at("error") == "unchanged"
-    expect plant.correct(1, "11").int_at("number") == 2
-    expect plant.correct(1, "12").text_at("error") == "already_withdrawn"
+    expect plant.correct_reading(1, "10").text_at("error") == "unchanged"
+    expect plant.correct_reading(1, "11").int_at("number") == 2
+    expect plant.correct_reading(1, "12").text_at("error") == "already_withdrawn"
     expect plant.discard(2).status() == 200
     expect plant.discard(2).text_at("error") == "already_withdrawn"
     expect plant.discard(3).status() == 404

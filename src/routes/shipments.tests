@@ -9,7 +9,7 @@ test "a lot ships once, and only while all of its wafers are certified" with sce
     expect plant.ship(lot).text_at("error") == "not_certified"
 
     _ = plant.release(lot)
-    _ = plant.correct(1, "11")
+    _ = plant.correct_reading(1, "11")
     expect plant.ship(lot).text_at("error") == "not_certified"  // It's under review.
 
     _ = plant.discard(4)
@@ -34,7 +34,7 @@ test "shipped wafers are listed for as long as they don't qualify" with scenario
     _ = plant.ship(shipped)
 
     // Wafers 2, 3 and 4 fall to 5, 8 and 11 ohm cm, and the least allowed is 10.
-    corrected = plant.correct(1, "2")
+    corrected = plant.correct_reading(1, "2")
     expect corrected.json_at("drafted_lots") == json.encode([shipped, unshipped])
     expect corrected.int_at("recalls.size") == 1 and corrected.json_at("recalls.0.wafers") == "[2]"
     recalls = plant.manager.get("/recalls")
@@ -56,15 +56,15 @@ test "shipped wafers are listed for as long as they don't qualify" with scenario
 fn replace_recalled(shop: Shop) -> (Text, Text) {
   order = shop.order(6, 3)
   var lots = new_lots(shop.fill(order, [shop.a]))
-  _ = shop.release(order, shop.drafts(lots))
+  _ = shop.release_together(order, shop.drafts(lots))
   for lot in lots { expect shop.a.ship(lot).status() == 204 }
-  _ = shop.a.correct(1, "8")
+  _ = shop.a.correct_reading(1, "8")
   expect shop.counts(order) == Counts { shipped: 4, recalled: 2, needed: 2 }
 
   refilled = shop.fill(order, [shop.a, shop.b])
   expect shop.picks(refilled) == ["B[3,4]"]
   lots += new_lots(refilled)
-  released = shop.release(order, shop.drafts(lots))
+  released = shop.release_together(order, shop.drafts(lots))
   expect List.filled_by(3, at => released.int_at("released.{at}.revision")) == [2, 2, 1]
   (order, lots[2])
 }
@@ -91,13 +91,13 @@ test "a replacement doesn't ship once its recall is undone" with scenarios {
   with_server(() => {
     shop = open_shop()
     (order, lot) = replace_recalled(shop)
-    _ = shop.a.correct(3, "10")
+    _ = shop.a.correct_reading(3, "10")
     expect refusal(shop.b.ship(lot)) == "409 over_quantity"
     expect shop.counts(order) == Counts { shipped: 6, reserved: 2, surplus: 2 }
 
     _ = shop.close(order)
     expect refusal(shop.b.ship(lot)) == "409 over_quantity"
-    _ = shop.b.correct(1, "11")
+    _ = shop.b.correct_reading(1, "11")
     expect refusal(shop.b.ship(lot)) == "409 not_certified"
     expect shop.b.cancel(lot).status() == 204 and shop.counts(order) == Counts { shipped: 6 }
     expect refusal(shop.b.ship(lot)) == "409 lot_closed"
@@ -108,7 +108,7 @@ test "a recall can be undone after its replacement has shipped" with scenarios {
   with_server(() => {
     shop = open_shop()
     (order, lot) = replace_recalled(shop)
-    expect shop.b.ship(lot).status() == 204 and shop.a.correct(3, "10").status() == 201
+    expect shop.b.ship(lot).status() == 204 and shop.a.correct_reading(3, "10").status() == 201
     expect shop.counts(order) == Counts { shipped: 8, surplus: 2 }
   })
 }
