@@ -4,8 +4,9 @@ import server/access_test { Customer }
 import server/request_search
 import server/scenarios { Reply, anonymous }
 import server/two_worlds
+import ./ingot_forms { sample_cuts }
 import ./order_scene { fill_form, new_lots, order_form }
-import ./scene { Plant, add_customer, add_person, ingot_form, log_in, measured_plant, with_server }
+import ./scene { Plant, add_customer, add_person, log_in, measured_plant, with_server }
 
 // Makes a customer who has an amended certificate, and a lot that's still in draft.
 fn set_up_customer(name: Str) -> Customer {
@@ -17,8 +18,7 @@ fn set_up_customer(name: Str) -> Customer {
   (buyer, spare) = (log_in(name), log_in(name))
 
   // Correcting the lots' own ingot would replace the drafts that later requests name.
-  mistyped = plant.technician.post("/ingots", ingot_form("{name}-22")).text_at("id")
-  _ = plant.technician.put("/ingots/{mistyped}", ingot_form("{name}-2"))
+  _ = plant.add_ingot("{name}-22", sample_cuts).recut("{name}-2")
 
   lot = plant.sell(id, [2, 6], reference: "{name} order").text_at("id")
   _ = plant.release(lot)

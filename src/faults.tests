@@ -2,10 +2,9 @@
 // with a different fault each time.
 import tasks
 import server/scenarios { power_loss, start }
+import ./ingot_forms { swapped_cuts }
 import ./order_scene { Counts, Shop, new_lots, open_shop, refusal }
-import ./scene {
-  Plant, add_customer, ingot_form, measured_plant, open_plant, sample_cuts, with_server,
-}
+import ./scene { Plant, add_customer, measured_plant, open_plant, with_server }
 
 fn with_key(plant: Plant, key: Str) -> Plant {
   Plant {
@@ -102,11 +101,10 @@ test "a reading that races with a change to its slice's kind never lands on a wa
     with scenarios {
   with_server(() => {
     plant = open_plant()
-    no_slices = ingot_form("CZ-1", cuts: sample_cuts.replace("test_slice", "wafer"))
     (measured, recut) = simulate(only: [], () => {
       tasks.all(
         () => plant.measure(1, "10"),
-        () => plant.technician.put("/ingots/{plant.ingot}", no_slices),
+        () => plant.recut("CZ-1", swapped_cuts(from: "test_slice", to: "wafer")),
       )
     })
 
@@ -119,11 +117,10 @@ test "a lot that races with a change to its wafer's kind never holds scrap" with
     plant = open_plant()
     _ = plant.measure(1, "10")
     acme = add_customer(plant.manager, "Acme")
-    no_wafers = ingot_form("CZ-1", cuts: sample_cuts.replace("wafer", "scrap"))
     (sold, recut) = simulate(only: [], () => {
       tasks.all(
         () => plant.sell(acme, [2]),
-        () => plant.technician.put("/ingots/{plant.ingot}", no_wafers),
+        () => plant.recut("CZ-1", swapped_cuts(from: "wafer", to: "scrap")),
       )
     })
 

@@ -1,5 +1,5 @@
 import server/scenarios
-import ./order_scene { Counts, Shop, new_lots, add_half_measured, open_shop, order_limits, refusal }
+import ./order_scene { Counts, Shop, add_half_measured, new_lots, open_shop, order_limits, refusal }
 import ./scene { Plant, with_server }
 
 test "a fill takes free wafers that qualify, from each ingot in turn" with scenarios {

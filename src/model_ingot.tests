@@ -1,7 +1,7 @@
 // The half of model.tests that works out what a certificate should say. It walks along the pieces
 // and uses floats, where the server compares offsets in whole numbers.
 import json { Json }
-import ./scene { ingot_form }
+import ./ingot_forms { Run, ingot_form }
 
 pub const properties: List<Text> = ["oxygen_ppma", "carbon_ppma"]
 const million = 1_000_000
@@ -48,15 +48,13 @@ pub data Body is Json { ingot_serial: Text, readings: List<Used>, wafers: List<W
 pub fn Body.failing(self) -> List<Wafer> { @wafers.filter(wafer => not wafer.qualifies) }
 
 pub fn Ingot.form(self) -> Text {
-  cuts = @pieces.map(((kind, thickness, loss)) => {
-    json.object()
-      .put("kind", kind.name)
-      .put("thickness_um", thickness)
-      .put("saw_loss_um", loss)
-      .finish()
+  cuts = @pieces.map(((kind, thickness_um, saw_loss_um)) => Run {
+    kind: kind.name,
+    thickness_um,
+    saw_loss_um,
   })
 
-  ingot_form(@serial, @start(@pieces.size + 1), "[{cuts.join(",")}]")
+  ingot_form(@serial, cuts, length_um: @start(@pieces.size + 1))
 }
 
 // The piece number of a test slice, counting those from 0. It wraps around the ones there are.

@@ -5,15 +5,19 @@ import server/saved_state
 import server/scenarios { Reply, TestClient }
 import server/store
 import ./findings { Findings, Limit, Limits, WaferFinding }
+import ./ingot_forms { Run, ingot_form }
 import ./layout { Cut }
 import ./lot { Lot }
 import ./main
 import ./order { Order }
 import ./order_scene { refusal }
-import ./scene { ingot_form, log_in }
+import ./scene { log_in }
 import ./signature { Signature }
 import ./state { Customer, Ingot }
 import ./words { Remark }
+
+// Every old ingot is one wafer of 800 µm, and these are corrected cuts for it.
+const thinner: List<Run> = [Run { kind: "wafer", thickness_um: 700, saw_loss_um: 100 }]
 
 // It has no reference of its own.
 data OldCertificate { customer: Text, findings: Findings, note: Remark?, released: Signature }
@@ -76,16 +80,15 @@ test "an old serial opens and may be kept, but not changed to another like it" w
     root = log_in("root")
     expect root.get("/ingots/old").text_at("serial") == "Ü-7"
 
-    thinner = `[{"kind":"wafer","thickness_um":700,"saw_loss_um":100}]`
-    expect root.put("/ingots/old", ingot_form("Ü-7", 800, thinner)).status() == 200
+    expect root.put("/ingots/old", ingot_form("Ü-7", thinner)).status() == 200
     for serial in ["Ü-8", "Ü-7 "] {
-      refused = root.put("/ingots/old", ingot_form(serial, 800, thinner))
+      refused = root.put("/ingots/old", ingot_form(serial, thinner))
       expect refused.status() == 400 and refused.text_at("error") == "bad_serial"
     }
 
     expect root.post("/ingots", ingot_form("Ü-7")).text_at("error") == "bad_serial"
-    expect root.put("/ingots/old", ingot_form("U-7", 800, thinner)).status() == 200
-    expect root.put("/ingots/old", ingot_form("Ü-7", 800, thinner)).status() == 400
+    expect root.put("/ingots/old", ingot_form("U-7", thinner)).status() == 200
+    expect root.put("/ingots/old", ingot_form("Ü-7", thinner)).status() == 400
   })
 }
 
@@ -105,8 +108,7 @@ test "an amendment to an old certificate gives the reference that it replaces" w
   scenarios.run(upgrade, settings: ["ADMIN_NAME=root", "ADMIN_PASSWORD=root password"], () => {
     root = log_in("root")
     _ = root.post("/orders/o/correct", `{"reference":"PO-2"}`)
-    thinner = `[{"kind":"wafer","thickness_um":700,"saw_loss_um":100}]`
-    _ = root.put("/ingots/old", ingot_form("Ü-7", 800, thinner))
+    _ = root.put("/ingots/old", ingot_form("Ü-7", thinner))
     draft = root.get("/lots/m/draft")
     _ = root.post("/lots/m/release", json.object().put("draft", draft.text_at("id")).finish())
     for shown in [draft, root.get("/certificates/m/2")] {
@@ -150,8 +152,7 @@ fn saved_serials(root: TestClient) -> List<Text> {
 }
 
 fn recut(root: TestClient, at: Int, serial: Str) -> Reply {
-  thinner = `[{"kind":"wafer","thickness_um":700,"saw_loss_um":100}]`
-  root.put("/ingots/{at.zero_pad(3)}", ingot_form(serial, 800, thinner))
+  root.put("/ingots/{at.zero_pad(3)}", ingot_form(serial, thinner))
 }
 
 test "the first build's serials stay, though they differ only by a no-break space" with scenarios {

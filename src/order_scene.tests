@@ -2,24 +2,16 @@
 import json
 import tasks
 import server/scenarios { Reply, TestClient, set_disk_fault, wait }
-import ./scene { Plant, add_customer, add_person, ingot_form, open_plant }
+import ./ingot_forms { cuts_with }
+import ./scene { Plant, add_customer, add_person, open_plant }
 
 // The same staff at each of two ingots, and a customer with an account. In both ingots, wafers 2 to
 // 10 have 11 to 19 ohm cm, and reading 1 is of piece 1.
 pub data Shop { a: Plant, b: Plant, manager: TestClient, customer: Text, buyer: TestClient }
 
-// The cuts of an ingot that has a test slice at each end.
-pub fn cuts_with(wafers: Int) -> Text {
-  slice = `{"kind":"test_slice","thickness_um":800,"saw_loss_um":200}`
-  run = "\{\"kind\":\"wafer\",\"thickness_um\":800,\"saw_loss_um\":200,\"count\":{wafers}}"
-  "[{slice},{run},{slice}]"
-}
-
-// The new ingot has no reading on its second slice yet.
+// The new ingot has a test slice at each end, and no reading on the second one yet.
 pub fn add_half_measured(plant: Plant, serial: Str, wafers: Int = 9) -> Plant {
-  form = ingot_form(serial, (wafers + 2) * 1_000, cuts_with(wafers))
-  made = plant.technician.post("/ingots", form)
-  added = Plant { ..plant, ingot: made.text_at("id") }
+  added = plant.add_ingot(serial, cuts_with(wafers))
   expect added.measure(1, "10").status() == 201
   added
 }

@@ -1,7 +1,8 @@
 // Correcting an order's reference, and where the new one does and doesn't show.
 import server/scenarios { Reply, kill, start }
-import ./order_scene { Counts, Shop, cuts_with, new_lots, open_shop, refusal }
-import ./scene { ingot_form, with_server }
+import ./ingot_forms { cuts_with }
+import ./order_scene { Counts, Shop, new_lots, open_shop, refusal }
+import ./scene { with_server }
 
 const slip = "PO-4417"
 const right = "PO-4471"
@@ -190,7 +191,7 @@ test "one amendment tells of a corrected serial and a corrected reference" with 
     lot = new_lots(shop.fill(order, [shop.a]))[0]
     _ = shop.a.release(lot)
     _ = shop.correct_reference(order, right)
-    _ = shop.a.technician.put("/ingots/{shop.a.ingot}", ingot_form("C", 11_000, cuts_with(9)))
+    _ = shop.a.recut("C", cuts_with(9))
     _ = shop.a.release(lot)
 
     amended = shop.buyer.get("/certificates/{lot}/2")

@@ -1,6 +1,7 @@
 // Helpers for tests that run the real server on a simulated network, disk and clock.
 import json
 import server/scenarios { Reply, TestClient, anonymous, as_user, set_disk_fault, wait }
+import ./ingot_forms { Run, ingot_form, sample_cuts }
 import ./main
 
 pub fn with_server(scene: fn()) {
@@ -40,21 +41,6 @@ pub fn add_person(admin: TestClient, name: Str, role: Str, customer: Str? = none
   log_in(name)
 }
 
-// The cuts of a 10,000 µm ingot whose pieces are evenly spaced. Pieces 1, 5 and 9 are test slices,
-// 2 to 4 and 6 to 8 are wafers, and 10 is scrap.
-pub const sample_cuts = `
-  [{"kind":"test_slice","thickness_um":800,"saw_loss_um":200},
-  {"kind":"wafer","thickness_um":800,"saw_loss_um":200,"count":3},
-  {"kind":"test_slice","thickness_um":800,"saw_loss_um":200},
-  {"kind":"wafer","thickness_um":800,"saw_loss_um":200,"count":3},
-  {"kind":"test_slice","thickness_um":800,"saw_loss_um":200},
-  {"kind":"scrap","thickness_um":1000,"saw_loss_um":0}]
-  `
-
-pub fn ingot_form(serial: Str, length_um: Int = 10_000, cuts: Str = sample_cuts) -> Text {
-  "\{\"serial\":{json.quote(serial)},\"length_um\":{length_um},\"cuts\":{cuts}}"
-}
-
 // A grower's staff, and the id of an ingot that has `sample_cuts`.
 pub data Plant { admin: TestClient, manager: TestClient, technician: TestClient, ingot: Text }
 
@@ -64,6 +50,20 @@ pub fn open_plant(name: Str = "CZ") -> Plant {
   technician = add_person(admin, "{name}-technician", "technician")
   ingot = technician.post("/ingots", ingot_form("{name}-1")).text_at("id")
   Plant { admin, manager, technician, ingot }
+}
+
+// Returns the same staff, at the new ingot.
+pub fn Plant.add_ingot(self, serial: Str, cuts: List<Run>) -> Plant {
+  Plant { ..self, ingot: @technician.post("/ingots", ingot_form(serial, cuts)).text_at("id") }
+}
+
+pub fn Plant.recut(
+  self,
+  serial: Str,
+  cuts: List<Run> = sample_cuts,
+  length_um: Int? = none,
+) -> Reply {
+  @technician.put("/ingots/{@ingot}", ingot_form(serial, cuts, length_um))
 }
 
 pub fn Plant.measure(self, slice: Int, value: Str, property: Str = "resistivity_ohm_cm") -> Reply {

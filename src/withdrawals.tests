@@ -1,10 +1,11 @@
 // Corrections and discards that haven't been saved, and the shipments that they stop.
 import tasks
 import server/scenarios { kill, main_host, set_disk_fault, start, wait }
+import ./ingot_forms { cuts_with }
 import ./order_scene {
-  Shop, add_half_measured, cuts_with, new_lots, open_shop, order_form, order_limits, refusal,
+  Shop, add_half_measured, new_lots, open_shop, order_form, order_limits, refusal,
 }
-import ./scene { Plant, ingot_form, on_full_disk, with_server }
+import ./scene { Plant, on_full_disk, with_server }
 
 data Stock { plant: Plant, order: Text, lots: List<Text> }
 
@@ -159,8 +160,7 @@ test "a refused recut or new reading stops no shipment, but any refused discard 
     shop = open_shop()
     first = shop.a.certify(shop.customer, [3], order_limits)
     second = shop.a.certify(shop.customer, [4], order_limits)
-    form = ingot_form("C", 11_000, cuts_with(9))
-    expect on_full_disk(() => shop.a.technician.put("/ingots/{shop.a.ingot}", form)).status() == 507
+    expect on_full_disk(() => shop.a.recut("C", cuts_with(9))).status() == 507
     expect on_full_disk(() => shop.a.measure(1, "15", "oxygen_ppma")).status() == 507
     expect shop.a.ship(first).status() == 204
 

@@ -1,5 +1,6 @@
 import server/scenarios
-import ../scene { add_customer, add_person, ingot_form, measured_plant, open_plant, with_server }
+import ../ingot_forms { shifted_cuts }
+import ../scene { add_customer, add_person, measured_plant, open_plant, with_server }
 
 test "a certificate is current, then under review, then superseded" with scenarios {
   with_server(() => {
@@ -108,21 +109,12 @@ test "an amendment says so when only the serial was corrected, or a slice has mo
     plant = open_plant()
     for slice in [1, 9] { _ = plant.measure(slice, "12") }
     lot = plant.certify(add_customer(plant.manager, "Acme"), [2])
-    path = "/ingots/{plant.ingot}"
-    _ = plant.technician.put(path, ingot_form("CZ-2"))
+    _ = plant.recut("CZ-2")
     expect plant.draft(lot).text_at("changes.previous_serial") == "CZ-1"
     _ = plant.release(lot)
 
     // A wider saw loss after slice 5 moves slice 9, but not wafer 2 or its estimate.
-    cuts = `
-      [{"kind":"test_slice","thickness_um":800,"saw_loss_um":200},
-      {"kind":"wafer","thickness_um":800,"saw_loss_um":200,"count":3},
-      {"kind":"test_slice","thickness_um":800,"saw_loss_um":1200},
-      {"kind":"wafer","thickness_um":800,"saw_loss_um":200,"count":3},
-      {"kind":"test_slice","thickness_um":800,"saw_loss_um":200},
-      {"kind":"scrap","thickness_um":1000,"saw_loss_um":0}]
-      `
-    _ = plant.technician.put(path, ingot_form("CZ-2", 11_000, cuts))
+    _ = plant.recut("CZ-2", shifted_cuts())
     _ = plant.release(lot)
     expect plant.manager.get("/certificates/{lot}/3").json_at("changes")
       == `{"dropped_readings":[],"added_readings":[],"moved_readings":[2],"changed_wafers":[]}`

@@ -1,8 +1,9 @@
 import server/scenarios { kill, start }
-import ../order_scene { cuts_with, open_shop, order_limits, refusal }
-import ../scene {
-  Plant, add_customer, ingot_form, measured_plant, open_plant, sample_cuts, with_server,
+import ../ingot_forms {
+  Run, cuts_with, ingot_form, one_slice, one_wafer, scrap, shifted_cuts, swapped_cuts,
 }
+import ../order_scene { open_shop, order_limits, refusal }
+import ../scene { Plant, add_customer, measured_plant, open_plant, with_server }
 
 test "an ingot's length is accounted for, and each piece is located" with scenarios {
   with_server(() => {
@@ -24,7 +25,7 @@ test "an ingot's length is accounted for, and each piece is located" with scenar
 test "cuts that don't add up, or a serial that's in use, save nothing" with scenarios {
   with_server(() => {
     technician = open_plant().technician
-    short = technician.post("/ingots", ingot_form("CZ-2", 10_001))
+    short = technician.post("/ingots", ingot_form("CZ-2", length_um: 10_001))
     expect short.status() == 400 and short.text_at("error") == "length_mismatch"
     expect short.contains("add up to 10000 um")
     expect technician.post("/ingots", ingot_form("cz-1 ")).text_at("error") == "serial_taken"
@@ -88,17 +89,8 @@ test "an ingot that's past any one limit is refused" with scenarios {
   )
 
   with_server(() => {
-    cuts = [1, count - 1].map(run => {
-      json.object()
-        .put("kind", kind)
-        .put("thickness_um", thickness_um)
-        .put("saw_loss_um", 0)
-        .put("count", run)
-        .finish()
-    })
-
-    form = ingot_form("CZ-2", count * thickness_um, "[{cuts.join(",")}]")
-    refused = open_plant().technician.post("/ingots", form)
+    cuts = [1, count - 1].map(run => Run { kind, thickness_um, saw_loss_um: 0, count: run })
+    refused = open_plant().technician.post("/ingots", ingot_form("CZ-2", cuts))
     expect refused.status() == 400 and refused.contains(reason)
   })
 }
@@ -127,18 +119,8 @@ test "correcting a saw loss amends just the certificates whose pieces move" with
     acme = add_customer(plant.manager, "Acme")
     (_, moved) = (plant.certify(acme, [2]), plant.certify(acme, [6]))
 
-    // The saw took 1,000 µm more after piece 5.
-    cuts = `
-      [{"kind":"test_slice","thickness_um":800,"saw_loss_um":200},
-      {"kind":"wafer","thickness_um":800,"saw_loss_um":200,"count":3},
-      {"kind":"test_slice","thickness_um":800,"saw_loss_um":1200},
-      {"kind":"wafer","thickness_um":800,"saw_loss_um":200,"count":3},
-      {"kind":"test_slice","thickness_um":800,"saw_loss_um":200},
-      {"kind":"scrap","thickness_um":1000,"saw_loss_um":0}]
-      `
-    path = "/ingots/{plant.ingot}"
-    expect plant.technician.put(path, ingot_form("CZ-1", 10_000, cuts)).status() == 400
-    corrected = plant.technician.put(path, ingot_form("CZ-1", 11_000, cuts))
+    expect plant.recut("CZ-1", shifted_cuts(), length_um: 10_000).status() == 400
+    corrected = plant.recut("CZ-1", shifted_cuts(), length_um: 11_000)
     expect corrected.json_at("drafted_lots") == json.encode([moved])
     expect plant.draft(moved).json_at("wafers.0.checks.0.estimate.value") == "15.600000"
   })
@@ -148,10 +130,8 @@ test "a piece can change its kind only until a reading or a lot names it" with s
   has_lot = each(true, false)
   with_server(() => {
     plant = open_plant()
-    path = "/ingots/{plant.ingot}"
     last_kind = if has_lot { "wafer" } else { "test_slice" }
-    no_scrap = ingot_form("CZ-1", cuts: sample_cuts.replace("scrap", last_kind))
-    expect plant.technician.put(path, no_scrap).status() == 200
+    expect plant.recut("CZ-1", swapped_cuts(from: "scrap", to: last_kind)).status() == 200
 
     _ = if has_lot {
       plant.sell(add_customer(plant.manager, "Acme"), [10])
@@ -159,31 +139,23 @@ test "a piece can change its kind only until a reading or a lot names it" with s
       plant.measure(10, "10")
     }
 
-    expect plant.technician.put(path, ingot_form("CZ-1")).text_at("error") == "pieces_in_use"
+    expect plant.recut("CZ-1").text_at("error") == "pieces_in_use"
   })
 }
 
 // Each letter is a piece. S is a test slice and W a wafer, which take 1,000 µm with their saw
 // losses, and R is a remainder of 5,000 µm that's entered as scrap.
-fn lettered_form(letters: Str) -> Text {
-  cuts = letters.bytes.map(letter => match letter {
-    'S' => `{"kind":"test_slice","thickness_um":800,"saw_loss_um":200}`
-    'W' => `{"kind":"wafer","thickness_um":800,"saw_loss_um":200}`
-    else => `{"kind":"scrap","thickness_um":5000,"saw_loss_um":0}`
+fn lettered(letters: Str) -> List<Run> {
+  letters.bytes.map(letter => match letter {
+    'S' => one_slice
+    'W' => one_wafer
+    else => scrap(5_000)
   })
-
-  length_um = letters.bytes.sum(letter => if letter == 'R' { 5_000 } else { 1_000 })
-  ingot_form("CZ-2", length_um, "[{cuts.join(",")}]")
 }
 
-fn plant_with_cuts(letters: Str) -> Plant {
-  plant = open_plant()
-  Plant { ..plant, ingot: plant.technician.post("/ingots", lettered_form(letters)).text_at("id") }
-}
+fn plant_with_cuts(letters: Str) -> Plant { open_plant().add_ingot("CZ-2", lettered(letters)) }
 
-fn recut(plant: Plant, letters: Str) -> scenarios.Reply {
-  plant.technician.put("/ingots/{plant.ingot}", lettered_form(letters))
-}
+fn recut(plant: Plant, letters: Str) -> scenarios.Reply { plant.recut("CZ-2", lettered(letters)) }
 
 fn expect_held_piece(refused: scenarios.Reply, piece: Int) {
   expect refused.status() == 409 and refused.text_at("error") == "pieces_in_use"
@@ -268,15 +240,14 @@ test "a change to a serial's case drafts an amendment, which goes when it's chan
   with_server(() => {
     shop = open_shop()
     lot = shop.a.certify(shop.customer, [3], order_limits)
-    lowered = shop.a.technician.put("/ingots/{shop.a.ingot}", ingot_form("a", 11_000, cuts_with(9)))
+    lowered = shop.a.recut("a", cuts_with(9))
     expect lowered.status() == 200 and lowered.json_at("drafted_lots") == json.encode([lot])
     expect shop.a.draft(lot).json_at("changes")
       == `{"previous_serial":"A","dropped_readings":[],"added_readings":[],`
         + `"moved_readings":[],"changed_wafers":[]}`
     expect shop.buyer.get("/certificates/{lot}/1").text_at("status") == "under_review"
 
-    restored =
-      shop.a.technician.put("/ingots/{shop.a.ingot}", ingot_form("A", 11_000, cuts_with(9)))
+    restored = shop.a.recut("A", cuts_with(9))
     expect restored.status() == 200 and restored.json_at("drafted_lots") == "[]"
     expect shop.a.draft(lot).status() == 404
     expect shop.buyer.get("/certificates/{lot}/1").text_at("status") == "current"
@@ -288,14 +259,12 @@ test "a recut is refused for its id, length, characters, held pieces and clash, 
     with scenarios {
   with_server(() => {
     plant = open_shop().a
-    path = "/ingots/{plant.ingot}"
-    all_wrong = ingot_form("B\u{2013}", 10_001, cuts_with(8))
-    expect plant.technician.put("/ingots/unknown", all_wrong).status() == 404
-    expect refusal(plant.technician.put(path, all_wrong)) == "400 length_mismatch"
-    expect refusal(plant.technician.put(path, ingot_form("B\u{2013}", 10_000, cuts_with(8))))
-      == "400 bad_serial"
-    expect_held_piece(plant.technician.put(path, ingot_form("B", 10_000, cuts_with(8))), 11)
-    expect refusal(plant.technician.put(path, ingot_form("B", 11_000, cuts_with(9))))
-      == "409 serial_taken"
+    unknown = Plant { ..plant, ingot: "unknown" }
+    expect unknown.recut("B\u{2013}", cuts_with(8), length_um: 10_001).status() == 404
+    expect refusal(plant.recut("B\u{2013}", cuts_with(8), length_um: 10_001))
+      == "400 length_mismatch"
+    expect refusal(plant.recut("B\u{2013}", cuts_with(8))) == "400 bad_serial"
+    expect_held_piece(plant.recut("B", cuts_with(8)), 11)
+    expect refusal(plant.recut("B", cuts_with(9))) == "409 serial_taken"
   })
 }
