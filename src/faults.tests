@@ -3,16 +3,8 @@
 import tasks
 import server/scenarios { power_loss, start }
 import ./ingot_forms { swapped_cuts }
-import ./order_scene { Counts, Shop, new_lots, open_shop, refusal }
-import ./scene { Plant, add_customer, measured_plant, open_plant, with_server }
-
-fn with_key(plant: Plant, key: Str) -> Plant {
-  Plant {
-    ..plant,
-    manager: plant.manager.with_header("idempotency-key", key),
-    technician: plant.technician.with_header("idempotency-key", key),
-  }
-}
+import ./order_scene { Counts, Shop, new_lots, open_shop }
+import ./scene { Plant, add_customer, measured_plant, open_plant, refusal, with_server }
 
 test "whatever fails, a correction is saved with its draft and recall, or not at all"
     with scenarios {
@@ -20,13 +12,13 @@ test "whatever fails, a correction is saved with its draft and recall, or not at
   with_server(() => {
     plant = measured_plant()
     _ = plant.ship(plant.certify(add_customer(plant.manager, "Acme"), [2]))
-    reply = simulate(() => with_key(plant, "k").correct_reading(1, "2"))
+    reply = simulate(() => plant.with_key("k").correct_reading(1, "2"))
 
     saved = sizes(plant)
     expect saved == [3, 0, 0] or saved == [4, 1, 1]
     if reply.end is :status(201) { expect saved == [4, 1, 1] }
 
-    expect with_key(plant, "k").correct_reading(1, "2").json_at("recalls.0.wafers") == "[2]"
+    expect plant.with_key("k").correct_reading(1, "2").json_at("recalls.0.wafers") == "[2]"
     power_loss()
     start([])
     expect sizes(plant) == [4, 1, 1]
@@ -45,9 +37,9 @@ test "whatever fails, a release that's retried issues one certificate" with scen
     plant = measured_plant()
     made = plant.sell(add_customer(plant.manager, "Acme"), [2])
     (lot, draft) = (made.text_at("id"), made.text_at("draft"))
-    _ = simulate(() => with_key(plant, "k").release_draft(lot, draft))
+    _ = simulate(() => plant.with_key("k").release_draft(lot, draft))
 
-    expect with_key(plant, "k").release_draft(lot, draft).int_at("revision") == 1
+    expect plant.with_key("k").release_draft(lot, draft).int_at("revision") == 1
     expect plant.manager.get("/certificates").int_at("items.size") == 1
   })
 }
@@ -148,7 +140,7 @@ test "whatever fails, a fill is saved whole or not at all, and its retry gets th
   with_server(() => {
     shop = open_shop()
     order = shop.order(8, 3)
-    keyed = Shop { ..shop, manager: with_key(shop.a, "k").manager }
+    keyed = shop.with_key("k")
     reply = simulate(() => keyed.fill(order, [shop.a, shop.b]))
 
     saved = [shop.counts(order).reserved, shop.manager.get("/drafts").int_at("items.size")]
@@ -223,7 +215,7 @@ test "whatever fails, an order and its lots are corrected together or not at all
     shop = open_shop()
     order = shop.order(2, 1)
     _ = shop.fill(order, [shop.a])
-    keyed = Shop { ..shop, manager: with_key(shop.a, "k").manager }
+    keyed = shop.with_key("k")
     reply = simulate(() => keyed.correct_reference(order, "PO-8"))
 
     saved = shop.references("/orders") + shop.references("/lots")

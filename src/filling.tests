@@ -1,6 +1,6 @@
 import server/scenarios
-import ./order_scene { Counts, Shop, add_half_measured, new_lots, open_shop, order_limits, refusal }
-import ./scene { Plant, with_server }
+import ./order_scene { Counts, Shop, new_lots, open_shop, order_limits }
+import ./scene { Plant, refusal, with_server }
 
 test "a fill takes free wafers that qualify, from each ingot in turn" with scenarios {
   with_server(() => {
@@ -27,7 +27,7 @@ test "a fill takes free wafers that qualify, from each ingot in turn" with scena
 test "short stock leaves wafers needed until the order closes, and its lots go on" with scenarios {
   with_server(() => {
     shop = open_shop()
-    c = add_half_measured(shop.a, "C")
+    c = shop.a.add_half_measured("C")
     order = shop.order(10)
     first = shop.fill(order, [c, shop.a])
     expect shop.picks(first) == ["A[3,4,5,6,7,8]"] and first.int_at("needed") == 4
@@ -82,7 +82,7 @@ test "a fill that's refused makes no lot" with scenarios {
     expect Shop { ..shop, manager: shop.a.technician }.fill(order, [shop.b]).status() == 403
 
     var eleven = List<Plant>()
-    for at in 0..10 { eleven.push(add_half_measured(shop.a, "C-{at}")) }
+    for at in 0..10 { eleven.push(shop.a.add_half_measured("C-{at}")) }
     eleven.push(shop.b)
     expect shop.fill(order, eleven).status() == 400
     expect shop.manager.get("/lots").int_at("items.size") == 0
@@ -94,7 +94,7 @@ test "an ingot gives no more once it has 2,000 lots that aren't canceled" with s
   set_time_limit(2m)
   with_server(() => {
     shop = open_shop()
-    long = add_half_measured(shop.a, "L", 4_100)
+    long = shop.a.add_half_measured("L", 4_100)
     expect long.correct_reading(1, "12").status() == 201
       and long.measure(4_102, "12").status() == 201
     first = new_lots(shop.fill(shop.order(3_998, 2), [long]))

@@ -2,8 +2,8 @@
 // none of the server's code, and compares their counts and references after each step.
 import json { Json }
 import server/scenarios { Reply }
-import ./order_scene { Counts, Shop, new_lots, open_shop, refusal }
-import ./scene { Plant, with_server }
+import ./order_scene { Counts, Shop, new_lots, open_shop }
+import ./scene { Plant, refusal, with_server }
 
 type Which = Int where 0 <= it <= 1      // One of the two ingots, or of the two orders.
 type LotIndex = Int where 0 <= it <= 11  // It wraps around the lots that there are.

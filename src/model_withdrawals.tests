@@ -1,7 +1,7 @@
 // Runs generated histories in which withdrawals meet each kind of obstacle, and compares shipments
 // with a plain model, which calls none of the server's code.
 import server/scenarios { Reply, kill, start }
-import ./order_scene { Shop, add_half_measured, open_shop }
+import ./order_scene { Shop, open_shop }
 import ./scene { Plant, on_full_disk, with_server }
 
 type Which = Int where 0 <= it <= 1  // One of the two ingots, or of an ingot's two slices.
@@ -17,7 +17,7 @@ data Reading { slice: Int, number: Int, is_unsaved: Bool = false }
 data Ingot { plant: Plant, readings: List<Reading>, entered: Int, unsold: Int = 2 }
 
 fn add_ingot(shop: Shop, serial: Str) -> Ingot {
-  plant = add_half_measured(shop.a, serial, 30)
+  plant = shop.a.add_half_measured(serial, 30)
   expect plant.measure(32, "2").status() == 201 and plant.correct_reading(1, "3").status() == 201
   readings = [Reading { slice: 1, number: 3 }, Reading { slice: 32, number: 2 }]
   Ingot { plant, readings, entered: 3 }

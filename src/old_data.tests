@@ -10,8 +10,7 @@ import ./layout { Cut }
 import ./lot { Lot }
 import ./main
 import ./order { Order }
-import ./order_scene { refusal }
-import ./scene { log_in }
+import ./scene { log_in, refusal }
 import ./signature { Signature }
 import ./state { Customer, Ingot }
 import ./words { Remark }

@@ -1,24 +1,16 @@
-// Helpers for the scenes that have orders.
+// Helpers for the scenes that have orders. scene.tests has the general ones.
 import json
 import tasks
 import server/scenarios { Reply, TestClient, set_disk_fault, wait }
-import ./ingot_forms { cuts_with }
-import ./scene { Plant, add_customer, add_person, open_plant }
+import ./scene { Plant, add_customer, add_person, open_plant, raw_json, with_key }
 
 // The same staff at each of two ingots, and a customer with an account. In both ingots, wafers 2 to
 // 10 have 11 to 19 ohm cm, and reading 1 is of piece 1.
 pub data Shop { a: Plant, b: Plant, manager: TestClient, customer: Text, buyer: TestClient }
 
-// The new ingot has a test slice at each end, and no reading on the second one yet.
-pub fn add_half_measured(plant: Plant, serial: Str, wafers: Int = 9) -> Plant {
-  added = plant.add_ingot(serial, cuts_with(wafers))
-  expect added.measure(1, "10").status() == 201
-  added
-}
-
 pub fn open_shop() -> Shop {
   plant = open_plant()
-  (a, b) = (add_half_measured(plant, "A"), add_half_measured(plant, "B"))
+  (a, b) = (plant.add_half_measured("A"), plant.add_half_measured("B"))
   expect a.measure(11, "20").status() == 201 and b.measure(11, "20").status() == 201
   customer = add_customer(plant.manager, "Acme")
   buyer = add_person(plant.admin, "ann", "customer", customer)
@@ -38,14 +30,10 @@ pub fn order_form(
   var form = json.object()
     .put("customer", customer)
     .put("reference", reference)
-    .put("limits", raw(limits))
+    .put("limits", raw_json(limits))
     .put("quantity", quantity)
   if lot_size is some(size) { form = form.put("lot_size", size) }
   form.finish()
-}
-
-fn raw(limits: Str) -> json.RawJson {
-  json.try_decode<json.RawJson>(limits) else panic("limits are JSON")
 }
 
 // Returns the new order's id.
@@ -53,6 +41,8 @@ pub fn Shop.order(self, quantity: Int, lot_size: Int? = none, reference: Str = "
   @manager.post("/orders", order_form(@customer, quantity, lot_size, reference: reference))
     .text_at("id")
 }
+
+pub fn Shop.with_key(self, key: Str) -> Shop { Shop { ..self, manager: with_key(@manager, key) } }
 
 pub fn Shop.show(self, order: Str) -> Reply { @manager.get("/orders/{order}") }
 
@@ -84,7 +74,7 @@ fn ids_at(reply: Reply, field: Str) -> List<Text> {
 
 pub fn fill_form(ingots: List<Text>, within: Str? = none) -> Text {
   var form = json.object().put("ingots", ingots)
-  if within is some(limits) { form = form.put("within", raw(limits)) }
+  if within is some(limits) { form = form.put("within", raw_json(limits)) }
   form.finish()
 }
 
@@ -102,10 +92,7 @@ pub fn Shop.behind_fills<T: Owned>(self, count: Size, each_takes: Duration, call
       calls()
     },
     // A fill that takes no wafers still has its key to save.
-    () => tasks.map_index(count, at => {
-      keyed = @manager.with_header("idempotency-key", "{order}-{at}")
-      Shop { ..self, manager: keyed }.fill(order, [@b])
-    }),
+    () => tasks.map_index(count, at => @with_key("{order}-{at}").fill(order, [@b])),
   )
 
   set_disk_fault(:ok)
@@ -146,5 +133,3 @@ pub fn Shop.references(self, path: Str) -> List<Text> {
   page = @manager.get(path)
   List.filled_by(page.int_at("items.size"), at => page.text_at("items.{at}.reference"))
 }
-
-pub fn refusal(reply: Reply) -> Text { "{reply.status()} {reply.text_at("error")}" }

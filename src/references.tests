@@ -1,8 +1,8 @@
 // Correcting an order's reference, and where the new one does and doesn't show.
 import server/scenarios { Reply, kill, start }
 import ./ingot_forms { cuts_with }
-import ./order_scene { Counts, Shop, new_lots, open_shop, refusal }
-import ./scene { with_server }
+import ./order_scene { Counts, Shop, new_lots, open_shop }
+import ./scene { refusal, with_server }
 
 const slip = "PO-4417"
 const right = "PO-4471"

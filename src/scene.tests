@@ -1,11 +1,23 @@
 // Helpers for tests that run the real server on a simulated network, disk and clock.
 import json
 import server/scenarios { Reply, TestClient, anonymous, as_user, set_disk_fault, wait }
-import ./ingot_forms { Run, ingot_form, sample_cuts }
+import ./ingot_forms { Run, cuts_with, ingot_form, sample_cuts }
 import ./main
 
 pub fn with_server(scene: fn()) {
   scenarios.run(main.main, settings: ["ADMIN_NAME=root", "ADMIN_PASSWORD=root password"], scene)
+}
+
+// As in "409 wafer_taken".
+pub fn refusal(reply: Reply) -> Text { "{reply.status()} {reply.text_at("error")}" }
+
+pub fn raw_json(text: Str) -> json.RawJson {
+  json.try_decode<json.RawJson>(text) else panic("the test wrote valid JSON")
+}
+
+// The client sends this idempotency key with every request.
+pub fn with_key(client: TestClient, key: Str) -> TestClient {
+  client.with_header("idempotency-key", key)
 }
 
 // There's room again afterward.
@@ -41,7 +53,7 @@ pub fn add_person(admin: TestClient, name: Str, role: Str, customer: Str? = none
   log_in(name)
 }
 
-// A grower's staff, and the id of an ingot that has `sample_cuts`.
+// A grower's staff, and the ingot that they're working on. A new plant's has `sample_cuts`.
 pub data Plant { admin: TestClient, manager: TestClient, technician: TestClient, ingot: Text }
 
 pub fn open_plant(name: Str = "CZ") -> Plant {
@@ -52,9 +64,20 @@ pub fn open_plant(name: Str = "CZ") -> Plant {
   Plant { admin, manager, technician, ingot }
 }
 
+pub fn Plant.with_key(self, key: Str) -> Plant {
+  Plant { ..self, manager: with_key(@manager, key), technician: with_key(@technician, key) }
+}
+
 // Returns the same staff, at the new ingot.
 pub fn Plant.add_ingot(self, serial: Str, cuts: List<Run>) -> Plant {
   Plant { ..self, ingot: @technician.post("/ingots", ingot_form(serial, cuts)).text_at("id") }
+}
+
+// The new ingot has a test slice at each end, and no reading on the second one yet.
+pub fn Plant.add_half_measured(self, serial: Str, wafers: Int = 9) -> Plant {
+  added = @add_ingot(serial, cuts_with(wafers))
+  expect added.measure(1, "10").status() == 201
+  added
 }
 
 pub fn Plant.recut(
@@ -101,7 +124,7 @@ pub fn Plant.sell(
     .put("ingot", @ingot)
     .put("reference", reference)
     .put("wafers", wafers)
-    .put("limits", json.try_decode<json.RawJson>(limits) else panic("limits are JSON"))
+    .put("limits", raw_json(limits))
   @manager.post("/lots", form.finish())
 }
 

@@ -2,16 +2,14 @@
 import tasks
 import server/scenarios { kill, main_host, set_disk_fault, start, wait }
 import ./ingot_forms { cuts_with }
-import ./order_scene {
-  Shop, add_half_measured, new_lots, open_shop, order_form, order_limits, refusal,
-}
-import ./scene { Plant, on_full_disk, with_server }
+import ./order_scene { Shop, new_lots, open_shop, order_form, order_limits }
+import ./scene { Plant, on_full_disk, refusal, with_server }
 
 data Stock { plant: Plant, order: Text, lots: List<Text> }
 
 // An ingot of 1,000 wafers, all in the 40 released lots of an order.
 fn add_stock(shop: Shop) -> Stock {
-  plant = add_half_measured(shop.a, "large", 1_000)
+  plant = shop.a.add_half_measured("large", 1_000)
   expect plant.measure(1_002, "20").status() == 201
   form = order_form(shop.customer, 1_000, limits: `[{"property":"resistivity_ohm_cm","min":10}]`)
   order = shop.manager.post("/orders", form).text_at("id")
@@ -41,7 +39,7 @@ fn make_room() {
 
 fn expect_unsaved(plant: Plant, lot: Str, reading: Int) {
   reply = plant.ship(lot)
-  expect reply.status() == 409 and reply.text_at("error") == "withdrawal_unsaved"
+  expect refusal(reply) == "409 withdrawal_unsaved"
   expect reply.text_at("message").contains("reading {reading} ")
   expect plant.manager.get("/lots/{lot}").text_at("stage") == "open"
 }
@@ -73,7 +71,7 @@ test "a refused correction stops shipping until that same reading is withdrawn" 
   with_server(() => {
     shop = open_shop()
     stock = add_stock(shop)
-    keyed = Plant { ..stock.plant, manager: shop.manager.with_header("idempotency-key", "k") }
+    keyed = stock.plant.with_key("k")
     expect keyed.ship(stock.lots[0]).status() == 204
     nearly_fill_disk()
     expect stock.plant.correct_reading(1, "11").status() == 507
@@ -214,7 +212,7 @@ test "however long the queue, a shipment stays behind an earlier withdrawal on i
   set_time_limit(10m)
   with_server(() => {
     shop = open_shop()
-    other = add_half_measured(shop.a, "C")
+    other = shop.a.add_half_measured("C")
     _ = other.measure(11, "20")
     lots = [shop.a.certify(shop.customer, [3]), other.certify(shop.customer, [3])]
     sender = if by_manager { Plant { ..shop.a, technician: shop.manager } } else { shop.a }

@@ -1,6 +1,6 @@
 import server/scenarios
-import ../order_scene { Counts, Shop, new_lots, open_shop, refusal }
-import ../scene { Plant, add_customer, measured_plant, open_plant, with_server }
+import ../order_scene { Counts, Shop, new_lots, open_shop }
+import ../scene { Plant, add_customer, measured_plant, open_plant, refusal, with_server }
 
 test "a first certificate waits until every wafer qualifies" with scenarios {
   with_server(() => {

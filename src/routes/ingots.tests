@@ -2,8 +2,8 @@ import server/scenarios { kill, start }
 import ../ingot_forms {
   Run, cuts_with, ingot_form, one_slice, one_wafer, scrap, shifted_cuts, swapped_cuts,
 }
-import ../order_scene { open_shop, order_limits, refusal }
-import ../scene { Plant, add_customer, measured_plant, open_plant, with_server }
+import ../order_scene { open_shop, order_limits }
+import ../scene { Plant, add_customer, measured_plant, open_plant, refusal, with_server }
 
 test "an ingot's length is accounted for, and each piece is located" with scenarios {
   with_server(() => {
@@ -158,7 +158,7 @@ fn plant_with_cuts(letters: Str) -> Plant { open_plant().add_ingot("CZ-2", lette
 fn recut(plant: Plant, letters: Str) -> scenarios.Reply { plant.recut("CZ-2", lettered(letters)) }
 
 fn expect_held_piece(refused: scenarios.Reply, piece: Int) {
-  expect refused.status() == 409 and refused.text_at("error") == "pieces_in_use"
+  expect refusal(refused) == "409 pieces_in_use"
   expect refused.text_at("message").contains("piece {piece} ")
 }
 

@@ -1,8 +1,8 @@
 import tasks
 import server/scenarios
 import ../layout { Cut }
-import ../order_scene { open_shop, order_limits, refusal }
-import ../scene { Plant, add_customer, measured_plant, with_server }
+import ../order_scene { open_shop, order_limits }
+import ../scene { Plant, add_customer, measured_plant, refusal, with_server }
 import ../state { Customer, Ingot }
 
 test "a lot needs a customer, free wafers and sensible limits" with scenarios {
@@ -68,7 +68,7 @@ test "canceling a lot voids its certificate and frees its wafers, until it ships
     acme = add_customer(plant.manager, "Acme")
     lot = plant.certify(acme, [2, 6])
     _ = plant.discard(1)
-    expect plant.manager.post("/lots/{lot}/cancel", "").status() == 204
+    expect plant.cancel(lot).status() == 204
     expect plant.manager.get("/certificates/{lot}/1").text_at("status") == "void"
     expect plant.ship(lot).text_at("error") == "lot_closed"
     _ = plant.correct_reading(2, "15")
@@ -76,7 +76,7 @@ test "canceling a lot voids its certificate and frees its wafers, until it ships
 
     again = plant.certify(acme, [6])
     _ = plant.ship(again)
-    expect plant.manager.post("/lots/{again}/cancel", "").text_at("error") == "lot_closed"
+    expect plant.cancel(again).text_at("error") == "lot_closed"
   })
 }
 

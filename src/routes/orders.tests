@@ -1,6 +1,6 @@
 import server/scenarios
-import ../order_scene { Shop, open_shop, order_form, order_limits, refusal }
-import ../scene { with_server }
+import ../order_scene { Shop, open_shop, order_form, order_limits }
+import ../scene { refusal, with_server }
 
 test "an order is kept as it was entered, and takes no wafers" with scenarios {
   with_server(() => {

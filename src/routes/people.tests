@@ -1,7 +1,8 @@
 import tasks
 import server/scenarios { anonymous, wait }
-import ../order_scene { refusal }
-import ../scene { accept_invitation, add_customer, add_person, log_in, with_server }
+import ../scene {
+  accept_invitation, add_customer, add_person, log_in, refusal, with_key, with_server,
+}
 
 test "an invitation works once, and a removed person is shut out" with scenarios {
   with_server(() => {
@@ -44,7 +45,7 @@ test "an invitation for an unknown customer adds nobody" with scenarios {
 
 test "a retried invitation doesn't send its code again, and the first code works" with scenarios {
   with_server(() => {
-    root = log_in("root").with_header("idempotency-key", "k")
+    root = with_key(log_in("root"), "k")
     form = `{"name":"tess","role":"technician"}`
     (first, retried) = (root.post("/people", form), root.post("/people", form))
     expect first.status() == 201 and refusal(retried) == "409 already_done"

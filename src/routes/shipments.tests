@@ -1,6 +1,6 @@
 import server/scenarios { kill, start }
-import ../order_scene { Counts, Shop, new_lots, open_shop, refusal }
-import ../scene { Plant, add_customer, measured_plant, with_server }
+import ../order_scene { Counts, Shop, new_lots, open_shop }
+import ../scene { Plant, add_customer, measured_plant, refusal, with_server }
 
 test "a lot ships once, and only while all of its wafers are certified" with scenarios {
   with_server(() => {
