@@ -10,13 +10,10 @@ import ./layout { Cut }
 import ./lot { Lot }
 import ./main
 import ./order { Order }
-import ./scene { log_in, refusal }
+import ./scene { admin_settings, log_in, refusal }
 import ./signature { Signature }
 import ./state { Customer, Ingot }
-import ./words { Remark }
-
-// Every old ingot is one wafer of 800 µm, and these are corrected cuts for it.
-const thinner: List<Run> = [Run { kind: "wafer", thickness_um: 700, saw_loss_um: 100 }]
+import ./words { Name, Remark }
 
 // It has no reference of its own.
 data OldCertificate { customer: Text, findings: Findings, note: Remark?, released: Signature }
@@ -36,10 +33,42 @@ WithoutRules is saved_state.Stored {
   fn rules(_before: WithoutRules, _after: WithoutRules, edit _tx: saved_state.Tx) {}
 }
 
+// Saves rows as an older build would have, starts this one on them, and gives the scene its admin.
+fn with_old_rows(add_rows: pure fn(edit WithoutRules), scene: fn(TestClient)) {
+  scenarios.run(
+    () => {
+      save(add_rows) catch _ { return 1 }
+      main.main()
+    },
+    settings: admin_settings,
+    () => scene(log_in("root")),
+  )
+}
+
+fn save(add_rows: pure fn(edit WithoutRules)) {
+  database = saved_state.Database<WithoutRules>.new()
+  with saved_state.Store = database.open() {
+    database.change(rules.no_caller(), (state, _) => add_rows(edit state))
+    database.close()
+  }
+}
+
+const entered = Signature { by: "ann", at: Moment.epoch() }
+
+// It's a single wafer.
+fn old_ingot(serial: Name) -> Ingot {
+  cut = Cut { kind: :wafer, thickness_um: 800, saw_loss_um: 0 }
+  Ingot { serial, layout: layout.lay_out(800, [cut]) catch _ { panic("it adds up") }, entered }
+}
+
+// Corrects an old ingot's cuts, and gives it this serial.
+fn recut(root: TestClient, id: Str, serial: Str) -> Reply {
+  thinner = Run { kind: "wafer", thickness_um: 700, saw_loss_um: 100 }
+  root.put("/ingots/{id}", ingot_form(serial, [thinner]))
+}
+
 // Lot "l" of order "o" had a certificate, and was canceled. Lot "m" has its wafer now, and one too.
-fn save_old_rows() {
-  located = layout.lay_out(800, [Cut { kind: :wafer, thickness_um: 800, saw_loss_um: 0 }])
-  entered = Signature { by: "ann", at: Moment.epoch() }
+fn add_old_order(edit state: WithoutRules) {
   limits: Limits = [Limit { property: :oxygen_ppma, min: none, max: none }]
   order = Order { customer: "acme", reference: "PO-1", limits, quantity: 1, lot_size: 1, entered }
   lot = Lot {
@@ -54,46 +83,32 @@ fn save_old_rows() {
   wafer = WaferFinding { number: 1, start_um: 0, thickness_um: 800, qualifies: true, checks: [] }
   found = Findings { ingot_serial: "Ü-7", readings: [], wafers: [wafer] }
   issued = OldCertificate { customer: "acme", findings: found, note: none, released: entered }
-  database = saved_state.Database<WithoutRules>.new()
-  with saved_state.Store = database.open() {
-    database.change(rules.no_caller(), (state, _) => {
-      state.customers.insert("acme", Customer { name: "Acme" })
-      state.ingots.insert("old", Ingot { serial: "Ü-7", layout: located, entered })
-      state.orders.insert("o", order)
-      state.lots.insert("l", Lot { ..lot, stage: :canceled, closed: entered, order: "o" })
-      state.lots.insert("m", Lot { ..lot, order: "o" })
-      for id in ["l", "m"] { state.certificates.insert((id, 1), issued) }
-    })
-
-    database.close()
-  }
-}
-
-fn upgrade() -> u8 {
-  save_old_rows() catch _ { return 1 }
-  main.main()
+  state.customers.insert("acme", Customer { name: "Acme" })
+  state.ingots.insert("old", old_ingot("Ü-7"))
+  state.orders.insert("o", order)
+  state.lots.insert("l", Lot { ..lot, stage: :canceled, closed: entered, order: "o" })
+  state.lots.insert("m", Lot { ..lot, order: "o" })
+  for id in ["l", "m"] { state.certificates.insert((id, 1), issued) }
 }
 
 test "an old serial opens and may be kept, but not changed to another like it" with scenarios {
-  scenarios.run(upgrade, settings: ["ADMIN_NAME=root", "ADMIN_PASSWORD=root password"], () => {
-    root = log_in("root")
+  with_old_rows(add_old_order, root => {
     expect root.get("/ingots/old").text_at("serial") == "Ü-7"
 
-    expect root.put("/ingots/old", ingot_form("Ü-7", thinner)).status() == 200
+    expect recut(root, "old", "Ü-7").status() == 200
     for serial in ["Ü-8", "Ü-7 "] {
-      refused = root.put("/ingots/old", ingot_form(serial, thinner))
+      refused = recut(root, "old", serial)
       expect refused.status() == 400 and refused.text_at("error") == "bad_serial"
     }
 
     expect root.post("/ingots", ingot_form("Ü-7")).text_at("error") == "bad_serial"
-    expect root.put("/ingots/old", ingot_form("U-7", thinner)).status() == 200
-    expect root.put("/ingots/old", ingot_form("Ü-7", thinner)).status() == 400
+    expect recut(root, "old", "U-7").status() == 200
+    expect recut(root, "old", "Ü-7").status() == 400
   })
 }
 
 test "an old certificate keeps its reference when its order's is corrected" with scenarios {
-  scenarios.run(upgrade, settings: ["ADMIN_NAME=root", "ADMIN_PASSWORD=root password"], () => {
-    root = log_in("root")
+  with_old_rows(add_old_order, root => {
     before = root.get("/certificates/l/1")
     expect before.text_at("reference") == "PO-1"
 
@@ -104,10 +119,9 @@ test "an old certificate keeps its reference when its order's is corrected" with
 }
 
 test "an amendment to an old certificate gives the reference that it replaces" with scenarios {
-  scenarios.run(upgrade, settings: ["ADMIN_NAME=root", "ADMIN_PASSWORD=root password"], () => {
-    root = log_in("root")
+  with_old_rows(add_old_order, root => {
     _ = root.post("/orders/o/correct", `{"reference":"PO-2"}`)
-    _ = root.put("/ingots/old", ingot_form("Ü-7", thinner))
+    _ = recut(root, "old", "Ü-7")
     draft = root.get("/lots/m/draft")
     _ = root.post("/lots/m/release", json.object().put("draft", draft.text_at("id")).finish())
     for shown in [draft, root.get("/certificates/m/2")] {
@@ -117,32 +131,11 @@ test "an amendment to an old certificate gives the reference that it replaces" w
   })
 }
 
-// Starts the server on ingots that have these serials. Their ids are 000, 001 and so on, which sort
-// before any that it makes.
+// The ids are 000, 001 and so on, which sort before any that the server makes.
 fn with_old_serials(serials: [Text], scene: fn(TestClient)) {
-  scenarios.run(
-    () => {
-      save_old_ingots(serials) catch _ { return 1 }
-      main.main()
-    },
-    settings: ["ADMIN_NAME=root", "ADMIN_PASSWORD=root password"],
-    () => scene(log_in("root")),
-  )
-}
-
-fn save_old_ingots(serials: [Text]) {
-  located = layout.lay_out(800, [Cut { kind: :wafer, thickness_um: 800, saw_loss_um: 0 }])
-  entered = Signature { by: "ann", at: Moment.epoch() }
-  database = saved_state.Database<WithoutRules>.new()
-  with saved_state.Store = database.open() {
-    database.change(rules.no_caller(), (state, _) => {
-      for at, serial in serials {
-        state.ingots.insert(at.zero_pad(3), Ingot { serial, layout: located, entered })
-      }
-    })
-
-    database.close()
-  }
+  with_old_rows(state => {
+    for at, serial in serials { state.ingots.insert(at.zero_pad(3), old_ingot(serial)) }
+  }, scene)
 }
 
 fn saved_serials(root: TestClient) -> List<Text> {
@@ -150,18 +143,14 @@ fn saved_serials(root: TestClient) -> List<Text> {
   List.filled_by(page.int_at("items.size"), at => page.text_at("items.{at}.serial"))
 }
 
-fn recut(root: TestClient, at: Int, serial: Str) -> Reply {
-  root.put("/ingots/{at.zero_pad(3)}", ingot_form(serial, thinner))
-}
-
 test "the first build's serials stay, though they differ only by a no-break space" with scenarios {
   serials: List<Text> = ["CZ-1", "CZ-1\u{a0}"]
   with_old_serials(serials, root => {
     expect saved_serials(root) == serials
-    for at, serial in serials { expect recut(root, at, serial).status() == 200 }
+    for at, serial in serials { expect recut(root, at.zero_pad(3), serial).status() == 200 }
     expect refusal(root.post("/ingots", ingot_form("cz-1"))) == "409 serial_taken"
-    expect recut(root, 1, "CZ-2").status() == 200
-    expect refusal(recut(root, 1, serials[1])) == "409 serial_taken"
+    expect recut(root, "001", "CZ-2").status() == 200
+    expect refusal(recut(root, "001", serials[1])) == "409 serial_taken"
   })
 }
 
