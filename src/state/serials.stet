@@ -47,8 +47,8 @@ fn code_point(character: Char) -> error.Sentence {
   name
 }
 
-// The last two are the store's rules, which catch a route that skips a check above. This one tests
-// the characters for itself, so that it also catches a mistake in `check_serial_characters`.
+// This and the next are rules of the store, so they catch a route that skips a check above. This
+// tests the characters for itself, so that it also catches a mistake in `check_serial_characters`.
 pub fn serials_stay_printable(before: State, after: State) -> Bool {
   after.ingots.all_changes(before.ingots, (_, was, now) => {
     serial = (now else return true).serial
